@@ -1,0 +1,109 @@
+// One type for both lines and arcs.
+//
+// A curve is described from its start, and never from its center. The center of a nearly straight
+// arc is so far away that anything measured from there is lost to rounding.
+
+import math { tau }
+import ./plane { Point, Vector, distance, left_of, rotated }
+
+// A position on a curve is the length along it from its start.
+pub data Curve {
+  start: Point,
+  end: Point,
+  heading: Vector,  // The direction at the start, with length 1.
+  curvature: F64,   // One over the radius: positive to the left, and 0 for a line.
+  length: F64,
+}
+
+pub fn Curve.new(start: Point, heading: Vector, curvature: F64, length: F64) -> Curve {
+  curve = Curve { start, end: start, heading, curvature, length }
+  Curve { ..curve, end: curve.point_at(length) }
+}
+
+// Returns the curve between two points that turns through `sweep` radians on the way.
+pub fn Curve.between(start: Point, end: Point, sweep: F64) -> Curve {
+  chord = distance(start, end)
+  if chord == 0.0 { return Curve.dot(start) }
+
+  direction = (end - start) / chord
+  if sweep.abs() < F64.epsilon() {
+    return Curve { start, end, heading: direction, curvature: 0.0, length: chord }
+  }
+
+  curvature = 2.0 * (sweep / 2.0).sin() / chord
+  heading = rotated(direction, -sweep / 2.0)
+  Curve { start, end, heading, curvature, length: sweep / curvature }
+}
+
+// Returns the arc that goes `sweep` radians counterclockwise around a center.
+pub fn Curve.around(start: Point, center: Point, sweep: F64) -> Curve {
+  radius = distance(start, center)
+  if radius == 0.0 { return Curve.dot(start) }
+
+  turn = 1.0.copysign(sweep)
+  Curve(start, left_of(start - center) / radius * turn, turn / radius, sweep.abs() * radius)
+}
+
+// A curve with no length, whose heading means nothing.
+fn Curve.dot(at: Point) -> Curve { Curve(at, Vector { x: 1.0, y: 0.0 }, 0.0, 0.0) }
+
+pub fn Curve.is_line(self) -> Bool { @curvature == 0.0 }
+
+pub fn Curve.sweep(self) -> F64 { @curvature * @length }
+
+pub fn Curve.point_at(self, position: F64) -> Point {
+  if @is_line() { return @start + @heading * position }
+
+  half_turn = @curvature * position / 2.0
+  @start + rotated(@heading, half_turn) * (2.0 * half_turn.sin() / @curvature)
+}
+
+pub fn Curve.heading_at(self, position: F64) -> Vector {
+  if @is_line() { @heading } else { rotated(@heading, @curvature * position) }
+}
+
+pub fn Curve.middle(self) -> Point { @point_at(@length / 2.0) }
+
+// Returns the stretch between two positions.
+pub fn Curve.between_positions(self, from: F64, to: F64) -> Curve {
+  Curve {
+    start: @point_at(from),
+    end: if to == @length { @end } else { @point_at(to) },
+    heading: @heading_at(from),
+    curvature: @curvature,
+    length: to - from,
+  }
+}
+
+// Returns the position of the curve's nearest point to `target`.
+pub fn Curve.nearest_position(self, target: Point) -> F64 {
+  ahead = (target - @start).dot(@heading)
+  if @is_line() { return ahead.clamp(0.0, @length) }
+
+  // The angle at the center, from the start to the target, in the direction of travel.
+  bend = @curvature.abs()
+  angle = (ahead * bend).atan2(1.0 - @curvature * @heading.cross(target - @start))
+  position = (if angle < 0.0 { angle + tau } else { angle }) / bend
+  if position <= @length { return position }
+
+  if distance(target, @start) <= distance(target, @end) { 0.0 } else { @length }
+}
+
+pub fn Curve.distance_to(self, target: Point) -> F64 {
+  distance(target, @point_at(@nearest_position(target)))
+}
+
+// Returns the parallel curve that lies `shift` to the left, or to the right if that's negative.
+// Returns none for an arc that would be left with a radius of `least_radius` or less.
+pub fn Curve.shifted(self, shift: F64, least_radius: F64) -> Curve? {
+  stretch = 1.0 - @curvature * shift
+  if stretch <= least_radius * @curvature.abs() { return none }
+
+  Curve {
+    start: @start + left_of(@heading) * shift,
+    end: @end + left_of(@heading_at(@length)) * shift,
+    heading: @heading,
+    curvature: @curvature / stretch,
+    length: @length * stretch,
+  }
+}

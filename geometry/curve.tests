@@ -1,0 +1,46 @@
+import math { pi }
+import ./plane { point }
+
+fn is_at(actual: Point, x: F64, y: F64) -> Bool { distance(actual, point(x, y)) < 1e-12 }
+
+// The top half of the unit circle, counterclockwise.
+fn dome() -> Curve { Curve.between(point(1, 0), point(-1, 0), pi) }
+
+test "an arc is the same whether it's given by its ends or by its center" {
+  arc = each(dome(), Curve.around(point(1, 0), point(0, 0), pi))
+  expect is_at(arc.middle(), 0, 1) and is_at(arc.end, -1, 0)
+  expect is_at(arc.heading, 0, 1) and is_at(arc.heading_at(arc.length), 0, -1)
+  expect arc.length.is_near(pi, 1e-12)
+}
+
+test "a negative sweep goes clockwise" {
+  expect is_at(Curve.between(point(1, 0), point(-1, 0), -pi).middle(), 0, -1)
+  expect is_at(Curve.around(point(1, 0), point(0, 0), -pi).middle(), 0, -1)
+}
+
+test "the nearest point is beside the curve, or else at an end" {
+  line = Curve.between(point(0, 0), point(4, 0), 0)
+  expect line.distance_to(point(1, -2)) == 2.0 and line.distance_to(point(7, 4)) == 5.0
+  expect dome().distance_to(point(0, 3)).is_near(2, 1e-12)
+  expect dome().distance_to(point(0, 0)).is_near(1, 1e-12)
+  expect dome().nearest_position(point(0.1, -3)) == 0.0
+  expect dome().nearest_position(point(-0.1, -3)) == dome().length
+}
+
+test "a nearly straight arc keeps its precision" {
+  arc = Curve.between(point(0, 0), point(8, 0), 1e-11)
+  expect arc.middle().y.is_near(-1e-11, 1e-20)
+  expect arc.distance_to(point(4, 1)).is_near(1.0 + 1e-11, 1e-15)
+}
+
+test "shifting an arc changes its radius, until there's none left" {
+  wider = dome().shifted(-2, 0) else panic("it grows")
+  expect is_at(wider.start, 3, 0) and is_at(wider.middle(), 0, 3) and is_at(wider.end, -3, 0)
+  expect dome().shifted(0.75, 0) is some(tighter) and is_at(tighter.middle(), 0, 0.25)
+  expect dome().shifted(each(1.0, 1.5), 0) is none
+}
+
+test "a stretch of a curve follows it" {
+  part = dome().between_positions(pi / 2.0, pi)
+  expect is_at(part.start, 0, 1) and is_at(part.point_at(part.length), -1, 0)
+}
