@@ -1,0 +1,128 @@
+// What the caller asks for, checked and put in the form that the later stages use.
+
+import math { tau }
+import ../geometry/curve { Curve }
+import ../geometry/plane { Point }
+
+pub data Path { start: Point, segments: List<Segment> }
+
+// A segment starts where the one before it ends. A sweep is in radians, counterclockwise.
+pub type Segment =
+  | line_to(Point)
+  | arc_to(Point, F64)      // Its end, and a sweep of less than a full turn.
+  | arc_around(Point, F64)  // Its center, and a sweep of at most a full turn.
+
+// As seen by someone who walks along the path, with the y axis pointing up.
+pub type Side = left | right
+
+pub type Problem =
+  | bad_start
+  | bad_point(Int)  // This holds the segment's index, and so does the next.
+  | bad_sweep(Int)
+  | bad_distance
+  | bad_tolerance
+  | tolerance_too_fine(F64)  // This holds the finest that would do.
+
+pub Problem is Shown {
+  fn text(self) -> Text {
+    match self {
+      :bad_start => "the path's start needs coordinates from -1e100 to 1e100"
+      :bad_point(index) => "segment {index} needs coordinates from -1e100 to 1e100"
+      :bad_sweep(index) =>
+        "segment {index} needs a sweep of under a full turn, or up to one if it's around a center"
+      :bad_distance => "the distance has to be from 0 to 1e100"
+      :bad_tolerance => "the tolerance has to be above 0 and at most 1e100"
+      :tolerance_too_fine(finest) => "at this size, the tolerance has to be at least {finest}"
+    }
+  }
+}
+
+// Lengths and curvatures get squared, which would overflow far outside this range.
+const largest = 1e100
+const smallest = 1e-100
+
+// Rounding moves a computed point by a few epsilons of the drawing's size. This is well above that.
+const slack_in_epsilons = 64.0
+
+// Trimming and joining may each move a point by several slacks, which the tolerance has to cover.
+const finest_tolerance_in_slacks = 32.0
+
+pub data Request {
+  source: List<Curve>,  // One for each segment. Those too short to have a direction have no length.
+  side: Side,
+  distance: F64,
+  tolerance: F64,
+  slack: F64,  // Differences smaller than this may be nothing but rounding.
+}
+
+pub fn Request.new(path: Path, side: Side, distance: F64, tolerance: F64?) -> Request
+    fails Problem {
+  if not (0.0 <= distance <= largest) { fail :bad_distance }
+  if tolerance is some(given) and not (0.0 < given <= largest) { fail :bad_tolerance }
+
+  curves = curves_of(path)
+  slack = slack_in_epsilons * F64.epsilon() * (size_of(curves) + distance)
+  finest = finest_tolerance_in_slacks * slack
+  if tolerance is some(given) and given < finest { fail :tolerance_too_fine(finest) }
+
+  Request {
+    source: curves.map(curve => if curve.length > slack / 4.0 {
+      curve
+    } else {
+      Curve.dot(curve.end)
+    }),
+    side,
+    distance,
+    tolerance: tolerance else max(distance / 1e6, finest),
+    slack,
+  }
+}
+
+// Returns how far the offset lies to the left of the source.
+pub fn Request.shift(self) -> F64 {
+  if @side is :left { @distance } else { -@distance }
+}
+
+fn curves_of(path: Path) -> List<Curve> fails Problem {
+  if not is_in_range(path.start) { fail :bad_start }
+
+  var curves = List<Curve>(), pen = path.start
+  for index, segment in path.segments {
+    curve = curve_of(segment, pen, index)
+    curves.push(curve)
+    pen = curve.end
+  }
+
+  curves
+}
+
+fn curve_of(segment: Segment, start: Point, index: Int) -> Curve fails Problem {
+  match segment {
+    :line_to(end) => {
+      if not is_in_range(end) { fail :bad_point(index) }
+      Curve.between(start, end, 0.0)
+    }
+    :arc_to(end, sweep) => {
+      if not is_in_range(end) { fail :bad_point(index) }
+      if not (sweep.abs() < tau) { fail :bad_sweep(index) }
+      Curve.between(start, end, sweep)
+    }
+    :arc_around(center, sweep) => {
+      if not is_in_range(center) { fail :bad_point(index) }
+      if not (sweep.abs() <= tau) { fail :bad_sweep(index) }
+      Curve.around(start, center, sweep)
+    }
+  }
+}
+
+fn is_in_range(point: Point) -> Bool { point.x.abs() <= largest and point.y.abs() <= largest }
+
+// Returns a number that no coordinate or length in the path exceeds.
+fn size_of(curves: [Curve]) -> F64 {
+  var size = smallest
+  for curve in curves {
+    size = max(size, curve.start.max_abs_component() + curve.length)
+  }
+
+  size
+}
