@@ -45,7 +45,7 @@ pub fn Curve.around(start: Point, center: Point, sweep: F64) -> Curve {
 }
 
 // A curve with no length, whose heading means nothing.
-pub fn Curve.dot(at: Point) -> Curve { Curve(at, Vector { x: 1.0, y: 0.0 }, 0.0, 0.0) }
+fn Curve.dot(at: Point) -> Curve { Curve(at, Vector { x: 1.0, y: 0.0 }, 0.0, 0.0) }
 
 pub fn Curve.is_line(self) -> Bool { @curvature == 0.0 }
 

@@ -65,17 +65,8 @@ pub fn Request.new(path: Path, side: Side, distance: F64, tolerance: F64?) -> Re
   finest = finest_tolerance_in_slacks * slack
   if tolerance is some(given) and given < finest { fail :tolerance_too_fine(finest) }
 
-  Request {
-    source: curves.map(curve => if curve.length > slack / 4.0 {
-      curve
-    } else {
-      Curve.dot(curve.end)
-    }),
-    side,
-    distance,
-    tolerance: tolerance else max(distance / 1e6, finest),
-    slack,
-  }
+  chosen = tolerance else max(distance / 1e6, finest)
+  Request { source: welded(curves, chosen / 8.0), side, distance, tolerance: chosen, slack }
 }
 
 // Returns how far the offset lies to the left of the source.
@@ -116,6 +107,30 @@ fn curve_of(segment: Segment, start: Point, index: Int) -> Curve fails Problem {
 }
 
 fn is_in_range(point: Point) -> Bool { point.x.abs() <= largest and point.y.abs() <= largest }
+
+// Takes the length from each segment that stays within `radius` of one point, and closes the gap.
+// Such a segment is a repeated point and its direction is noise, but the corners at its ends would
+// be bridged at full size, perhaps around to the wrong side of the path.
+fn welded(curves: [Curve], radius: F64) -> List<Curve> {
+  first = curves.first() else return []
+  var kept = List<Curve>(), pen = first.start
+  for curve in curves {
+    lag = pen - curve.start
+    moved = if curve.length <= radius and (curve.end - pen).length() <= radius {
+      Curve { ..curve, start: pen, end: pen, length: 0.0 }
+    } else if curve.is_line() {
+      Curve.between(pen, curve.end, 0.0)
+    } else {
+      // An arc moves whole, since moving one end could change its radius a great deal.
+      Curve { ..curve, start: pen, end: curve.end + lag }
+    }
+
+    kept.push(moved)
+    pen = moved.end
+  }
+
+  kept
+}
 
 // Returns a number that no coordinate or length in the path exceeds.
 fn size_of(curves: [Curve]) -> F64 {

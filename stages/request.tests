@@ -24,6 +24,21 @@ test "a segment with no direction becomes a dot" {
   expect Request(path_of([:line_to(point(1, 0)), segment]), :left, 1, none).source[1].length == 0.0
 }
 
+test "a nearly repeated point is welded, and the next line makes up the difference" {
+  path = path_of([:line_to(point(1, 0)), :line_to(point(1, 1e-9)), :line_to(point(2, 0))])
+  source = Request(path, :left, 1, none).source
+  expect source[1].length == 0.0
+  expect source[2].start == point(1, 0) and source[2].end == point(2, 0)
+}
+
+test "welding many short segments never strays from the path" {
+  var segments = List<Segment>()
+  for step in 1..=100 { segments.push(:line_to(point(F64(step) / 1000.0, 0))) }
+  for index, curve in Request(path_of(segments), :left, 1, 0.08).source {
+    expect curve.end.x.is_near(F64(index + 1) / 1000.0, 0.0101)
+  }
+}
+
 test "a number that's out of range is refused, with its place" {
   bad = each(F64.nan(), F64.infinity(), -1e101)
   fine: Segment = :line_to(point(1, 1))
