@@ -1,0 +1,64 @@
+// Makes the raw offset: each segment moved sideways, and an arc around each outer corner.
+
+import math { tau }
+import ../geometry/curve { Curve }
+import ../geometry/plane { left_of }
+import ./request { Request }
+
+// Each holds an index into the path's segments. A corner is the one at that segment's start.
+pub type Origin = segment(Int) | corner(Int)
+
+pub data RawPiece { origin: Origin, curve: Curve }
+
+pub data RawOffset {
+  pieces: List<RawPiece>,  // In the order of the path.
+  collapsed: List<Int>,    // The arcs that had no radius left.
+}
+
+pub fn shift(request: Request) -> RawOffset {
+  var pieces = List<RawPiece>(), collapsed = List<Int>()
+  var previous: Curve? = none
+  for index, curve in request.source {
+    shifted = curve.shifted(request.shift(), request.slack)
+    if shifted is none { collapsed.push(index) }
+    if curve.length == 0.0 { continue }
+
+    if previous is some(before) and bridge(before, curve, request) is some(arc) {
+      pieces.push(RawPiece { origin: :corner(index), curve: arc })
+    }
+
+    if shifted is some(beside) {
+      pieces.push(RawPiece { origin: :segment(index), curve: beside })
+    }
+
+    previous = curve
+  }
+
+  RawOffset { pieces, collapsed }
+}
+
+// Returns the arc around the corner between two segments, unless it's an inner or a smooth one.
+fn bridge(before: Curve, after: Curve, request: Request) -> Curve? {
+  length = outward_turn(before, after, request) * request.distance
+  if length <= request.slack / 4.0 or request.distance <= request.slack { return none }
+
+  heading = before.heading_at(before.length)
+  Curve(before.end + left_of(heading) * request.shift(), heading, -1.0 / request.shift(), length)
+}
+
+// Returns the angle by which the path turns away from the offset's side, or toward it if negative.
+fn outward_turn(before: Curve, after: Curve, request: Request) -> F64 {
+  outward = if request.side is :left { -1.0 } else { 1.0 }
+  heading = before.heading_at(before.length)
+  sine = outward * heading.cross(after.heading)
+  cosine = heading.dot(after.heading)
+  turn = sine.atan2(cosine)
+
+  reach = min(before.length, after.length)
+  if cosine >= 0.0 or sine.abs() * reach > request.slack { return turn }
+
+  // The path doubles back, so the sign of the turn is only rounding. What counts is the way that
+  // the segments then bend apart. If they don't, the tip is an outer corner on both sides.
+  inward_gap = outward * (before.curvature + after.curvature) * reach * reach / 2.0
+  if inward_gap > request.slack { -turn.abs() } else { turn.floor_mod(tau) }
+}
