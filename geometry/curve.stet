@@ -83,7 +83,7 @@ pub fn Curve.nearest_position(self, target: Point) -> F64 {
   // The angle at the center, from the start to the target, in the direction of travel.
   bend = @curvature.abs()
   angle = (ahead * bend).atan2(1.0 - @curvature * @heading.cross(target - @start))
-  position = (if angle < 0.0 { angle + tau } else { angle }) / bend
+  position = @within_one_turn(angle / bend)
   if position <= @length { return position }
 
   if distance(target, @start) <= distance(target, @end) { 0.0 } else { @length }
@@ -107,3 +107,39 @@ pub fn Curve.shifted(self, shift: F64, least_radius: F64) -> Curve? {
     length: @length * stretch,
   }
 }
+
+// Returns the positions where the curve crosses the whole line or circle that `other` lies on, in
+// no order. A near miss counts too, since rounding can't tell one from a touch.
+pub fn Curve.crossings(self, other: Curve) -> List<F64> {
+  // Working from close by keeps a small circle from being lost beside a long curve.
+  base = @nearest_position(other.start)
+  from_other = @point_at(base) - other.start
+  heading = @heading_at(base)
+
+  // With v measured from its start, `other` is where  normal·v - curvature |v|² / 2  is zero. With
+  // u = 2 tan(turn / 2) / curvature, or just the length on a line, that's a u² + b u + c = 0 here.
+  normal = left_of(other.heading)
+  gradient = normal - from_other * other.curvature
+  c = normal.dot(from_other) - other.curvature * from_other.length_squared() / 2.0
+  b = gradient.dot(heading)
+  a = (@curvature * (@curvature * c / 2.0 + heading.cross(gradient)) - other.curvature) / 2.0
+
+  // This form of the roots loses nothing when a is small. One that doesn't exist comes out as an
+  // infinity or a NaN, and so falls outside the curve.
+  q = -(b + max(b * b - 4.0 * a * c, 0.0).sqrt().copysign(b)) / 2.0
+  var positions = List<F64>()
+  for u in [c / q, q / a] {
+    position = if @is_line() {
+      base + u
+    } else {
+      @within_one_turn(base + 2.0 * (@curvature * u / 2.0).atan() / @curvature)
+    }
+
+    if 0.0 < position < @length { positions.push(position) }
+  }
+
+  positions
+}
+
+// Brings a position on an arc's circle into the first turn after its start.
+fn Curve.within_one_turn(self, position: F64) -> F64 { position.floor_mod(tau / @curvature.abs()) }

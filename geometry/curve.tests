@@ -44,3 +44,27 @@ test "a stretch of a curve follows it" {
   part = dome().between_positions(pi / 2.0, pi)
   expect is_at(part.start, 0, 1) and is_at(part.point_at(part.length), -1, 0)
 }
+
+fn are_near(actual: [F64], expected: [F64]) -> Bool {
+  actual.size == expected.size and expected.all(x => actual.any(y => y.is_near(x, 1e-12)))
+}
+
+test "lines and arcs cross each other where they should" {
+  level = Curve.between(point(-2, 0.5), point(2, 0.5), 0)
+  expect are_near(level.crossings(Curve.between(point(1, 7), point(1, 8), 0)), [3.0])
+  expect are_near(level.crossings(dome()), [2.0 - 0.75.sqrt(), 2.0 + 0.75.sqrt()])
+  expect are_near(dome().crossings(level), [pi / 6.0, 5.0 * pi / 6.0])
+  expect are_near(dome().crossings(Curve.around(point(2, 0), point(1, 0), -1)), [pi / 3.0])
+}
+
+test "parallel lines never cross" {
+  line = Curve.between(point(0, 0), point(4, 0), 0)
+  y = each(0.0, 1.0)
+  expect line.crossings(Curve.between(point(1, y), point(2, y), 0)) == []
+}
+
+test "a tiny circle is found on a long line" {
+  line = Curve.between(point(-100, 0), point(100, 0), 0)
+  speck = Curve.around(point(0, 1e-9), point(0, 0), 1)
+  expect are_near(line.crossings(speck), [100.0 - 1e-9, 100.0 + 1e-9])
+}
