@@ -1,0 +1,69 @@
+// Cuts from the raw offset whatever is too near the source.
+//
+// Each piece is tested against each segment near it, and not against the other pieces. Where the
+// raw offset crosses itself it also passes into a segment's margin, so every crossing gets its cut.
+// So do the places where it comes too near without a crossing, such as beside the path's ends.
+
+import ../geometry/curve { Curve }
+import ../geometry/plane { point }
+import ../geometry/spans { Span, without }
+import ./request { Request }
+import ./shift { Origin, RawPiece }
+
+// A stretch of a raw piece that survived.
+pub data Fragment { origin: Origin, curve: Curve, uncut: Curve }
+
+// Returns the fragments in the order of the path.
+pub fn trim(pieces: [RawPiece], request: Request) -> List<Fragment> {
+  // A piece is at exactly the distance from its own segment, and often from others. The slack
+  // keeps rounding from deciding those, at the price of going a little past each crossing.
+  margin = request.distance - request.slack
+
+  var fragments = List<Fragment>()
+  for piece in pieces {
+    for span in clear_spans(piece.curve, request.source, margin) {
+      curve = piece.curve.between_positions(span.from, span.to)
+      fragments.push(Fragment { origin: piece.origin, curve, uncut: piece.curve })
+    }
+  }
+
+  fragments
+}
+
+// Returns the stretches of a piece that are at least `margin` from all of the source.
+fn clear_spans(piece: Curve, source: [Curve], margin: F64) -> List<Span> {
+  var clear: List<Span> = [Span { from: 0.0, to: piece.length }]
+  if margin <= 0.0 { return clear }
+
+  for segment in source {
+    for hole in spans_within(piece, segment, margin) { clear = without(clear, hole) }
+  }
+
+  clear
+}
+
+// Returns the stretches of a piece that are less than `margin` from one segment.
+fn spans_within(piece: Curve, segment: Curve, margin: F64) -> List<Span> {
+  // The margin's edge lies on a circle around each end of the segment and a parallel on each side.
+  var cuts: List<F64> = [0.0, piece.length]
+  for end in [segment.start, segment.end] {
+    cuts.append(piece.crossings(Curve(end + point(margin, 0), point(0, 1), 1.0 / margin, 0)))
+  }
+
+  for shift in [margin, -margin] {
+    if segment.shifted(shift, 0) is some(edge) { cuts.append(piece.crossings(edge)) }
+  }
+
+  // Between two cuts the piece is all inside or all outside, so one point speaks for the rest.
+  cuts.sort()
+  var inside = List<Span>()
+  for index in 1..cuts.size {
+    span = Span { from: cuts[index - 1], to: cuts[index] }
+    if span.from < span.to
+        and segment.distance_to(piece.point_at((span.from + span.to) / 2.0)) < margin {
+      inside.push(span)
+    }
+  }
+
+  inside
+}
