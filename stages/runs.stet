@@ -1,0 +1,74 @@
+// Turns a chain into the run that the caller gets: no gaps, no slivers, and arcs with centers.
+
+import ../geometry/curve { Curve }
+import ../geometry/plane { Point, distance, left_of }
+import ./link { Chain }
+import ./shift { Origin }
+
+// A sweep is in radians, counterclockwise.
+pub data Arc { center: Point, radius: F64, sweep: F64 }
+
+pub type Shape = line | arc(Arc)
+
+pub data Piece { origin: Origin, start: Point, end: Point, shape: Shape }
+
+// Each piece starts exactly where the one before it ends. In a closed run, so does the first.
+pub type Run { pub readonly pieces: List<Piece>, pub readonly is_closed: Bool }
+
+pub fn Run.length(self) -> F64 { @pieces.sum(piece => piece.length()) }
+
+pub fn Piece.length(self) -> F64 {
+  match @shape {
+    :line => distance(@start, @end)
+    :arc(arc) => arc.radius * arc.sweep.abs()
+  }
+}
+
+// Returns the point that's a fraction of the way along, from 0 at the start to 1 at the end.
+pub fn Piece.point_at(self, fraction: F64) -> Point {
+  :arc(arc) = @shape else return @start.mix(@end, fraction)
+
+  // Stepping from the start, and not from the center, keeps a nearly straight arc precise.
+  spoke = @start - arc.center
+  angle = arc.sweep * fraction
+  @start + left_of(spoke) * angle.sin() - spoke * (2.0 * (angle / 2.0).sin().powi(2))
+}
+
+// Returns none if the chain is only a speck.
+pub fn run_of(chain: Chain, tolerance: F64) -> Run? {
+  if chain.fragments.sum(fragment => fragment.curve.length) <= tolerance { return none }
+
+  // A sliver is left out, and the next piece starts early to make up for it.
+  sliver = tolerance / 4.0
+  start = (try chain.fragments.first()).curve.start
+  var pieces = List<Piece>(), pen = start
+  for fragment in chain.fragments {
+    curve = fragment.curve
+    if curve.length <= sliver and distance(pen, curve.end) <= sliver { continue }
+
+    pieces.push(Piece {
+      origin: fragment.origin,
+      start: pen,
+      end: curve.end,
+      shape: shape_of(curve, sliver),
+    })
+
+    pen = curve.end
+  }
+
+  if pieces.is_empty() { return none }
+  if chain.is_closed { pieces[pieces.size - 1].end = start }
+  Run { pieces, is_closed: chain.is_closed }
+}
+
+fn shape_of(curve: Curve, sliver: F64) -> Shape {
+  // The ends of so short an arc may have been moved past each other, and a machine that goes by the
+  // ends and the center would then cut the whole circle.
+  if curve.is_line() or curve.length <= 2.0 * sliver { return :line }
+
+  :arc(Arc {
+    center: curve.start + left_of(curve.heading) / curve.curvature,
+    radius: 1.0 / curve.curvature.abs(),
+    sweep: curve.sweep(),
+  })
+}

@@ -1,0 +1,35 @@
+// Short ways to write paths, and to read offsets.
+
+import parallels { Offset, Origin, Path, Piece, Point, Segment, point }
+
+pub fn polyline(corners: [(F64, F64)]) -> Path {
+  points = corners.map(((x, y)) => point(x, y))
+  Path { start: points[0], segments: points[1..].map(end => Segment.line_to(end)) }
+}
+
+// Writes each run as a line, with each piece's origin, shape and end.
+pub fn describe(offset: Offset) -> List<Text> {
+  offset.runs.map(run => {
+    closing = if run.is_closed { ", closed" } else { "" }
+    "{rounded(run.pieces[0].start)}: {run.pieces.map(describe_piece).join(", ")}{closing}"
+  })
+}
+
+fn describe_piece(piece: Piece) -> Text {
+  shape = match piece.shape {
+    :line => "line"
+    :arc(arc) => "arc {arc.sweep.to_degrees().round()} around {rounded(arc.center)}"
+  }
+
+  "{label(piece.origin)} {shape} to {rounded(piece.end)}"
+}
+
+fn label(origin: Origin) -> Text {
+  match origin {
+    :segment(index) => "s{index}"
+    :corner(index) => "c{index}"
+  }
+}
+
+// Adding zero turns -0 into 0.
+fn rounded(at: Point) -> Text { "({at.x.round_to(3) + 0.0} {at.y.round_to(3) + 0.0})" }

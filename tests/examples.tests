@@ -1,0 +1,112 @@
+// Offsets that were worked out by hand.
+
+import math { pi, tau }
+import parallels { Path, Side, offset, point }
+import ./drawing { describe, polyline }
+
+test "an inner corner is cut, and an outer one is bridged" {
+  elbow = polyline([(0, 0), (10, 0), (10, 10)])
+  expect describe(offset(elbow, :left, 2)) == ["(0 2): s0 line to (8 2), s1 line to (8 10)"]
+  expect describe(offset(elbow, :right, 2))
+    == ["(0 -2): s0 line to (10 -2), c1 arc 90 around (10 0) to (12 0), s1 line to (12 10)"]
+}
+
+fn rounded_elbow() -> Path {
+  Path {
+    start: point(0, 0),
+    segments: [:line_to(point(9, 0)), :arc_to(point(10, 1), pi / 2.0), :line_to(point(10, 10))],
+  }
+}
+
+test "an arc keeps its center" {
+  inner = offset(rounded_elbow(), :left, 0.25)
+  expect describe(inner)
+    == ["(0 0.25): s0 line to (9 0.25), s1 arc 90 around (9 1) to (9.75 1), s2 line to (9.75 10)"]
+  expect inner.runs[0].pieces[1].shape is :arc(arc) and arc.radius.is_near(0.75, 1e-12)
+  expect inner.runs[0].length().is_near(18.0 + 0.75 * pi / 2.0, 1e-12)
+  expect inner.collapsed == []
+}
+
+test "a bend that's too tight loses its arc and its false loop" {
+  inner = offset(rounded_elbow(), :left, 3)
+  expect describe(inner) == ["(0 3): s0 line to (7 3), s2 line to (7 10)"]
+  expect inner.collapsed == [1]
+}
+
+test "a bend whose radius is the distance becomes a sharp corner" {
+  inner = offset(rounded_elbow(), :left, 1)
+  expect describe(inner) == ["(0 1): s0 line to (9 1), s2 line to (9 10)"]
+  expect inner.collapsed == [1]
+}
+
+test "a narrow passage splits the offset, and the pocket behind it is kept" {
+  flask = polyline([
+    (0, 0),
+    (12, 0),
+    (12, -9),
+    (0, -9),
+    (0, -30),
+    (30, -30),
+    (30, -9),
+    (18, -9),
+    (18, 0),
+    (30, 0),
+  ])
+  expect describe(offset(flask, :left, 5)) == [
+    "(0 5): s0 line to (12 5), c1 arc -37 around (12 0) to (15 4), "
+      + "c8 arc -37 around (18 0) to (18 5), s8 line to (30 5)",
+    "(15 -13): c2 arc -37 around (12 -9) to (12 -14), s2 line to (5 -14), s3 line to (5 -25), "
+      + "s4 line to (25 -25), s5 line to (25 -14), s6 line to (18 -14), "
+      + "c7 arc -37 around (18 -9) to (15 -13), closed",
+  ]
+}
+
+test "a slot that's exactly wide enough is entered and left along one line" {
+  slot = polyline([(0, 0), (9, 0), (9, 2), (0, 2)])
+  expect describe(offset(slot, :left, 1)) == ["(0 1): s0 line to (8 1), s2 line to (0 1), closed"]
+  expect describe(offset(slot, :left, 1.001)) == []
+}
+
+test "a path that ends at its start is still open there" {
+  square = polyline([(0, 0), (4, 0), (4, 4), (0, 4), (0, 0)])
+  expect describe(offset(square, :left, 1))
+    == ["(1 1): s0 line to (3 1), s1 line to (3 3), s2 line to (1 3), s3 line to (1 1), closed"]
+  [outside] = offset(square, :right, 1).runs else panic("one run")
+  expect outside.pieces.size == 7 and not outside.is_closed
+}
+
+test "a full circle gives a full circle" {
+  ring = Path { start: point(3, 0), segments: [:arc_around(point(0, 0), tau)] }
+  expect describe(offset(ring, :right, 1)) == ["(4 0): s0 arc 360 around (0 0) to (4 0), closed"]
+  expect describe(offset(ring, :left, 4)) == [] and offset(ring, :left, 4).collapsed == [0]
+}
+
+test "a path with no length has no offset" {
+  expect offset(polyline([(1, 1)]), each(Side.all), 1).runs.is_empty()
+  expect offset(polyline([(1, 1), (1, 1)]), :left, 1).runs.is_empty()
+}
+
+test "a distance of zero gives the path itself" {
+  expect describe(offset(rounded_elbow(), each(Side.all), 0))
+    == ["(0 0): s0 line to (9 0), s1 arc 90 around (9 1) to (10 1), s2 line to (10 10)"]
+}
+
+test "a nearly repeated point throws no arc to the wrong side" {
+  elbow = polyline([(0, 0), (10, 0), (10.0 - 1e-9, -1e-9), (10, 10)])
+  expect describe(offset(elbow, :left, 2)) == ["(0 2): s0 line to (8 2), s2 line to (8 10)"]
+}
+
+test "a bridge far shorter than the tolerance is left out" {
+  kinked = polyline([(0, 0), (10, 0), (20, -0.001)])
+  expect offset(kinked, :left, 1, tolerance: 0.01).runs[0].pieces.size == 2
+  expect offset(kinked, :left, 1, tolerance: 1e-6).runs[0].pieces.size == 3
+}
+
+test "a refusal says what's wrong" {
+  _ = offset(polyline([(0, 0), (1, 0), (F64.nan(), 0)]), :left, 1) catch problem {
+    expect "{problem}" == "segment 1 needs coordinates from -1e100 to 1e100"
+    return
+  }
+
+  panic("it wasn't refused")
+}
