@@ -41,7 +41,7 @@ pub fn offset(path: Path, side: Side, distance: F64, tolerance: F64? = none) -> 
   chains = link(trim(raw.pieces, asked), asked)
 
   Offset {
-    runs: chains.filter_map(chain => run_of(chain, asked.tolerance)),
+    runs: chains.filter_map(chain => run_of(chain, asked.sliver())),
     collapsed: raw.collapsed,
     tolerance: asked.tolerance,
   }

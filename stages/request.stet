@@ -74,6 +74,15 @@ pub fn Request.shift(self) -> F64 {
   if @side is :left { @distance } else { -@distance }
 }
 
+// Returns the length of a piece or a gap that's too small to matter to the caller.
+pub fn Request.sliver(self) -> F64 { @tolerance / 8.0 }
+
+// Returns how far a bridge can stay within the slack of a line that it touches, with room to spare.
+pub fn Request.graze(self) -> F64 { 8.0 * (@slack * @distance).sqrt() }
+
+// Two arcs of nearly the same radius stay together for longer.
+pub fn Request.longest_whisker(self) -> F64 { 64.0 * @graze() }
+
 fn curves_of(path: Path) -> List<Curve> fails Problem {
   if not is_in_range(path.start) { fail :bad_start }
 

@@ -34,12 +34,9 @@ pub fn Piece.point_at(self, fraction: F64) -> Point {
   @start + left_of(spoke) * angle.sin() - spoke * (2.0 * (angle / 2.0).sin().powi(2))
 }
 
-// Returns none if the chain is only a speck.
-pub fn run_of(chain: Chain, tolerance: F64) -> Run? {
-  if chain.fragments.sum(fragment => fragment.curve.length) <= tolerance { return none }
-
+// Returns none if the chain is nothing but slivers around one point.
+pub fn run_of(chain: Chain, sliver: F64) -> Run? {
   // A sliver is left out, and the next piece starts early to make up for it.
-  sliver = tolerance / 4.0
   start = (try chain.fragments.first()).curve.start
   var pieces = List<Piece>(), pen = start
   for fragment in chain.fragments {
@@ -64,7 +61,7 @@ pub fn run_of(chain: Chain, tolerance: F64) -> Run? {
 fn shape_of(curve: Curve, sliver: F64) -> Shape {
   // The ends of so short an arc may have been moved past each other, and a machine that goes by the
   // ends and the center would then cut the whole circle.
-  if curve.is_line() or curve.length <= 2.0 * sliver { return :line }
+  if curve.is_line() or curve.length <= 4.0 * sliver { return :line }
 
   :arc(Arc {
     center: curve.start + left_of(curve.heading) / curve.curvature,

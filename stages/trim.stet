@@ -11,7 +11,12 @@ import ./request { Request }
 import ./shift { Origin, RawPiece }
 
 // A stretch of a raw piece that survived.
-pub data Fragment { origin: Origin, curve: Curve, uncut: Curve }
+pub data Fragment {
+  origin: Origin,
+  curve: Curve,
+  uncut: Curve,
+  is_whisker: Bool,  // It's too near the source, but by less than the slack.
+}
 
 // Returns the fragments in the order of the path.
 pub fn trim(pieces: [RawPiece], request: Request) -> List<Fragment> {
@@ -23,11 +28,25 @@ pub fn trim(pieces: [RawPiece], request: Request) -> List<Fragment> {
   for piece in pieces {
     for span in clear_spans(piece.curve, request.source, margin) {
       curve = piece.curve.between_positions(span.from, span.to)
-      fragments.push(Fragment { origin: piece.origin, curve, uncut: piece.curve })
+      fragments.push(Fragment {
+        origin: piece.origin,
+        curve,
+        uncut: piece.curve,
+        is_whisker: is_whisker(curve, request),
+      })
     }
   }
 
   fragments
+}
+
+// A piece that's too near except where it touches the offset leaves a whisker there. Its length
+// goes by the square root of the slack, so a quarter of the slack would leave only half of it.
+fn is_whisker(curve: Curve, request: Request) -> Bool {
+  if curve.length > request.longest_whisker() { return false }
+
+  clear = clear_spans(curve, request.source, request.distance - request.slack / 4.0)
+  clear.sum(span => span.to - span.from) < 0.6 * curve.length
 }
 
 // Returns the stretches of a piece that are at least `margin` from all of the source.

@@ -1,0 +1,225 @@
+// A slow, plain account of what an offset has to be, by centers, angles and sample points. It
+// shares no geometry with the package.
+
+import math { pi, tau }
+import parallels { Offset, Path, Piece, Point, Side, point }
+
+// A line has a sweep of zero, and no use for its center.
+data Stroke { start: Point, end: Point, center: Point, sweep: F64 }
+
+fn gap(a: Point, b: Point) -> F64 { (a.x - b.x).hypot(a.y - b.y) }
+
+fn bearing(from: Point, to: Point) -> F64 { (to.y - from.y).atan2(to.x - from.x) }
+
+fn step(from: Point, angle: F64, length: F64) -> Point {
+  point(from.x + length * angle.cos(), from.y + length * angle.sin())
+}
+
+fn strokes_of(path: Path) -> List<Stroke> {
+  var strokes = List<Stroke>(), start = path.start
+  for segment in path.segments {
+    stroke = match segment {
+      :line_to(end) => Stroke { start, end, center: start, sweep: 0.0 }
+      :arc_to(end, sweep) => {
+        rise = gap(start, end) / 2.0 / (sweep / 2.0).tan()
+        center = step((start + end) / 2.0, bearing(start, end) + pi / 2.0, rise)
+        Stroke { start, end, center, sweep }
+      }
+      :arc_around(center, sweep) => {
+        end = step(center, bearing(center, start) + sweep, gap(center, start))
+        Stroke { start, end, center, sweep }
+      }
+    }
+
+    strokes.push(stroke)
+    start = stroke.end
+  }
+
+  strokes
+}
+
+fn stroke_of(piece: Piece) -> Stroke {
+  match piece.shape {
+    :line => Stroke { start: piece.start, end: piece.end, center: piece.start, sweep: 0.0 }
+    :arc(arc) => Stroke { start: piece.start, end: piece.end, center: arc.center, sweep: arc.sweep }
+  }
+}
+
+fn Stroke.radius(self) -> F64 { gap(@center, @start) }
+
+fn Stroke.at(self, part: F64) -> Point {
+  if @sweep == 0.0 { return @start + (@end - @start) * part }
+  step(@center, bearing(@center, @start) + @sweep * part, @radius())
+}
+
+fn Stroke.direction(self, part: F64) -> F64 {
+  if @sweep == 0.0 { return bearing(@start, @end) }
+  bearing(@center, @start) + @sweep * part + @sweep.sign() * pi / 2.0
+}
+
+// Returns how far a point is to the left of the stroke's whole line or circle.
+fn Stroke.leftness(self, at: Point) -> F64 {
+  if @sweep == 0.0 {
+    return (@end - @start).cross(at - @start) / gap(@start, @end)
+  }
+
+  (@radius() - gap(@center, at)) * @sweep.sign()
+}
+
+fn Stroke.gap_to(self, at: Point) -> F64 {
+  is_beside = if @sweep == 0.0 {
+    (at - @start).dot(@end - @start) > 0.0 and (at - @end).dot(@start - @end) > 0.0
+  } else {
+    ((bearing(@center, at) - bearing(@center, @start)) * @sweep.sign()).floor_mod(tau)
+      < @sweep.abs()
+  }
+
+  if is_beside { @leftness(at).abs() } else { min(gap(at, @start), gap(at, @end)) }
+}
+
+// The inner ones are at odd places, so that they miss points where a grid's shapes merely touch.
+const inner_parts = [0.0013, 0.0871, 0.2113, 0.3571, 0.4903, 0.6311, 0.7687, 0.9041, 0.9983]
+
+const parts: List<F64> = [0.0] + inner_parts[..] + [1.0]
+
+// Where two curves touch, rounding can move their meeting this far along them.
+const blur = 1e-5
+
+type Case {
+  source: List<Stroke>,
+  distance: F64,
+  leftward: F64,
+  offset: Offset,
+  pieces: List<Piece>,
+}
+
+// Returns the first rule that the offset breaks. The path can't have repeated points, and has to be
+// within about 100 units of the origin.
+pub fn broken_rule(path: Path, side: Side, distance: F64, offset: Offset) -> Text? {
+  case = Case {
+    source: strokes_of(path),
+    distance,
+    leftward: if side is :left { 1.0 } else { -1.0 },
+    offset,
+    pieces: offset.runs.flat_map(run => run.pieces),
+  }
+
+  if not case.keeps_its_distance() { return "a point is too near" }
+  if not case.loses_nothing() { return "a point that's far enough is missing" }
+  if not case.pieces.all(piece => case.is_beside_its_origin(piece)) { return "an origin is wrong" }
+  if not case.reports_collapses() { return "the collapsed arcs are wrong" }
+  if not case.has_no_gaps() { return "a run has a gap" }
+  if case.has_a_crossing() { return "two pieces cross" }
+  none
+}
+
+fn Case.is_clear(self, at: Point, allowance: F64) -> Bool {
+  @source.all(stroke => stroke.gap_to(at) >= @distance - allowance)
+}
+
+fn Case.keeps_its_distance(self) -> Bool {
+  @pieces.all(piece => parts.all(part => @is_clear(stroke_of(piece).at(part), @offset.tolerance)))
+}
+
+// Returns how far the path turns away from the offset at the start of a segment.
+fn Case.outward_turn(self, index: Int) -> F64 {
+  turn = @source[index].direction(0) - @source[index - 1].direction(1)
+  (pi - turn * @leftward).floor_mod(tau) - pi
+}
+
+fn Case.is_shrinking(self, stroke: Stroke) -> Bool { stroke.sweep * @leftward > 0.0 }
+
+fn Case.loses_nothing(self) -> Bool {
+  var wanted = List<Point>()
+  for index, stroke in @source {
+    for part in inner_parts {
+      if not (@is_shrinking(stroke) and stroke.radius() < @distance + blur) {
+        wanted.push(step(stroke.at(part), stroke.direction(part) + @leftward * pi / 2.0, @distance))
+      }
+
+      // The examples cover paths that double back, where the turn's sign isn't enough to go by.
+      if index > 0 and blur / @distance < @outward_turn(index) < pi - 1e-9 {
+        swing = pi / 2.0 + @outward_turn(index) * part
+        wanted.push(step(stroke.start, stroke.direction(0) + @leftward * swing, @distance))
+      }
+    }
+  }
+
+  // A wanted point is at exactly the distance from its own segment, but for rounding.
+  size = @distance + (@source.map(stroke => stroke.end.length() + stroke.radius()).max() else 0.0)
+  wanted.all(at => {
+    not @is_clear(at, size * 2e-15) or @pieces.any(piece => stroke_of(piece).gap_to(at) <= blur)
+  })
+}
+
+fn Case.is_beside_its_origin(self, piece: Piece) -> Bool {
+  tolerance = @offset.tolerance
+  parts.all(part => {
+    at = stroke_of(piece).at(part)
+    match piece.origin {
+      :segment(index) => @source[index].gap_to(at).is_near(@distance, tolerance)
+        and @source[index].leftness(at).is_near(@leftward * @distance, tolerance)
+      :corner(index) => gap(at, @source[index].start).is_near(@distance, tolerance)
+        and (@outward_turn(index) > 0.0 or @outward_turn(index) < 1e-9 - pi)
+        and stroke_of(piece).sweep * @leftward <= 0.0
+    }
+  })
+}
+
+fn Case.reports_collapses(self) -> Bool {
+  for index, stroke in @source {
+    is_reported = @offset.collapsed.has(index)
+    if is_reported and @pieces.any(piece => piece.origin == :segment(index)) { return false }
+
+    radius_left = if @is_shrinking(stroke) { stroke.radius() - @distance } else { F64.infinity() }
+    if (is_reported and radius_left > 1e-11) or (not is_reported and radius_left <= 0.0) {
+      return false
+    }
+  }
+
+  true
+}
+
+fn Case.has_no_gaps(self) -> Bool {
+  for run in @offset.runs {
+    var pen = if run.is_closed { run.pieces[run.pieces.size - 1].end } else { run.pieces[0].start }
+    for piece in run.pieces {
+      stroke = stroke_of(piece)
+      if piece.start != pen or gap(stroke.at(1), piece.end) > @offset.tolerance { return false }
+      if gap(piece.point_at(0.3), stroke.at(0.3)) > 1e-9 { return false }
+      pen = piece.end
+    }
+  }
+
+  true
+}
+
+fn Case.has_a_crossing(self) -> Bool {
+  strokes = @pieces.map(stroke_of)
+  strokes.any(a => strokes.any(b => crosses(a, b, @offset.tolerance)))
+}
+
+fn crosses(a: Stroke, b: Stroke, tolerance: F64) -> Bool {
+  for index in 1..parts.size {
+    var low = parts[index - 1], high = parts[index]
+    (before, after) = (b.leftness(a.at(low)), b.leftness(a.at(high)))
+    if not (before * after < 0.0 and min(before.abs(), after.abs()) > tolerance) { continue }
+
+    for _ in 0..30 {
+      middle = (low + high) / 2.0
+      if b.leftness(a.at(middle)) * before > 0.0 { low = middle } else { high = middle }
+    }
+
+    at = a.at(low)
+    if b.gap_to(at) < 1e-6 and min(gap(at, b.start), gap(at, b.end)) > blur { return true }
+  }
+
+  false
+}
+
+// Returns the least distance from the end of an open run to the start of one.
+pub fn narrowest_break(offset: Offset) -> F64 {
+  open = offset.runs.filter(run => not run.is_closed)
+  ends = open.map(run => run.pieces[run.pieces.size - 1].end)
+  ends.flat_map(end => open.map(run => gap(end, run.pieces[0].start))).min() else F64.infinity()
+}
