@@ -1,5 +1,7 @@
 // Decides which fragment follows which, and cuts each pair so that they meet.
 
+import ../geometry/bounds { Bounds }
+import ../geometry/tree { Tree }
 import ./joint { Fit }
 import ./request { Request }
 import ./trim { Fragment }
@@ -40,8 +42,12 @@ fn Links.join_among(edit self, group: [Int], fit: Fit) {
   for at in 1..group.size { @try_join(group[at - 1], group[at], fit) }
 
   starts = group.filter(index => not @has_previous[index])
+  tree = Tree(starts.map(index => Bounds.of(@fragments[index].curve)))
   for from in group.filter(index => @next[index] is none) {
-    for to in starts.sorted_by(index => (index <= from, index)) { @try_join(from, to, fit) }
+    nearby = tree.near(Bounds.of(@fragments[from].curve), fit.widest_gap + fit.reach)
+    for to in nearby.map(at => starts[at]).sorted_by(index => (index <= from, index)) {
+      @try_join(from, to, fit)
+    }
   }
 }
 

@@ -4,9 +4,11 @@
 // raw offset crosses itself it also passes into a segment's margin, so every crossing gets its cut.
 // So do the places where it comes too near without a crossing, such as beside the path's ends.
 
+import ../geometry/bounds { Bounds }
 import ../geometry/curve { Curve }
 import ../geometry/plane { point }
 import ../geometry/spans { Span, without }
+import ../geometry/tree { Tree }
 import ./request { Request }
 import ./shift { Origin, RawPiece }
 
@@ -24,15 +26,16 @@ pub fn trim(pieces: [RawPiece], request: Request) -> List<Fragment> {
   // keeps rounding from deciding those, at the price of going a little past each crossing.
   margin = request.distance - request.slack
 
+  tree = Tree(request.source.map(Bounds.of))
   var fragments = List<Fragment>()
   for piece in pieces {
-    for span in clear_spans(piece.curve, request.source, margin) {
+    for span in clear_spans(piece.curve, request.source, tree, margin) {
       curve = piece.curve.between_positions(span.from, span.to)
       fragments.push(Fragment {
         origin: piece.origin,
         curve,
         uncut: piece.curve,
-        is_whisker: is_whisker(curve, request),
+        is_whisker: is_whisker(curve, request, tree),
       })
     }
   }
@@ -42,20 +45,27 @@ pub fn trim(pieces: [RawPiece], request: Request) -> List<Fragment> {
 
 // A piece that's too near except where it touches the offset leaves a whisker there. Its length
 // goes by the square root of the slack, so a quarter of the slack would leave only half of it.
-fn is_whisker(curve: Curve, request: Request) -> Bool {
+fn is_whisker(curve: Curve, request: Request, tree: Tree) -> Bool {
   if curve.length > request.longest_whisker() { return false }
 
-  clear = clear_spans(curve, request.source, request.distance - request.slack / 4.0)
+  clear = clear_spans(curve, request.source, tree, request.distance - request.slack / 4.0)
   clear.sum(span => span.to - span.from) < 0.6 * curve.length
 }
 
 // Returns the stretches of a piece that are at least `margin` from all of the source.
-fn clear_spans(piece: Curve, source: [Curve], margin: F64) -> List<Span> {
+fn clear_spans(piece: Curve, source: [Curve], tree: Tree, margin: F64) -> List<Span> {
   var clear: List<Span> = [Span { from: 0.0, to: piece.length }]
   if margin <= 0.0 { return clear }
 
-  for segment in source {
-    for hole in spans_within(piece, segment, margin) { clear = without(clear, hole) }
+  // Only what's left of the piece can still be cut, so the search narrows as it goes.
+  var search = tree.search(), left = Bounds.of(piece)
+  while tree.next(edit search, left, margin) is some(index) {
+    holes = spans_within(piece, source[index], margin)
+    if holes.is_empty() { continue }
+
+    for hole in holes { clear = without(clear, hole) }
+    if clear.is_empty() { break }
+    left = Bounds.of(piece.between_positions(clear[0].from, clear[clear.size - 1].to))
   }
 
   clear

@@ -1,0 +1,61 @@
+// Times the offsets of some long paths. Its argument is the number of segments in each.
+
+import math { pi, tau }
+import parallels { Path, Point, Segment, Side, offset, point }
+import random
+
+fn traced(count: Int, place: fn(F64) -> Point) -> Path {
+  Path {
+    start: place(0.0),
+    segments: List.filled_by(count, index => Segment.line_to(place(F64(index + 1)))),
+  }
+}
+
+fn polar(radius: F64, angle: F64) -> Point { point(angle.cos(), angle.sin()) * radius }
+
+fn wander(count: Int) -> Path {
+  var rng = random.new(1), pen = point(0, 0), segments = List<Segment>()
+  for _ in 0..count {
+    pen += point(rng.normal(), rng.normal())
+    segments.push(:arc_to(pen, rng.float() * 4.0 - 2.0))
+  }
+
+  Path { start: point(0, 0), segments }
+}
+
+fn time(name: Str, path: Path, distance: F64) {
+  for side in Side.all {
+    began = Clock.monotonic()
+    result = offset(path, side, distance)
+    took = (Clock.monotonic() - began).ms()
+    pieces = result.runs.sum(run => run.pieces.size)
+    Console.print("{name}, {side}: {result.runs.size} runs, {pieces} pieces, {took} ms")
+    _ = Stdout.flush()
+  }
+}
+
+fn main() -> u8 {
+  count = Env.args().first()?.to_int() else 0
+  if count < 1 {
+    Log.line("give the number of segments")
+    return 2
+  }
+
+  n = F64(count)
+  time("long road", traced(count, i => point(i, 40.0 * (i / 50.0).sin())), 3.5)
+  time("finely drawn waves", traced(count, i => point(i / n * 30.0, 3.0 * (i / n * 30.0).sin())), 1)
+  time(
+    "shaky line",
+    traced(count, i => point(i, i) / 100.0 + polar(0.02, (i * i).floor_mod(tau))),
+    2,
+  )
+  time("spiral", traced(count, i => polar(i.sqrt(), i.sqrt() * 2.0)), 1)
+  time(
+    "hatching",
+    traced(count, i => point(i, 0) + point(500, 500) * (i / 2.0).floor().floor_mod(2)),
+    0.2,
+  )
+  time("wandering arcs", wander(count), 0.3)
+  time("half circle, near its center", traced(count, i => polar(10, i / n * pi)), 9.99)
+  0
+}
