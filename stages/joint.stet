@@ -17,6 +17,24 @@ pub data Fit {
 // The position at which one curve should end, and that at which the next should start.
 pub data Joint { end: F64, start: F64 }
 
+// A scrap is so short that it may overlap its neighbors entirely, or be there only by rounding.
+pub fn Fit.is_scrap(self, fragment: Fragment) -> Bool {
+  fragment.is_whisker or fragment.curve.length <= @graze
+}
+
+// Returns true if a curve ends on another, going the same way.
+pub fn Fit.merges_into(self, curve: Curve, other: Curve) -> Bool {
+  position = other.nearest_position(curve.end)
+  distance(other.point_at(position), curve.end) <= @reach
+    and other.heading_at(position).dot(curve.heading_at(curve.length)) > 0.0
+}
+
+// Returns how much longer a chain that ends with `before` would get by going on to `after`.
+pub fn Fit.gain(self, before: Fragment, after: Fragment) -> F64? {
+  joint = try @joint(before, after)
+  (after.curve.length - joint.start) - (before.curve.length - joint.end)
+}
+
 // Returns true for a full circle, which can follow itself.
 pub fn Fit.closes(self, curve: Curve) -> Bool {
   curve.sweep().abs() > pi and distance(curve.end, curve.start) <= @widest_gap

@@ -13,47 +13,105 @@ fn Chain.length(self) -> F64 { @fragments.sum(fragment => fragment.curve.length)
 
 // Returns the chains in the order of their first fragments along the path, without mere specks.
 pub fn link(take fragments: List<Fragment>, request: Request) -> List<Chain> {
-  all = List.filled_by(fragments.size, index => index)
-  solid = all.filter(
-    index => not fragments[index].is_whisker and fragments[index].curve.length > request.graze()
-  )
   reach = 4.0 * request.slack
   exact = Fit { reach, graze: request.graze(), widest_gap: reach }
+  loose = Fit { ..exact, widest_gap: request.sliver() }
 
-  var links = Links {
-    next: List.filled(fragments.size, none),
-    has_previous: List.filled(fragments.size, false),
-    fragments,
-  }
-
-  // A whisker or a very short fragment may lead nowhere, so it only gets to fill a gap.
-  for group in [solid, all] {
-    links.join_among(group, exact)
-    links.join_among(group, Fit { ..exact, widest_gap: request.sliver() })
-  }
+  // Scraps may lead nowhere, so they only get to fill the gaps that the other fragments leave.
+  all = List.filled_by(fragments.size, index => index)
+  solid = all.filter(index => not exact.is_scrap(fragments[index]))
+  var links = Links(fragments)
+  links.join_among(solid, exact)
+  links.join_among(solid, loose)
+  links.fill_gaps(all, exact)
+  links.join_among(all, loose)
 
   links.chains(request.longest_whisker()).filter(chain => chain.length() > 4.0 * request.sliver())
 }
 
-type Links { fragments: List<Fragment>, next: List<Int?>, has_previous: List<Bool> }
+type Links {
+  fragments: List<Fragment>,
+  next: List<Int?>,
+  has_previous: List<Bool>,
+  is_dropped: List<Bool>,
+}
+
+fn Links.new(take fragments: List<Fragment>) -> Links {
+  Links {
+    next: List.filled(fragments.size, none),
+    has_previous: List.filled(fragments.size, false),
+    is_dropped: List.filled(fragments.size, false),
+    fragments,
+  }
+}
+
+fn Links.can_lead(self, index: Int) -> Bool { @next[index] is none and not @is_dropped[index] }
+
+fn Links.can_follow(self, index: Int) -> Bool { not (@has_previous[index] or @is_dropped[index]) }
+
+// The fragments that followed no other when this was made, arranged for searching.
+type Starts { indexes: List<Int>, tree: Tree }
+
+fn Links.starts_among(self, group: [Int]) -> Starts {
+  indexes = group.filter(index => @can_follow(index))
+  Starts { tree: Tree(indexes.map(index => Bounds.of(@fragments[index].curve))), indexes }
+}
+
+// Returns the fragments that might follow one, in the path's order from there on.
+fn Links.candidates(self, from: Int, starts: Starts, fit: Fit) -> List<Int> {
+  starts.tree.near(Bounds.of(@fragments[from].curve), fit.widest_gap + fit.reach)
+    .map(at => starts.indexes[at])
+    .filter(index => @can_follow(index))
+    .sorted_by(index => (index <= from, index))
+}
 
 // Where there's a choice, as in a passage that's exactly wide enough, the path's order wins.
 fn Links.join_among(edit self, group: [Int], fit: Fit) {
   for at in 1..group.size { @try_join(group[at - 1], group[at], fit) }
 
-  starts = group.filter(index => not @has_previous[index])
-  tree = Tree(starts.map(index => Bounds.of(@fragments[index].curve)))
-  for from in group.filter(index => @next[index] is none) {
-    nearby = tree.near(Bounds.of(@fragments[from].curve), fit.widest_gap + fit.reach)
-    for to in nearby.map(at => starts[at]).sorted_by(index => (index <= from, index)) {
+  starts = @starts_among(group)
+  for from in group.filter(index => @can_lead(index)) {
+    for to in @candidates(from, starts, fit) { @try_join(from, to, fit) }
+  }
+}
+
+// Carries each chain on through the scraps. Where the path's points are very close together, many
+// scraps overlap in no useful order, so each step takes the one that gets furthest.
+fn Links.fill_gaps(edit self, all: [Int], fit: Fit) {
+  starts = @starts_among(all)
+  for first in all {
+    var from = first
+    while not @is_dropped[from] {
+      others = @candidates(from, starts, fit).filter(index => index != from)
+      for index in others { @drop_if_passed(index, from, fit) }
+      if not @can_lead(from) { break }
+
+      gains = others
+        .filter(to => @can_follow(to))
+        .filter_map(to => { (to, try fit.gain(@fragments[from], @fragments[to])) })
+      (to, _) = gains.max_by(((_, gain)) => gain) else break
       @try_join(from, to, fit)
+      from = to
     }
+  }
+}
+
+// Drops an unused scrap that gets no further than a fragment of a chain already does.
+fn Links.drop_if_passed(edit self, index: Int, by: Int, fit: Fit) {
+  (scrap, path) = (@fragments[index], @fragments[by].curve)
+  if not (fit.is_scrap(scrap) and @can_lead(index) and fit.merges_into(scrap.curve, path)) {
+    return
+  }
+
+  // If nothing leads to that fragment yet, then a scrap that starts before it may be what does.
+  if @has_previous[by] or path.distance_to(scrap.curve.start) <= fit.reach {
+    @is_dropped[index] = true
   }
 }
 
 // Connects two fragments if both are free and they can be cut to meet.
 fn Links.try_join(edit self, from: Int, to: Int, fit: Fit) {
-  if @next[from] is not none or @has_previous[to] { return }
+  if not (@can_lead(from) and @can_follow(to)) { return }
 
   (before, after) = (@fragments[from], @fragments[to])
   if from == to {
@@ -70,13 +128,17 @@ fn Links.try_join(edit self, from: Int, to: Int, fit: Fit) {
 
 fn Links.chains(self, longest: F64) -> List<Chain> {
   // An open chain starts at a fragment that follows none. Whatever is left is on a closed one.
-  var found = List<(Int, Chain)>(), is_taken = List.filled(@fragments.size, false)
+  var found = List<(Int, Chain)>(), is_taken = copy @is_dropped
   for is_closed in [false, true] {
     for head in 0..@fragments.size {
       if is_taken[head] or @has_previous[head] != is_closed { continue }
       fragments = @follow(head, edit is_taken)
-      kept = if is_closed { fragments[..] } else { without_whiskers(fragments, longest) }
-      found.push((head, Chain { fragments: kept, is_closed }))
+      shaved = without_whiskers(fragments, longest)
+      if shaved.is_empty() { continue }
+
+      found.push(
+        (head, Chain { fragments: if is_closed { fragments[..] } else { shaved }, is_closed })
+      )
     }
   }
 
@@ -94,7 +156,7 @@ fn Links.follow(self, head: Int, edit is_taken: [Bool]) -> List<Fragment> {
   fragments
 }
 
-// Takes the whiskers from each end of an open chain, up to a length of `longest`. Without that
+// Takes the whiskers from each end of a chain, up to a length of `longest`. Without that
 // limit it could take the whole offset of a path whose points are extremely close together.
 fn without_whiskers(fragments: [Fragment], longest: F64) -> [Fragment] {
   rest = fragments[count_whiskers(fragments, longest)..]

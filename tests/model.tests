@@ -113,6 +113,16 @@ pub fn broken_rule(path: Path, side: Side, distance: F64, offset: Offset) -> Tex
   none
 }
 
+// Checks just that each point is at the distance, for tolerances too coarse for the other rules.
+pub fn is_within_tolerance(path: Path, distance: F64, offset: Offset) -> Bool {
+  source = strokes_of(path)
+  offset.runs.flat_map(run => run.pieces).all(piece => parts.all(part => {
+    at = stroke_of(piece).at(part)
+    source.map(stroke => stroke.gap_to(at)).min() is some(least)
+      and least.is_near(distance, offset.tolerance)
+  }))
+}
+
 fn Case.is_clear(self, at: Point, allowance: F64) -> Bool {
   @source.all(stroke => stroke.gap_to(at) >= @distance - allowance)
 }

@@ -1,9 +1,9 @@
 // Offsets of generated paths, judged by the model.
 
 import math { pi, tau }
-import parallels { Path, Segment, Side, offset, point }
+import parallels { Offset, Path, Point, Segment, Side, offset, point }
 import random { Rng }
-import ./model { broken_rule, narrowest_break }
+import ./model { broken_rule, is_within_tolerance, narrowest_break }
 
 const cases = 1000
 
@@ -99,6 +99,90 @@ test "grid walks that only just miss their ties" {
   }
 }
 
+test "any tolerance that's accepted is kept" {
+  var rng = random.new(5)
+  for _ in 0..cases {
+    path = if rng.chance(0.5) { road(edit rng, 0.01) } else { grid_walk(edit rng, 0.01) }
+    distance = between(edit rng, 0.05, 3)
+    finest = offset(path, :left, 0).tolerance * 30.0
+    result = offset(path, :left, distance, if rng.chance(0.5) { finest } else { rng.float() })
+    expect is_within_tolerance(path, distance, result)
+  }
+}
+
+fn moved(path: Path, move: fn(Point) -> Point) -> Path {
+  Path {
+    start: move(path.start),
+    segments: path.segments.map(segment => match segment {
+      :line_to(end) => Segment.line_to(move(end))
+      :arc_to(end, sweep) => Segment.arc_to(move(end), sweep)
+      :arc_around(center, sweep) => Segment.arc_around(move(center), sweep)
+    }),
+  }
+}
+
+fn are_alike(a: Offset, b: Offset, scale: F64, allowance: F64) -> Bool {
+  a.runs.map(run => run.is_closed) == b.runs.map(run => run.is_closed)
+    and a.runs.sum(run => run.length()).is_near(b.runs.sum(run => run.length() / scale), allowance)
+}
+
+test "the units don't matter" {
+  var rng = random.new(6)
+  for _ in 0..cases {
+    (path, scale) = (scribble(edit rng), 10.0.powi(rng.between(-90, 90)))
+    scaled = offset(moved(path, at => at * scale), :left, scale)
+    expect are_alike(offset(path, :left, 1), scaled, scale, 1e-9)
+  }
+}
+
+test "a path in map coordinates, far from the origin, gives the same runs" {
+  var rng = random.new(7)
+  for _ in 0..cases {
+    path = if rng.chance(0.5) { road(edit rng, 0) } else { grid_walk(edit rng, 0) }
+    far = offset(moved(path, at => at + point(500_000, 6_000_000)), :left, 1)
+    expect are_alike(offset(path, :left, 1), far, 1, 0.05)
+  }
+}
+
+test "points that nearly repeat change nothing" {
+  var rng = random.new(8)
+  for _ in 0..cases {
+    path = scribble(edit rng)
+    var stuttered = List<Segment>()
+    for segment in path.segments {
+      stuttered.push(segment)
+      (:line_to(end) | :arc_to(end, _)) = segment else continue
+      for _ in 0..rng.below(4) {
+        stuttered.push(
+          :line_to(end + point(rng.normal(), rng.normal()) * 0.1.powi(rng.between(9, 17)))
+        )
+      }
+    }
+
+    result = offset(Path { ..path, segments: stuttered }, :left, 1)
+    expect are_alike(offset(path, :left, 1), result, 1, 1e-5)
+  }
+}
+
+// A path that only moves to the right has one edge above it, however rough it is.
+test "a rough line gives one run at every scale of roughness" {
+  var rng = random.new(9)
+  for _ in 0..cases / 4 {
+    (stride, roughness) = (0.1.powi(rng.between(1, 9)), 0.1.powi(rng.between(1, 12)))
+    var segments: List<Segment> = [line(5, 0)], x = 5.0
+    for _ in 0..40 {
+      x += stride * between(edit rng, 0.5, 1)
+      end = point(x, stride * roughness * between(edit rng, -1, 1))
+      segments.push(
+        if rng.chance(0.7) { :line_to(end) } else { :arc_to(end, roughness * rng.normal()) }
+      )
+    }
+
+    segments.push(line(20, 0))
+    expect offset(from_origin(segments), :left, 1).runs.size == 1
+  }
+}
+
 fn from_origin(segments: [Segment]) -> Path { Path { start: point(0, 0), segments } }
 
 fn line(x: F64, y: F64) -> Segment { :line_to(point(x, y)) }
@@ -120,4 +204,14 @@ test "pieces that share a line or a circle aren't cut for each other" {
 
   retraced = [arc(3, -3, 1), arc(2, -2, 1), line(-1, -2), line(1, -2), line(-2, -2), line(-2, -3)]
   expect fault(from_origin(retraced), 1) == none
+}
+
+test "whatever the numbers, the answer is a refusal or is finite" (
+  path: Path,
+  side: Side,
+  distance: F64,
+) {
+  result = offset(path, side, distance) catch _ { return }
+  expect result.runs.all(run => run.length().is_finite())
+  expect result.runs.all(run => run.pieces.all(piece => piece.point_at(0.5).is_finite()))
 }
