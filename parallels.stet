@@ -36,6 +36,12 @@ pub fn point(x: F64, y: F64) -> Point { plane.point(x, y) }
 // path's size if that's coarser.
 pub fn offset(path: Path, side: Side, distance: F64, tolerance: F64? = none) -> Offset
     fails Problem {
+  claim if succeeds {
+    every run in result.runs {
+      every piece in run.pieces { piece.origin.is_among(path.segments.size, result.collapsed) }
+    }
+  }
+
   asked = Request(path, side, distance, tolerance)
   raw = shift(asked)
   chains = link(trim(raw.pieces, asked), asked)

@@ -20,7 +20,11 @@ pub fn Tree.new(take items: List<Bounds>) -> Tree {
   tree
 }
 
+// allow(deep-input): each level leaves out at least a sixteenth of the parts.
 fn Tree.add_subtree(edit self, edit parts: [Bounds], edit indexes: [Int]) {
+  require not parts.is_empty()
+  claim terminates
+
   if parts.size == 1 {
     return @nodes.push(Node { bounds: parts[0], kind: :leaf(indexes[0]) })
   }
@@ -36,6 +40,9 @@ fn Tree.add_subtree(edit self, edit parts: [Bounds], edit indexes: [Int]) {
 
 // Moves the parts that are on one side of the middle to the front, and returns how many they are.
 fn split(bounds: Bounds, edit parts: [Bounds], edit indexes: [Int]) -> Int {
+  require parts.size >= 2
+  claim 0 < result < parts.size
+
   var low = bounds.locate(parts[0].center), high = low
   for part in parts {
     low = low.min(bounds.locate(part.center))

@@ -9,10 +9,21 @@ import ./trim { Fragment }
 // Fragments that each end where the next starts, give or take rounding.
 pub data Chain { fragments: List<Fragment>, is_closed: Bool }
 
-fn Chain.length(self) -> F64 { @fragments.sum(fragment => fragment.curve.length) }
+// Returns true if each of `parts` has the origin of one of `fragments`.
+spec fn are_from(parts: [Fragment], fragments: [Fragment]) -> Bool {
+  every part in parts {
+    any fragment in fragments { fragment.origin == part.origin }
+  }
+}
+
+spec fn have_same_origins(a: [Fragment], b: [Fragment]) -> Bool {
+  a.size == b.size and every index in 0..a.size { a[index].origin == b[index].origin }
+}
 
 // Returns the chains in the order of their first fragments along the path, without mere specks.
 pub fn link(take fragments: List<Fragment>, request: Request) -> List<Chain> {
+  claim every chain in result { are_from(chain.fragments, old fragments) }
+
   reach = 4.0 * request.slack
   exact = Fit { reach, graze: request.graze(), widest_gap: reach }
   loose = Fit { ..exact, widest_gap: request.sliver() }
@@ -26,7 +37,7 @@ pub fn link(take fragments: List<Fragment>, request: Request) -> List<Chain> {
   links.fill_gaps(all, exact)
   links.join_among(all, loose)
 
-  links.chains(request.longest_whisker()).filter(chain => chain.length() > 4.0 * request.sliver())
+  links.walks().filter_map(walk => links.chain_of(walk, request))
 }
 
 type Links {
@@ -67,6 +78,8 @@ fn Links.candidates(self, from: Int, starts: Starts, fit: Fit) -> List<Int> {
 
 // Where there's a choice, as in a passage that's exactly wide enough, the path's order wins.
 fn Links.join_among(edit self, group: [Int], fit: Fit) {
+  claim have_same_origins(@fragments, old @fragments)
+
   for at in 1..group.size { @try_join(group[at - 1], group[at], fit) }
 
   starts = @starts_among(group)
@@ -78,6 +91,8 @@ fn Links.join_among(edit self, group: [Int], fit: Fit) {
 // Carries each chain on through the scraps. Where the path's points are very close together, many
 // scraps overlap in no useful order, so each step takes the one that gets furthest.
 fn Links.fill_gaps(edit self, all: [Int], fit: Fit) {
+  claim have_same_origins(@fragments, old @fragments)
+
   starts = @starts_among(all)
   for first in all {
     var from = first
@@ -111,6 +126,8 @@ fn Links.drop_if_passed(edit self, index: Int, by: Int, fit: Fit) {
 
 // Connects two fragments if both are free and they can be cut to meet.
 fn Links.try_join(edit self, from: Int, to: Int, fit: Fit) {
+  claim have_same_origins(@fragments, old @fragments)
+
   if not (@can_lead(from) and @can_follow(to)) { return }
 
   (before, after) = (@fragments[from], @fragments[to])
@@ -126,39 +143,48 @@ fn Links.try_join(edit self, from: Int, to: Int, fit: Fit) {
   @has_previous[to] = true
 }
 
-fn Links.chains(self, longest: F64) -> List<Chain> {
+// Returns the indexes of each chain's fragments.
+fn Links.walks(self) -> List<List<Int>> {
   // An open chain starts at a fragment that follows none. Whatever is left is on a closed one.
-  var found = List<(Int, Chain)>(), is_taken = copy @is_dropped
+  var walks = List<List<Int>>(), is_taken = copy @is_dropped
   for is_closed in [false, true] {
     for head in 0..@fragments.size {
       if is_taken[head] or @has_previous[head] != is_closed { continue }
-      fragments = @follow(head, edit is_taken)
-      shaved = without_whiskers(fragments, longest)
-      if shaved.is_empty() { continue }
-
-      found.push(
-        (head, Chain { fragments: if is_closed { fragments[..] } else { shaved }, is_closed })
-      )
+      walks.push(@follow(head, edit is_taken))
     }
   }
 
-  found.sorted_by(((head, _)) => head).map(((_, chain)) => chain)
+  walks.sorted_by(walk => walk[0])
 }
 
-fn Links.follow(self, head: Int, edit is_taken: [Bool]) -> List<Fragment> {
-  var fragments = List<Fragment>(), at = head
+fn Links.follow(self, head: Int, edit is_taken: [Bool]) -> List<Int> {
+  var walk = List<Int>(), at = head
   while not is_taken[at] {
     is_taken[at] = true
-    fragments.push(@fragments[at])
+    walk.push(at)
     at = @next[at] else break
   }
 
-  fragments
+  walk
+}
+
+// Returns none if the chain is only a speck.
+fn Links.chain_of(self, walk: [Int], request: Request) -> Chain? {
+  claim if result is some(chain) { are_from(chain.fragments, @fragments) }
+
+  fragments = walk.map(index => @fragments[index])
+  shaved = without_whiskers(fragments, request.longest_whisker())
+  if shaved.sum(fragment => fragment.curve.length) <= 4.0 * request.sliver() { return none }
+
+  is_closed = @has_previous[walk[0]]
+  Chain { fragments: if is_closed { fragments[..] } else { shaved }, is_closed }
 }
 
 // Takes the whiskers from each end of a chain, up to a length of `longest`. Without that
 // limit it could take the whole offset of a path whose points are extremely close together.
 fn without_whiskers(fragments: [Fragment], longest: F64) -> [Fragment] {
+  claim are_from(result, fragments)
+
   rest = fragments[count_whiskers(fragments, longest)..]
   rest[..rest.size - count_whiskers(rest.reversed(), longest)]
 }

@@ -55,8 +55,28 @@ pub data Request {
   slack: F64,  // Differences smaller than this may be nothing but rounding.
 }
 
+// Returns true if all of the path's numbers are in range. A NaN never is.
+pub spec fn is_sound(path: Path) -> Bool {
+  is_sound_point(path.start) and every segment in path.segments { is_sound_segment(segment) }
+}
+
+spec fn is_sound_point(at: Point) -> Bool { -1e100 <= at.x <= 1e100 and -1e100 <= at.y <= 1e100 }
+
+spec fn is_sound_segment(segment: Segment) -> Bool {
+  match segment {
+    :line_to(end) => is_sound_point(end)
+    :arc_to(end, sweep) => is_sound_point(end) and -tau < sweep < tau
+    :arc_around(center, sweep) => is_sound_point(center) and -tau <= sweep <= tau
+  }
+}
+
 pub fn Request.new(path: Path, side: Side, distance: F64, tolerance: F64?) -> Request
     fails Problem {
+  claim if succeeds { result.source.size == path.segments.size }
+  claim if succeeds { is_sound(path) and 0.0 <= distance <= 1e100 }
+  claim if succeeds and tolerance is some(given) { result.tolerance == given and given > 0.0 }
+  claim if is_sound(path) and 0.0 <= distance <= 1e100 and tolerance is none { succeeds }
+
   if not (0.0 <= distance <= largest) { fail :bad_distance }
   if tolerance is some(given) and not (0.0 < given <= largest) { fail :bad_tolerance }
 

@@ -14,6 +14,9 @@ pub data Piece { origin: Origin, start: Point, end: Point, shape: Shape }
 
 // Each piece starts exactly where the one before it ends. In a closed run, so does the first.
 pub type Run { pub readonly pieces: List<Piece>, pub readonly is_closed: Bool }
+  claim not @pieces.is_empty()
+  claim every index in 1..@pieces.size { identical(@pieces[index].start, @pieces[index - 1].end) }
+  claim if @is_closed { identical(@pieces[0].start, @pieces[@pieces.size - 1].end) }
 
 pub fn Run.length(self) -> F64 { @pieces.sum(piece => piece.length()) }
 
@@ -36,10 +39,23 @@ pub fn Piece.point_at(self, fraction: F64) -> Point {
 
 // Returns none if the chain is nothing but slivers around one point.
 pub fn run_of(chain: Chain, sliver: F64) -> Run? {
+  claim if result is some(run) {
+    every piece in run.pieces {
+      any fragment in chain.fragments { fragment.origin == piece.origin }
+    }
+  }
+
   // A sliver is left out, and the next piece starts early to make up for it.
   start = (try chain.fragments.first()).curve.start
   var pieces = List<Piece>(), pen = start
   for fragment in chain.fragments {
+    invariant every index in 1..pieces.size {
+      identical(pieces[index].start, pieces[index - 1].end)
+    }
+
+    invariant identical(pen, if pieces.is_empty() { start } else { pieces[pieces.size - 1].end })
+    invariant pieces.is_empty() or identical(pieces[0].start, start)
+
     curve = fragment.curve
     if curve.length <= sliver and distance(pen, curve.end) <= sliver { continue }
 

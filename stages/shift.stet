@@ -15,7 +15,24 @@ pub data RawOffset {
   collapsed: List<Int>,    // The arcs that had no radius left.
 }
 
+// Returns true if this is a corner between two of the segments, or a segment that wasn't dropped.
+pub spec fn Origin.is_among(self, segment_count: Int, collapsed: [Int]) -> Bool {
+  match self {
+    :segment(index) => 0 <= index < segment_count and not collapsed.has(index)
+    :corner(index) => 0 < index < segment_count
+  }
+}
+
 pub fn shift(request: Request) -> RawOffset {
+  claim every piece in result.pieces {
+    piece.origin.is_among(request.source.size, result.collapsed)
+  }
+
+  claim every index in result.collapsed { 0 <= index < request.source.size }
+  claim every index, curve in request.source {
+    result.collapsed.has(index) == (curve.shifted(request.shift(), request.slack) is none)
+  }
+
   var pieces = List<RawPiece>(), collapsed = List<Int>()
   var previous: Curve? = none
   for index, curve in request.source {

@@ -22,6 +22,10 @@ pub data Fragment {
 
 // Returns the fragments in the order of the path.
 pub fn trim(pieces: [RawPiece], request: Request) -> List<Fragment> {
+  claim every fragment in result {
+    any piece in pieces { piece.origin == fragment.origin }
+  }
+
   // A piece is at exactly the distance from its own segment, and often from others. The slack
   // keeps rounding from deciding those, at the price of going a little past each crossing.
   margin = request.distance - request.slack
@@ -87,10 +91,9 @@ fn spans_within(piece: Curve, segment: Curve, margin: F64) -> List<Span> {
   cuts.sort()
   var inside = List<Span>()
   for index in 1..cuts.size {
-    span = Span { from: cuts[index - 1], to: cuts[index] }
-    if span.from < span.to
-        and segment.distance_to(piece.point_at((span.from + span.to) / 2.0)) < margin {
-      inside.push(span)
+    (from, to) = (cuts[index - 1], cuts[index])
+    if from < to and segment.distance_to(piece.point_at((from + to) / 2.0)) < margin {
+      inside.push(Span { from, to })
     }
   }
 
