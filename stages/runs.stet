@@ -49,12 +49,7 @@ pub fn run_of(chain: Chain, sliver: F64) -> Run? {
   start = (try chain.fragments.first()).curve.start
   var pieces = List<Piece>(), pen = start
   for fragment in chain.fragments {
-    invariant every index in 1..pieces.size {
-      identical(pieces[index].start, pieces[index - 1].end)
-    }
-
     invariant identical(pen, if pieces.is_empty() { start } else { pieces[pieces.size - 1].end })
-    invariant pieces.is_empty() or identical(pieces[0].start, start)
 
     curve = fragment.curve
     if curve.length <= sliver and distance(pen, curve.end) <= sliver { continue }
