@@ -110,3 +110,28 @@ test "a refusal says what's wrong" {
 
   panic("it wasn't refused")
 }
+
+test "a cut corner is exactly where the two pieces cross" {
+  [run] = offset(polyline([(0, 0), (10, 0), (10, 10)]), :left, 2).runs else panic("one run")
+  expect run.pieces[0].end == point(8, 2)
+}
+
+test "a distance can be far smaller than the path, or far larger" {
+  zigzag = polyline([(0, 0), (10, 0), (10, 10), (20, 10)])
+  [close] = offset(zigzag, :left, 1e-8).runs else panic("one run")
+  expect close.pieces.map(piece => piece.origin)
+    == [:segment(0), :segment(1), :corner(2), :segment(2)]
+  expect close.length().is_near(30.0 + 1e-8 * (pi / 2.0 - 2.0), 1e-11)
+
+  // The bridge stops where the path's start becomes the nearest point, halfway around.
+  [far] = offset(zigzag, :left, 1e6).runs else panic("one run")
+  expect far.pieces.map(piece => piece.origin) == [:corner(2), :segment(2)]
+  expect (far.length() / 1e6).is_near(pi / 4.0, 1e-4)
+}
+
+test "a nearly straight arc stays an arc, and is followed precisely" {
+  flat = Path { start: point(0, 0), segments: [:arc_to(point(8, 0), 1e-11), :line_to(point(8, 9))] }
+  [run] = offset(flat, :left, 1).runs else panic("one run")
+  expect run.pieces[0].shape is :arc(_) and run.pieces[0].end.x.is_near(7, 1e-12)
+  expect run.pieces[0].point_at(4.0 / 7.0).y.is_near(1.0 - 1e-11, 1e-14)
+}
