@@ -5,7 +5,7 @@ pub module
 
 import ./geometry/plane
 import ./stages/link { link }
-import ./stages/request { Request }
+import ./stages/request { Request, is_sound }
 import ./stages/runs { run_of }
 import ./stages/shift { shift }
 import ./stages/trim { trim }
@@ -36,6 +36,10 @@ pub fn point(x: F64, y: F64) -> Point { plane.point(x, y) }
 // path's size if that's coarser.
 pub fn offset(path: Path, side: Side, distance: F64, tolerance: F64? = none) -> Offset
     fails Problem {
+  spec is_in_range = is_sound(path) and 0.0 <= distance <= 1e100
+
+  claim if succeeds { is_in_range }
+  claim if is_in_range and tolerance is none { succeeds }
   claim if succeeds {
     every run in result.runs {
       every piece in run.pieces { piece.origin.is_among(path.segments.size, result.collapsed) }
