@@ -13,3 +13,16 @@
 5. A run has no gaps: each piece starts exactly where the one before it ends.
 6. No run crosses itself or another.
 7. Numbers that can't give a sound answer are refused, with the reason.
+
+## Other rules
+- A path that ends at its start is still open: the corner there isn't bridged.
+- The path's ends get no caps, but they do push the offset away, so a run can stop beside one.
+- A path may cross itself. A run then goes on along whichever piece meets it, which may be from an earlier segment.
+- A passage that's exactly twice the distance wide is kept, as a line in and a line out. One that's off by no more than rounding may go either way.
+- Where the path goes straight back along itself, the tip is an outer corner on both sides. If it turns back by any less, the inner side is trimmed as at any corner.
+- Where the path retraces a stretch in the same direction, its offset may come once or twice.
+- A distance of 0 gives the path itself, uncut where it crosses itself. A path with no length gives no runs.
+- A segment that stays within an eighth of the tolerance of the last point kept counts as a repeat of it: it gives no piece, and the corner there is named after the next segment.
+- A piece no longer than an eighth of the tolerance is usually absorbed by the next. An arc no longer than half of it is returned as a line, and a run no longer than that is dropped, as is a lone point.
+- An arc whose sweep is below 2e-16 is a line.
+- Rounding can't order the pieces of a rough stretch whose points are closer together than about 1e-6 × √(distance × largest coordinate). A run may, rarely, be split there, with a gap of about that size.
