@@ -22,7 +22,7 @@ pub type Arc = runs.Arc
 pub type Origin = shift.Origin
 
 pub data Offset {
-  runs: List<Run>,       // In the order of their first pieces along the path, and in its direction.
+  runs: List<Run>,       // Each goes in the path's direction.
   collapsed: List<Int>,  // The indexes of the arcs that were dropped for having no radius left.
   tolerance: F64,        // No point of a run is nearer the path than the distance less this.
 }

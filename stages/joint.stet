@@ -55,11 +55,7 @@ pub fn Fit.joint(self, before: Fragment, after: Fragment) -> Joint? {
     return Joint { end: first.length, start: 0.0 }
   }
 
-  for at in [second.start, first.end, first.start, second.end] {
-    if @joint_at(at, before, after) is some(joint) { return joint }
-  }
-
-  none
+  @joint_at(second.start, before, after) else @joint_at(first.end, before, after)
 }
 
 // Returns none unless both fragments pass through the point, and can spare what lies beyond it.

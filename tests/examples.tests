@@ -135,3 +135,21 @@ test "a nearly straight arc stays an arc, and is followed precisely" {
   expect run.pieces[0].shape is :arc(_) and run.pieces[0].end.x.is_near(7, 1e-12)
   expect run.pieces[0].point_at(4.0 / 7.0).y.is_near(1.0 - 1e-11, 1e-14)
 }
+
+test "a run of two tiny pieces survives in map coordinates" {
+  corner = polyline([(500_000, 6e6), (500_001.001, 6e6), (500_001.001, 6_000_001.001)])
+  [run] = offset(corner, :left, 1).runs else panic("one run")
+  expect run.pieces.size == 2 and run.length().is_near(0.002, 1e-6)
+
+  // These two meet smoothly, and used to be joined a second time, backward, which cut both away.
+  start = point(500_000, 6e6)
+  curl = Path {
+    start,
+    segments: [
+      :arc_to(start + point(-1.205464841983453, -1.3629396367200526), 4),
+      :arc_to(start + point(-0.11144953501023247, 1.4935885955296655), 3),
+    ],
+  }
+
+  expect offset(curl, :left, 1).runs.first() is some(tiny) and tiny.length().is_near(0.00324, 1e-5)
+}
