@@ -40,6 +40,16 @@ pub fn offset(path: Path, side: Side, distance: F64, tolerance: F64? = none) -> 
 
   claim if succeeds { is_in_range }
   claim if is_in_range and tolerance is none { succeeds }
+
+  // The caller's tolerance is the one that's stated, unless it's refused for a reason.
+  claim if succeeds and tolerance is some(given) {
+    result.tolerance == given and 0.0 < given <= 1e100
+  }
+
+  claim if is_in_range and tolerance is some(given) and 0.0 < given <= 1e100 {
+    succeeds or (fails :tolerance_too_fine(finest) and given < finest)
+  }
+
   claim if succeeds {
     every run in result.runs {
       every piece in run.pieces { piece.origin.is_among(path.segments.size, result.collapsed) }

@@ -102,13 +102,30 @@ test "a bridge far shorter than the tolerance is left out" {
   expect offset(kinked, :left, 1, tolerance: 1e-6).runs[0].pieces.size == 3
 }
 
-test "a refusal says what's wrong" {
-  _ = offset(polyline([(0, 0), (1, 0), (F64.nan(), 0)]), :left, 1) catch problem {
-    expect "{problem}" == "segment 1 needs coordinates from -1e100 to 1e100"
-    return
-  }
+test "the stated tolerance is the caller's, or else the default" {
+  expect offset(rounded_elbow(), :left, 2, tolerance: 0.01).tolerance == 0.01
+  expect offset(rounded_elbow(), :left, 2).tolerance == 2e-6
+  expect offset(polyline([(1e9, 0), (1e9, 1)]), :left, 2).tolerance.is_near(4.55e-4, 1e-6)
+}
 
-  panic("it wasn't refused")
+fn refusal(path: Path, distance: F64, tolerance: F64? = none) -> Text? {
+  _ = offset(path, :left, distance, tolerance) catch problem { return "{problem}" }
+  none
+}
+
+test "a refusal says what's wrong" {
+  expect refusal(polyline([(0, 0), (1, 0), (F64.nan(), 0)]), 1)
+    == "segment 1 needs coordinates from -1e100 to 1e100"
+  expect refusal(polyline([(0, 1e101)]), 1)
+    == "the path's start needs coordinates from -1e100 to 1e100"
+  expect refusal(Path { start: point(0, 0), segments: [:arc_to(point(1, 0), 7)] }, 1)
+    == "segment 0 needs a sweep of under a full turn, or up to one if it's around a center"
+
+  line = polyline([(0, 0), (2.0.powi(40), 0)])
+  expect refusal(line, -1) == "the distance has to be from 0 to 1e100"
+  expect refusal(line, 1, tolerance: 0.0) == "the tolerance has to be above 0 and at most 1e100"
+  expect refusal(line, 0, tolerance: 0.4) == "at this size, the tolerance has to be at least 0.5"
+  expect refusal(line, 0, tolerance: 0.5) == none
 }
 
 test "a cut corner is exactly where the two pieces cross" {

@@ -47,6 +47,10 @@ fn stroke_of(piece: Piece) -> Stroke {
 
 fn Stroke.radius(self) -> F64 { gap(@center, @start) }
 
+fn Stroke.length(self) -> F64 {
+  if @sweep == 0.0 { gap(@start, @end) } else { @radius() * @sweep.abs() }
+}
+
 fn Stroke.at(self, part: F64) -> Point {
   if @sweep == 0.0 { return @start + (@end - @start) * part }
   step(@center, bearing(@center, @start) + @sweep * part, @radius())
@@ -89,21 +93,31 @@ type Case {
   source: List<Stroke>,
   distance: F64,
   leftward: F64,
+  tolerance: F64,  // This is what the caller was promised, whatever the offset says of itself.
   offset: Offset,
   pieces: List<Piece>,
 }
 
 // Returns the first rule that the offset breaks. The path can't have repeated points, and has to be
 // within about 100 units of the origin.
-pub fn broken_rule(path: Path, side: Side, distance: F64, offset: Offset) -> Text? {
+pub fn broken_rule(
+  path: Path,
+  side: Side,
+  distance: F64,
+  tolerance: F64?,
+  offset: Offset,
+) -> Text? {
+  source = strokes_of(path)
   case = Case {
-    source: strokes_of(path),
+    source,
     distance,
     leftward: if side is :left { 1.0 } else { -1.0 },
+    tolerance: tolerance else max(distance / 1e6, finest_tolerance(source, distance)),
     offset,
     pieces: offset.runs.flat_map(run => run.pieces),
   }
 
+  if not (offset.tolerance / case.tolerance).is_near(1, 1e-9) { return "the tolerance is wrong" }
   if not case.keeps_its_distance() { return "a point is too near" }
   if not case.loses_nothing() { return "a point that's far enough is missing" }
   if not case.pieces.all(piece => case.is_beside_its_origin(piece)) { return "an origin is wrong" }
@@ -113,13 +127,18 @@ pub fn broken_rule(path: Path, side: Side, distance: F64, offset: Offset) -> Tex
   none
 }
 
+fn finest_tolerance(source: [Stroke], distance: F64) -> F64 {
+  extents = source.map(stroke => max(stroke.start.x.abs(), stroke.start.y.abs()) + stroke.length())
+  2048.0 * F64.epsilon() * ((extents.max() else 0.0) + distance)
+}
+
 // Checks just that each point is at the distance, for tolerances too coarse for the other rules.
-pub fn is_within_tolerance(path: Path, distance: F64, offset: Offset) -> Bool {
+pub fn is_within_tolerance(path: Path, distance: F64, tolerance: F64, offset: Offset) -> Bool {
   source = strokes_of(path)
   offset.runs.flat_map(run => run.pieces).all(piece => parts.all(part => {
     at = stroke_of(piece).at(part)
     source.map(stroke => stroke.gap_to(at)).min() is some(least)
-      and least.is_near(distance, offset.tolerance)
+      and least.is_near(distance, tolerance)
   }))
 }
 
@@ -128,7 +147,7 @@ fn Case.is_clear(self, at: Point, allowance: F64) -> Bool {
 }
 
 fn Case.keeps_its_distance(self) -> Bool {
-  @pieces.all(piece => parts.all(part => @is_clear(stroke_of(piece).at(part), @offset.tolerance)))
+  @pieces.all(piece => parts.all(part => @is_clear(stroke_of(piece).at(part), @tolerance)))
 }
 
 // Returns how far the path turns away from the offset at the start of a segment.
@@ -163,13 +182,12 @@ fn Case.loses_nothing(self) -> Bool {
 }
 
 fn Case.is_beside_its_origin(self, piece: Piece) -> Bool {
-  tolerance = @offset.tolerance
   parts.all(part => {
     at = stroke_of(piece).at(part)
     match piece.origin {
-      :segment(index) => @source[index].gap_to(at).is_near(@distance, tolerance)
-        and @source[index].leftness(at).is_near(@leftward * @distance, tolerance)
-      :corner(index) => gap(at, @source[index].start).is_near(@distance, tolerance)
+      :segment(index) => @source[index].gap_to(at).is_near(@distance, @tolerance)
+        and @source[index].leftness(at).is_near(@leftward * @distance, @tolerance)
+      :corner(index) => gap(at, @source[index].start).is_near(@distance, @tolerance)
         and (@outward_turn(index) > 0.0 or @outward_turn(index) < 1e-9 - pi)
         and stroke_of(piece).sweep * @leftward <= 0.0
     }
@@ -195,7 +213,7 @@ fn Case.has_no_gaps(self) -> Bool {
     var pen = if run.is_closed { run.pieces[run.pieces.size - 1].end } else { run.pieces[0].start }
     for piece in run.pieces {
       stroke = stroke_of(piece)
-      if piece.start != pen or gap(stroke.at(1), piece.end) > @offset.tolerance { return false }
+      if piece.start != pen or gap(stroke.at(1), piece.end) > @tolerance { return false }
       if gap(piece.point_at(0.3), stroke.at(0.3)) > 1e-9 { return false }
       pen = piece.end
     }
@@ -206,7 +224,7 @@ fn Case.has_no_gaps(self) -> Bool {
 
 fn Case.has_a_crossing(self) -> Bool {
   strokes = @pieces.map(stroke_of)
-  strokes.any(a => strokes.any(b => crosses(a, b, @offset.tolerance)))
+  strokes.any(a => strokes.any(b => crosses(a, b, @tolerance)))
 }
 
 fn crosses(a: Stroke, b: Stroke, tolerance: F64) -> Bool {

@@ -60,7 +60,7 @@ fn fault(path: Path, distance: F64, least_break: F64 = 1e-5) -> Text? {
   for side in Side.all {
     result = offset(path, side, distance)
     case = "{side} by {distance} of {path}"
-    if broken_rule(path, side, distance, result) is some(rule) { return "{rule}: {case}" }
+    if broken_rule(path, side, distance, none, result) is some(rule) { return "{rule}: {case}" }
     if narrowest_break(result) < least_break { return "a run stops where one starts: {case}" }
   }
 
@@ -105,8 +105,8 @@ test "any tolerance that's accepted is kept" {
     path = if rng.chance(0.5) { road(edit rng, 0.01) } else { grid_walk(edit rng, 0.01) }
     distance = between(edit rng, 0.05, 3)
     finest = offset(path, :left, 0).tolerance * 30.0
-    result = offset(path, :left, distance, if rng.chance(0.5) { finest } else { rng.float() })
-    expect is_within_tolerance(path, distance, result)
+    tolerance = if rng.chance(0.5) { finest } else { rng.float() }
+    expect is_within_tolerance(path, distance, tolerance, offset(path, :left, distance, tolerance))
   }
 }
 
