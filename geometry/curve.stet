@@ -41,7 +41,8 @@ pub fn Curve.around(start: Point, center: Point, sweep: F64) -> Curve {
   if radius == 0.0 { return Curve.dot(start) }
 
   turn = 1.0.copysign(sweep)
-  Curve(start, left_of(start - center) / radius * turn, turn / radius, sweep.abs() * radius)
+  curvature = if sweep.abs() < F64.epsilon() { 0.0 } else { turn / radius }
+  Curve(start, left_of(start - center) / radius * turn, curvature, sweep.abs() * radius)
 }
 
 // A curve with no length, whose heading means nothing.
@@ -94,10 +95,10 @@ pub fn Curve.distance_to(self, target: Point) -> F64 {
 }
 
 // Returns the parallel curve that lies `shift` to the left, or to the right if that's negative.
-// Returns none for an arc that would be left with a radius of `least_radius` or less.
+// Returns none for an arc that would shrink to a radius of `least_radius` or less.
 pub fn Curve.shifted(self, shift: F64, least_radius: F64) -> Curve? {
   stretch = 1.0 - @curvature * shift
-  if stretch <= least_radius * @curvature.abs() { return none }
+  if @curvature * shift > 0.0 and stretch <= least_radius * @curvature.abs() { return none }
 
   Curve {
     start: @start + left_of(@heading) * shift,

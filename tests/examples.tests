@@ -1,7 +1,7 @@
 // Offsets that were worked out by hand.
 
 import math { pi, tau }
-import parallels { Path, Side, offset, point }
+import parallels { Path, Segment, Side, offset, point }
 import ./drawing { describe, polyline }
 
 test "an inner corner is cut, and an outer one is bridged" {
@@ -169,4 +169,30 @@ test "a run of two tiny pieces survives in map coordinates" {
   }
 
   expect offset(curl, :left, 1).runs.first() is some(tiny) and tiny.length().is_near(0.00324, 1e-5)
+}
+
+test "an arc around a center that doesn't turn is a line, and isn't reported" {
+  sweep = each(0.0, -0.0, 1e-17, -1e-17)
+  still = Path { start: point(0, 0), segments: [:arc_around(point(0, 0.5), sweep)] }
+  expect offset(still, each(Side.all), 1).collapsed == []
+}
+
+// The last segment's length used to round to zero as it was shifted, which panicked.
+test "an arc with the smallest sweep that there is counts as a repeated point" {
+  start = point(0, 0)
+  lead: List<Segment> = [:line_to(point(0.1, 0)), :arc_to(point(2, 0), 1)]
+  with_arc = Path { start, segments: lead + [:arc_around(point(2, 1.1), 5e-324)] }
+  with_repeat = Path { start, segments: lead + [:line_to(point(2, 0))] }
+  expect offset(with_arc, :left, 1, 0.8) == offset(with_repeat, :left, 1, 0.8)
+}
+
+test "an arc that doesn't shrink isn't reported, however small it is" {
+  hook = Path {
+    start: point(0, 0),
+    segments: [:arc_around(point(0, 1e-15), 3), :line_to(point(1, 0))],
+  }
+
+  expect offset(hook, :left, 1e-15).collapsed == [0]
+  expect offset(hook, :right, 1e-15).collapsed == []
+  expect offset(hook, each(Side.all), 0).collapsed == []
 }
