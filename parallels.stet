@@ -5,7 +5,7 @@ pub module
 
 import ./geometry/plane
 import ./stages/link { link }
-import ./stages/request { Request, is_sound }
+import ./stages/request { Request, is_sound, radius_left }
 import ./stages/runs { run_of }
 import ./stages/shift { shift }
 import ./stages/trim { trim }
@@ -53,6 +53,33 @@ pub fn offset(path: Path, side: Side, distance: F64, tolerance: F64? = none) -> 
   claim if succeeds {
     every run in result.runs {
       every piece in run.pieces { piece.origin.is_among(path.segments.size, result.collapsed) }
+    }
+  }
+
+  // Each arc with no radius left is reported, once and in order. So may be one that's left with no
+  // more than the tolerance, and nothing else is.
+  claim if succeeds {
+    every index in 0..path.segments.size {
+      if radius_left(path, index, side, distance) is some(left) and left <= 0.0 {
+        result.collapsed.has(index)
+      }
+    }
+  }
+
+  claim if succeeds {
+    every index in result.collapsed {
+      radius_left(path, index, side, distance) is some(left) and left <= result.tolerance
+    }
+  }
+
+  claim if succeeds {
+    every at in 1..result.collapsed.size { result.collapsed[at - 1] < result.collapsed[at] }
+  }
+
+  // Whatever is reported can be looked up, and is never a line.
+  claim if succeeds {
+    every index in result.collapsed {
+      path.segments.get(index) is some(:arc_to(_, _) | :arc_around(_, _))
     }
   }
 

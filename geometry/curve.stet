@@ -23,7 +23,7 @@ pub fn Curve.new(start: Point, heading: Vector, curvature: F64, length: F64) -> 
 // Returns the curve between two points that turns through `sweep` radians on the way.
 pub fn Curve.between(start: Point, end: Point, sweep: F64) -> Curve {
   chord = distance(start, end)
-  if chord == 0.0 { return Curve.dot(start) }
+  if chord == 0.0 { return Curve { ..Curve.dot(start), end } }
 
   direction = (end - start) / chord
   if sweep.abs() < F64.epsilon() {
@@ -95,10 +95,10 @@ pub fn Curve.distance_to(self, target: Point) -> F64 {
 }
 
 // Returns the parallel curve that lies `shift` to the left, or to the right if that's negative.
-// Returns none for an arc that would shrink to a radius of `least_radius` or less.
-pub fn Curve.shifted(self, shift: F64, least_radius: F64) -> Curve? {
+// Returns none for an arc that would be left with no radius.
+pub fn Curve.shifted(self, shift: F64) -> Curve? {
   stretch = 1.0 - @curvature * shift
-  if @curvature * shift > 0.0 and stretch <= least_radius * @curvature.abs() { return none }
+  if stretch <= 0.0 { return none }
 
   Curve {
     start: @start + left_of(@heading) * shift,

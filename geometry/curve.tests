@@ -34,10 +34,10 @@ test "a nearly straight arc keeps its precision" {
 }
 
 test "shifting an arc changes its radius, until there's none left" {
-  wider = dome().shifted(-2, 0) else panic("it grows")
+  wider = dome().shifted(-2) else panic("it grows")
   expect is_at(wider.start, 3, 0) and is_at(wider.middle(), 0, 3) and is_at(wider.end, -3, 0)
-  expect dome().shifted(0.75, 0) is some(tighter) and is_at(tighter.middle(), 0, 0.25)
-  expect dome().shifted(each(1.0, 1.5), 0) is none
+  expect dome().shifted(0.75) is some(tighter) and is_at(tighter.middle(), 0, 0.25)
+  expect dome().shifted(each(1.0, 1.5)) is none
 }
 
 test "a stretch of a curve follows it" {

@@ -70,12 +70,52 @@ spec fn is_sound_segment(segment: Segment) -> Bool {
   }
 }
 
+// Returns what's left of a segment's radius at the distance, if it's an arc that would shrink.
+pub spec fn radius_left(path: Path, index: Int, side: Side, distance: F64) -> F64? {
+  curvature = curvature_of(try path.segments.get(index), start_of(path, index))
+  is_inside = if side is :left { curvature > 0.0 } else { curvature < 0.0 }
+  if is_inside and distance > 0.0 { 1.0 / curvature.abs() - distance } else { none }
+}
+
+// Returns one over the segment's radius: positive if its center is on the left, and 0 for a line.
+spec fn curvature_of(segment: Segment, start: Point) -> F64 {
+  match segment {
+    :line_to(_) => 0.0
+    :arc_to(end, sweep) => {
+      chord = (start - end).length()
+      if chord == 0.0 or sweep.abs() < F64.epsilon() { return 0.0 }
+      2.0 * (sweep / 2.0).sin() / chord
+    }
+    :arc_around(center, sweep) => {
+      radius = (start - center).length()
+      if radius == 0.0 or sweep.abs() < F64.epsilon() { return 0.0 }
+      1.0.copysign(sweep) / radius
+    }
+  }
+}
+
+spec fn start_of(path: Path, index: Int) -> Point {
+  if not 0 < index <= path.segments.size { return path.start }
+
+  match path.segments[index - 1] {
+    :line_to(end) | :arc_to(end, _) => end
+    :arc_around(center, sweep) => Curve.around(start_of(path, index - 1), center, sweep).end
+  }
+}
+
 pub fn Request.new(path: Path, side: Side, distance: F64, tolerance: F64?) -> Request
     fails Problem {
   claim if succeeds { result.source.size == path.segments.size }
   claim if succeeds { is_sound(path) and 0.0 <= distance <= 1e100 }
   claim if succeeds and tolerance is some(given) { result.tolerance == given and given > 0.0 }
   claim if is_sound(path) and 0.0 <= distance <= 1e100 and tolerance is none { succeeds }
+  claim if succeeds { 0.0 <= result.slack <= result.tolerance }
+  claim if succeeds {
+    every index, curve in result.source {
+      result.collapses(curve)
+        == (radius_left(path, index, side, distance) is some(left) and left <= result.slack)
+    }
+  }
 
   if not (0.0 <= distance <= largest) { fail :bad_distance }
   if tolerance is some(given) and not (0.0 < given <= largest) { fail :bad_tolerance }
@@ -94,6 +134,12 @@ pub fn Request.shift(self) -> F64 {
   if @side is :left { @distance } else { -@distance }
 }
 
+// Returns true for an arc that would shrink to no radius, or to one that may be only rounding.
+pub fn Request.collapses(self, curve: Curve) -> Bool {
+  is_inside = if @side is :left { curve.curvature > 0.0 } else { curve.curvature < 0.0 }
+  is_inside and @distance > 0.0 and 1.0 / curve.curvature.abs() - @distance <= @slack
+}
+
 // Returns the length of a piece or a gap that's too small to matter to the caller.
 pub fn Request.sliver(self) -> F64 { @tolerance / 8.0 }
 
@@ -104,10 +150,18 @@ pub fn Request.graze(self) -> F64 { 8.0 * (@slack * @distance).sqrt() }
 pub fn Request.longest_whisker(self) -> F64 { 64.0 * @graze() }
 
 fn curves_of(path: Path) -> List<Curve> fails Problem {
+  claim if succeeds {
+    result.size == path.segments.size and every index, curve in result {
+      identical(curve.curvature, curvature_of(path.segments[index], start_of(path, index)))
+    }
+  }
+
   if not is_in_range(path.start) { fail :bad_start }
 
   var curves = List<Curve>(), pen = path.start
   for index, segment in path.segments {
+    invariant identical(pen, start_of(path, index))
+
     curve = curve_of(segment, pen, index)
     curves.push(curve)
     pen = curve.end
@@ -141,6 +195,15 @@ fn is_in_range(point: Point) -> Bool { point.x.abs() <= largest and point.y.abs(
 // Such a segment is a repeated point and its direction is noise, but the corners at its ends would
 // be bridged at full size, perhaps around to the wrong side of the path.
 fn welded(curves: [Curve], radius: F64) -> List<Curve> {
+  claim result.size == curves.size
+  claim every index, curve in curves {
+    if curve.is_line() {
+      result[index].is_line()
+    } else {
+      identical(result[index].curvature, curve.curvature)
+    }
+  }
+
   first = curves.first() else return []
   var kept = List<Curve>(), pen = first.start
   for curve in curves {
@@ -163,9 +226,11 @@ fn welded(curves: [Curve], radius: F64) -> List<Curve> {
 
 // Returns a number that no coordinate or length in the path exceeds.
 fn size_of(curves: [Curve]) -> F64 {
+  claim result >= smallest
+
   var size = smallest
   for curve in curves {
-    size = max(size, curve.start.max_abs_component() + curve.length)
+    size = size.max_ignoring_nan(curve.start.max_abs_component() + curve.length)
   }
 
   size

@@ -30,21 +30,23 @@ pub fn shift(request: Request) -> RawOffset {
 
   claim every index in result.collapsed { 0 <= index < request.source.size }
   claim every index, curve in request.source {
-    result.collapsed.has(index) == (curve.shifted(request.shift(), request.slack) is none)
+    result.collapsed.has(index) == request.collapses(curve)
   }
+
+  claim every at in 1..result.collapsed.size { result.collapsed[at - 1] < result.collapsed[at] }
 
   var pieces = List<RawPiece>(), collapsed = List<Int>()
   var previous: Curve? = none
   for index, curve in request.source {
-    shifted = curve.shifted(request.shift(), request.slack)
-    if shifted is none { collapsed.push(index) }
+    is_dropped = request.collapses(curve)
+    if is_dropped { collapsed.push(index) }
     if curve.length == 0.0 { continue }
 
     if previous is some(before) and bridge(before, curve, request) is some(arc) {
       pieces.push(RawPiece { origin: :corner(index), curve: arc })
     }
 
-    if shifted is some(beside) {
+    if not is_dropped and curve.shifted(request.shift()) is some(beside) {
       pieces.push(RawPiece { origin: :segment(index), curve: beside })
     }
 

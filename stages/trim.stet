@@ -84,7 +84,7 @@ fn spans_within(piece: Curve, segment: Curve, margin: F64) -> List<Span> {
   }
 
   for shift in [margin, -margin] {
-    if segment.shifted(shift, 0) is some(edge) { cuts.append(piece.crossings(edge)) }
+    if segment.shifted(shift) is some(edge) { cuts.append(piece.crossings(edge)) }
   }
 
   // Between two cuts the piece is all inside or all outside, so one point speaks for the rest.
