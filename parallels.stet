@@ -83,12 +83,17 @@ pub fn offset(path: Path, side: Side, distance: F64, tolerance: F64? = none) -> 
     }
   }
 
+  // No arc is so short that a machine could take it for a whole circle.
+  claim if succeeds {
+    every run in result.runs { run.has_no_tiny_arc(result.tolerance) }
+  }
+
   asked = Request(path, side, distance, tolerance)
   raw = shift(asked)
   chains = link(trim(raw.pieces, asked), asked)
 
   Offset {
-    runs: chains.filter_map(chain => run_of(chain, asked.sliver())),
+    runs: chains.filter_map(chain => run_of(chain, asked)),
     collapsed: raw.collapsed,
     tolerance: asked.tolerance,
   }

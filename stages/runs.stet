@@ -3,6 +3,7 @@
 import ../geometry/curve { Curve }
 import ../geometry/plane { Point, distance, left_of }
 import ./link { Chain }
+import ./request { Request }
 import ./shift { Origin }
 
 // A sweep is in radians, counterclockwise.
@@ -17,6 +18,10 @@ pub type Run { pub readonly pieces: List<Piece>, pub readonly is_closed: Bool }
   claim not @pieces.is_empty()
   claim every index in 1..@pieces.size { identical(@pieces[index].start, @pieces[index - 1].end) }
   claim if @is_closed { identical(@pieces[0].start, @pieces[@pieces.size - 1].end) }
+
+pub spec fn Run.has_no_tiny_arc(self, tolerance: F64) -> Bool {
+  every piece in @pieces { piece.shape is :line or piece.length() > tolerance / 2.0 }
+}
 
 pub fn Run.length(self) -> F64 { @pieces.sum(piece => piece.length()) }
 
@@ -38,14 +43,17 @@ pub fn Piece.point_at(self, fraction: F64) -> Point {
 }
 
 // Returns none if the chain is nothing but slivers around one point.
-pub fn run_of(chain: Chain, sliver: F64) -> Run? {
+pub fn run_of(chain: Chain, request: Request) -> Run? {
   claim if result is some(run) {
     every piece in run.pieces {
       any fragment in chain.fragments { fragment.origin == piece.origin }
     }
   }
 
+  claim if result is some(run) { run.has_no_tiny_arc(request.tolerance) }
+
   // A sliver is left out, and the next piece starts early to make up for it.
+  sliver = request.sliver()
   start = (try chain.fragments.first()).curve.start
   var pieces = List<Piece>(), pen = start
   for fragment in chain.fragments {
@@ -58,7 +66,7 @@ pub fn run_of(chain: Chain, sliver: F64) -> Run? {
       origin: fragment.origin,
       start: pen,
       end: curve.end,
-      shape: shape_of(curve, sliver),
+      shape: shape_of(curve, request.tolerance),
     })
 
     pen = curve.end
@@ -69,14 +77,16 @@ pub fn run_of(chain: Chain, sliver: F64) -> Run? {
   Run { pieces, is_closed: chain.is_closed }
 }
 
-fn shape_of(curve: Curve, sliver: F64) -> Shape {
-  // The ends of so short an arc may have been moved past each other, and a machine that goes by the
-  // ends and the center would then cut the whole circle.
-  if curve.is_line() or curve.length <= 4.0 * sliver { return :line }
+fn shape_of(curve: Curve, tolerance: F64) -> Shape {
+  if curve.is_line() { return :line }
 
-  :arc(Arc {
+  arc = Arc {
     center: curve.start + left_of(curve.heading) / curve.curvature,
     radius: 1.0 / curve.curvature.abs(),
     sweep: curve.sweep(),
-  })
+  }
+
+  // The ends of a shorter arc may have been moved past each other, and a machine that goes by the
+  // ends and the center would then cut the whole circle.
+  if arc.radius * arc.sweep.abs() > tolerance / 2.0 { :arc(arc) } else { :line }
 }

@@ -196,3 +196,27 @@ test "an arc that doesn't shrink isn't reported, however small it is" {
   expect offset(hook, :right, 1e-15).collapsed == []
   expect offset(hook, each(Side.all), 0).collapsed == []
 }
+
+test "an arc is returned as a line if it's no longer than half the tolerance" {
+  // The bridge is a quarter of a circle of radius 1, so it's 1.5708 long.
+  elbow = polyline([(0, 0), (10, 0), (10, 10)])
+  expect describe(offset(elbow, :right, 1, tolerance: 3.15))
+    == ["(0 -1): s0 line to (10 -1), c1 line to (11 0), s1 line to (11 10)"]
+  expect describe(offset(elbow, :right, 1, tolerance: 3.14))
+    == ["(0 -1): s0 line to (10 -1), c1 arc 90 around (10 0) to (11 0), s1 line to (11 10)"]
+}
+
+test "a run is dropped if it's no longer than half the tolerance" {
+  corner = polyline([(0, 0), (1.25, 0), (1.25, 1.25)])
+  expect describe(offset(corner, :left, 1, tolerance: 1.01)) == []
+  expect describe(offset(corner, :left, 1, tolerance: 0.99))
+    == ["(0 1): s0 line to (0.25 1), s1 line to (0.25 1.25)"]
+}
+
+test "a segment repeats a point if it stays within an eighth of the tolerance" {
+  stair = polyline([(0, 0), (4, 0), (4, 0.125), (8, 0)])
+  expect describe(offset(stair, :left, 0, tolerance: 1.01))
+    == ["(0 0): s0 line to (4 0), s2 line to (8 0)"]
+  expect describe(offset(stair, :left, 0, tolerance: 0.99))
+    == ["(0 0): s0 line to (4 0), s1 line to (4 0.125), s2 line to (8 0)"]
+}
