@@ -121,6 +121,7 @@ pub fn broken_rule(
   if not case.keeps_its_distance() { return "a point is too near" }
   if not case.loses_nothing() { return "a point that's far enough is missing" }
   if not case.pieces.all(piece => case.is_beside_its_origin(piece)) { return "an origin is wrong" }
+  if not case.pieces.all(piece => case.has_true_shape(piece)) { return "a shape is wrong" }
   if not case.reports_collapses() { return "the collapsed arcs are wrong" }
   if not case.has_no_gaps() { return "a run has a gap" }
   if case.has_a_crossing() { return "two pieces cross" }
@@ -192,6 +193,24 @@ fn Case.is_beside_its_origin(self, piece: Piece) -> Bool {
         and stroke_of(piece).sweep * @leftward <= 0.0
     }
   })
+}
+
+fn Case.has_true_shape(self, piece: Piece) -> Bool {
+  (turn, chord) = match piece.origin {
+    :segment(index) => (@source[index].sweep.sign(), @source[index].end - @source[index].start)
+    :corner(_) => (-@leftward, point(0, 0))
+  }
+
+  :arc(arc) = piece.shape
+    else return gap(piece.start, piece.end) <= @tolerance
+      or (turn == 0.0 and chord.dot(piece.end - piece.start) > 0.0)
+
+  // A machine that goes by the ends and the center mustn't cut a turn too many.
+  cut = ((bearing(arc.center, piece.end) - bearing(arc.center, piece.start)) * turn).floor_mod(tau)
+  arc.sweep.sign() == turn
+    and cut < arc.sweep.abs() + pi
+    and arc.radius * arc.sweep.abs() > @tolerance / 2.0
+    and arc.radius.is_near(gap(arc.center, piece.start), @tolerance)
 }
 
 fn Case.reports_collapses(self) -> Bool {

@@ -55,6 +55,39 @@ fn grid_walk(edit rng: Rng, jitter: F64) -> Path {
   Path { start: point(0, 0), segments }
 }
 
+// Arcs around centers anywhere, of which many are full circles, with some lines between them.
+fn curls(edit rng: Rng) -> Path {
+  var segments = List<Segment>()
+  for _ in 0..rng.between(1, 8) {
+    at = point(between(edit rng, -6, 6), between(edit rng, -6, 6))
+    sweep = [tau, tau - 0.1.powi(rng.between(1, 15)), between(edit rng, 0.1, tau)][rng.below(3)]
+    turn = if rng.chance(0.5) { 1.0 } else { -1.0 }
+    segments.push(if rng.chance(0.3) { :line_to(at) } else { :arc_around(at, turn * sweep) })
+  }
+
+  from_origin(segments)
+}
+
+// The same on a small grid, where circles touch, share a center or go around twice.
+fn grid_curls(edit rng: Rng) -> Path {
+  var segments = List<Segment>(), pen = point(0, 0)
+  for _ in 0..rng.between(1, 8) {
+    at = pen + point(F64(rng.between(-2, 2)), F64(rng.between(-2, 2)))
+    if at == pen { continue }
+
+    quarters = rng.between(-6, 6).clamp(-4, 4)
+    if quarters == 0 or rng.chance(0.3) {
+      segments.push(:line_to(at))
+      pen = at
+    } else {
+      segments.push(:arc_around(at, F64(quarters) * pi / 2.0))
+      for _ in 0..quarters.floor_mod(4) { pen = at + point(at.y - pen.y, pen.x - at.x) }
+    }
+  }
+
+  from_origin(segments)
+}
+
 // A break that's narrower than `least_break` is taken for a joint that was missed.
 fn fault(path: Path, distance: F64, least_break: F64 = 1e-5) -> Text? {
   for side in Side.all {
@@ -86,6 +119,21 @@ test "grid walks" {
   var rng = random.new(3)
   for _ in 0..cases {
     expect fault(grid_walk(edit rng, 0), F64(rng.between(1, 4)) / 2.0) == none
+  }
+}
+
+test "arcs around centers, and full circles" {
+  var rng = random.new(10)
+  for _ in 0..cases {
+    distance = between(edit rng, 0.05, 4)
+    expect fault(curls(edit rng), distance, least_break: distance / 1e7) == none
+  }
+}
+
+test "circles on a grid" {
+  var rng = random.new(11)
+  for _ in 0..cases {
+    expect fault(grid_curls(edit rng), F64(rng.between(1, 4)) / 2.0) == none
   }
 }
 
