@@ -1,85 +1,8 @@
-// A slow, plain account of what an offset has to be, by centers, angles and sample points. It
-// shares no geometry with the package.
+// A slow, plain account of what an offset has to be, which judges one at sample points.
 
 import math { pi, tau }
 import parallels { Offset, Path, Piece, Point, Side, point }
-
-// A line has a sweep of zero, and no use for its center.
-data Stroke { start: Point, end: Point, center: Point, sweep: F64 }
-
-fn gap(a: Point, b: Point) -> F64 { (a.x - b.x).hypot(a.y - b.y) }
-
-fn bearing(from: Point, to: Point) -> F64 { (to.y - from.y).atan2(to.x - from.x) }
-
-fn step(from: Point, angle: F64, length: F64) -> Point {
-  point(from.x + length * angle.cos(), from.y + length * angle.sin())
-}
-
-fn strokes_of(path: Path) -> List<Stroke> {
-  var strokes = List<Stroke>(), start = path.start
-  for segment in path.segments {
-    stroke = match segment {
-      :line_to(end) => Stroke { start, end, center: start, sweep: 0.0 }
-      :arc_to(end, sweep) => {
-        rise = gap(start, end) / 2.0 / (sweep / 2.0).tan()
-        center = step((start + end) / 2.0, bearing(start, end) + pi / 2.0, rise)
-        Stroke { start, end, center, sweep }
-      }
-      :arc_around(center, sweep) => {
-        end = step(center, bearing(center, start) + sweep, gap(center, start))
-        Stroke { start, end, center, sweep }
-      }
-    }
-
-    strokes.push(stroke)
-    start = stroke.end
-  }
-
-  strokes
-}
-
-fn stroke_of(piece: Piece) -> Stroke {
-  match piece.shape {
-    :line => Stroke { start: piece.start, end: piece.end, center: piece.start, sweep: 0.0 }
-    :arc(arc) => Stroke { start: piece.start, end: piece.end, center: arc.center, sweep: arc.sweep }
-  }
-}
-
-fn Stroke.radius(self) -> F64 { gap(@center, @start) }
-
-fn Stroke.length(self) -> F64 {
-  if @sweep == 0.0 { gap(@start, @end) } else { @radius() * @sweep.abs() }
-}
-
-fn Stroke.at(self, part: F64) -> Point {
-  if @sweep == 0.0 { return @start + (@end - @start) * part }
-  step(@center, bearing(@center, @start) + @sweep * part, @radius())
-}
-
-fn Stroke.direction(self, part: F64) -> F64 {
-  if @sweep == 0.0 { return bearing(@start, @end) }
-  bearing(@center, @start) + @sweep * part + @sweep.sign() * pi / 2.0
-}
-
-// Returns how far a point is to the left of the stroke's whole line or circle.
-fn Stroke.leftness(self, at: Point) -> F64 {
-  if @sweep == 0.0 {
-    return (@end - @start).cross(at - @start) / gap(@start, @end)
-  }
-
-  (@radius() - gap(@center, at)) * @sweep.sign()
-}
-
-fn Stroke.gap_to(self, at: Point) -> F64 {
-  is_beside = if @sweep == 0.0 {
-    (at - @start).dot(@end - @start) > 0.0 and (at - @end).dot(@start - @end) > 0.0
-  } else {
-    ((bearing(@center, at) - bearing(@center, @start)) * @sweep.sign()).floor_mod(tau)
-      < @sweep.abs()
-  }
-
-  if is_beside { @leftness(at).abs() } else { min(gap(at, @start), gap(at, @end)) }
-}
+import ./strokes { Stroke, bearing, gap, step, stroke_of, strokes_of }
 
 // The inner ones are at odd places, so that they miss points where a grid's shapes merely touch.
 const inner_parts = [0.0013, 0.0871, 0.2113, 0.3571, 0.4903, 0.6311, 0.7687, 0.9041, 0.9983]

@@ -1,0 +1,103 @@
+// Families of generated paths.
+
+import math { pi, tau }
+import parallels { Path, Point, Segment, point }
+import random { Rng }
+
+pub fn from_origin(segments: [Segment]) -> Path { Path { start: point(0, 0), segments } }
+
+pub fn line(x: F64, y: F64) -> Segment { :line_to(point(x, y)) }
+
+pub fn arc(x: F64, y: F64, quarters: F64) -> Segment { :arc_to(point(x, y), quarters * pi / 2.0) }
+
+pub fn moved(path: Path, move: fn(Point) -> Point) -> Path {
+  Path {
+    start: move(path.start),
+    segments: path.segments.map(segment => match segment {
+      :line_to(end) => Segment.line_to(move(end))
+      :arc_to(end, sweep) => Segment.arc_to(move(end), sweep)
+      :arc_around(center, sweep) => Segment.arc_around(move(center), sweep)
+    }),
+  }
+}
+
+pub fn between(edit rng: Rng, low: F64, high: F64) -> F64 { low + (high - low) * rng.float() }
+
+// Lines and arcs anywhere, which cross each other freely.
+pub fn scribble(edit rng: Rng) -> Path {
+  var segments = List<Segment>()
+  for _ in 0..rng.between(1, 10) {
+    end = point(between(edit rng, -10, 10), between(edit rng, -10, 10))
+    sweep = between(edit rng, 0.1, 4.5) * if rng.chance(0.5) { 1.0 } else { -1.0 }
+    segments.push(if rng.chance(0.5) { :line_to(end) } else { :arc_to(end, sweep) })
+  }
+
+  Path { start: point(0, 0), segments }
+}
+
+// Lines and arcs that meet smoothly, or with kinks of up to `kink` radians.
+pub fn road(edit rng: Rng, kink: F64) -> Path {
+  var segments = List<Segment>(), pen = point(0, 0), angle = between(edit rng, 0, tau)
+  for _ in 0..rng.between(1, 10) {
+    sweep = if rng.chance(0.4) { 0.0 } else { F64(rng.between(-8, 8)) / 2.0 }
+    toward = angle + sweep / 2.0
+    pen += point(toward.cos(), toward.sin()) * between(edit rng, 0.2, 5)
+    segments.push(if sweep == 0.0 { :line_to(pen) } else { :arc_to(pen, sweep) })
+    angle += sweep + between(edit rng, -kink, kink)
+  }
+
+  Path { start: point(0, 0), segments }
+}
+
+// A walk on a small grid, full of exact ties: retraced lines, cusps, touching circles and slots
+// that are just wide enough. Each point is then moved by up to `jitter`.
+pub fn grid_walk(edit rng: Rng, jitter: F64) -> Path {
+  var segments = List<Segment>(), x = 0, y = 0
+  for _ in 0..rng.between(1, 10) {
+    (dx, dy) = [(1, 0), (0, 1), (-1, 0), (0, -1), (1, 1), (1, -1), (-1, 1), (-1, -1)][rng.below(8)]
+    stride = rng.between(1, 3)
+    x += dx * stride
+    y += dy * stride
+    end = point(F64(x), F64(y)) + point(rng.float(), rng.float()) * jitter
+    choices = if dx == 0 or dy == 0 { [0, 0, 0, 2, -2] } else { [0, 1, -1, 3, -3] }
+    quarters = choices[rng.below(5)]
+    segments.push(
+      if quarters == 0 { :line_to(end) } else { :arc_to(end, F64(quarters) * pi / 2.0) }
+    )
+  }
+
+  Path { start: point(0, 0), segments }
+}
+
+// Arcs around centers anywhere, of which many are full circles, with some lines between them.
+pub fn curls(edit rng: Rng) -> Path {
+  var segments = List<Segment>()
+  for _ in 0..rng.between(1, 8) {
+    at = point(between(edit rng, -6, 6), between(edit rng, -6, 6))
+    sweep = [tau, tau - 0.1.powi(rng.between(1, 15)), between(edit rng, 0.1, tau)][rng.below(3)]
+    turn = if rng.chance(0.5) { 1.0 } else { -1.0 }
+    segments.push(if rng.chance(0.3) { :line_to(at) } else { :arc_around(at, turn * sweep) })
+  }
+
+  from_origin(segments)
+}
+
+// The same on a small grid, where circles touch, share a center or go around twice.
+pub fn grid_curls(edit rng: Rng) -> Path {
+  var segments = List<Segment>(), pen = point(0, 0)
+  for _ in 0..rng.between(1, 8) {
+    at = pen + point(F64(rng.between(-2, 2)), F64(rng.between(-2, 2)))
+    if at == pen { continue }
+
+    quarters = rng.between(-6, 6).clamp(-4, 4)
+    if quarters == 0 or rng.chance(0.3) {
+      segments.push(:line_to(at))
+      pen = at
+    } else {
+      segments.push(:arc_around(at, F64(quarters) * pi / 2.0))
+      for _ in 0..quarters.floor_mod(4) { pen = at + point(at.y - pen.y, pen.x - at.x) }
+    }
+  }
+
+  from_origin(segments)
+}
