@@ -14,15 +14,17 @@ const blur = 1e-5
 
 type Case {
   source: List<Stroke>,
+  kept: List<Stroke?>,  // The same, without the segments that only repeat a point.
   distance: F64,
   leftward: F64,
-  tolerance: F64,  // This is what the caller was promised, whatever the offset says of itself.
+  tolerance: F64,     // This is what the caller was promised, whatever the offset says of itself.
+  own_rounding: F64,  // How far off the model's arithmetic can be.
   offset: Offset,
   pieces: List<Piece>,
 }
 
-// Returns the first rule that the offset breaks. The path can't have repeated points, and has to be
-// within about 100 units of the origin.
+// Returns the first rule that the offset breaks. The path has to be within about 100 units of the
+// origin.
 pub fn broken_rule(
   path: Path,
   side: Side,
@@ -31,17 +33,20 @@ pub fn broken_rule(
   offset: Offset,
 ) -> Text? {
   source = strokes_of(path)
+  promised = tolerance else max(distance / 1e6, finest_tolerance(source, distance))
   case = Case {
     source,
+    kept: without_repeats(source, promised / 8.0),
     distance,
     leftward: if side is :left { 1.0 } else { -1.0 },
-    tolerance: tolerance else max(distance / 1e6, finest_tolerance(source, distance)),
+    tolerance: promised,
+    own_rounding: 2e-15 * (distance + (source.map(stroke => stroke.extent()).max() else 0.0)),
     offset,
     pieces: offset.runs.flat_map(run => run.pieces),
   }
 
   if not (offset.tolerance / case.tolerance).is_near(1, 1e-9) { return "the tolerance is wrong" }
-  if not case.keeps_its_distance() { return "a point is too near" }
+  if not case.keeps_its_distance() { return "a point is too near, or too far" }
   if not case.loses_nothing() { return "a point that's far enough is missing" }
   if not case.pieces.all(piece => case.is_beside_its_origin(piece)) { return "an origin is wrong" }
   if not case.pieces.all(piece => case.has_true_shape(piece)) { return "a shape is wrong" }
@@ -56,53 +61,96 @@ fn finest_tolerance(source: [Stroke], distance: F64) -> F64 {
   2048.0 * F64.epsilon() * ((extents.max() else 0.0) + distance)
 }
 
-// Checks just that each point is at the distance, for tolerances too coarse for the other rules.
-pub fn is_within_tolerance(path: Path, distance: F64, tolerance: F64, offset: Offset) -> Bool {
-  source = strokes_of(path)
-  offset.runs.flat_map(run => run.pieces).all(piece => parts.all(part => {
-    at = stroke_of(piece).at(part)
-    source.map(stroke => stroke.gap_to(at)).min() is some(least)
-      and least.is_near(distance, tolerance)
-  }))
-}
+fn without_repeats(source: [Stroke], reach: F64) -> List<Stroke?> {
+  var kept = List<Stroke?>(), pen = source.first()?.start else point(0, 0)
+  for stroke in source {
+    if stroke.length() <= reach and gap(pen, stroke.end) <= reach {
+      kept.push(none)
+      continue
+    }
 
-fn Case.is_clear(self, at: Point, allowance: F64) -> Bool {
-  @source.all(stroke => stroke.gap_to(at) >= @distance - allowance)
+    // A line stretches back to the last point that was kept, and an arc slides back to it.
+    next = if stroke.sweep == 0.0 {
+      Stroke { ..stroke, start: pen }
+    } else {
+      stroke.slid(pen - stroke.start)
+    }
+
+    kept.push(next)
+    pen = next.end
+  }
+
+  kept
 }
 
 fn Case.keeps_its_distance(self) -> Bool {
-  @pieces.all(piece => parts.all(part => @is_clear(stroke_of(piece).at(part), @tolerance)))
+  @pieces.all(piece => parts.all(part => {
+    at = stroke_of(piece).at(part)
+    @source.map(stroke => stroke.gap_to(at)).min() is some(least)
+      and least.is_near(@distance, @tolerance)
+  }))
 }
 
-// Returns how far the path turns away from the offset at the start of a segment.
-fn Case.outward_turn(self, index: Int) -> F64 {
-  turn = @source[index].direction(0) - @source[index - 1].direction(1)
+// Returns how far the path turns away from the offset at the start of a segment, if that's a
+// corner.
+fn Case.outward_turn(self, index: Int) -> F64? {
+  before = try @kept[try @kept[..index].find_last_where(stroke => stroke is not none)]
+  turn = (try @kept[index]).direction(0) - before.direction(1)
   (pi - turn * @leftward).floor_mod(tau) - pi
 }
 
 fn Case.is_shrinking(self, stroke: Stroke) -> Bool { stroke.sweep * @leftward > 0.0 }
 
 fn Case.loses_nothing(self) -> Bool {
-  var wanted = List<Point>()
-  for index, stroke in @source {
-    for part in inner_parts {
-      if not (@is_shrinking(stroke) and stroke.radius() < @distance + blur) {
-        wanted.push(step(stroke.at(part), stroke.direction(part) + @leftward * pi / 2.0, @distance))
-      }
+  for index, segment in @kept {
+    stroke = segment else continue
+    radius_left = stroke.radius() - stroke.sweep.sign() * @leftward * @distance
+    length = stroke.length() - stroke.sweep * @leftward * @distance
+    if not (@is_shrinking(stroke) and radius_left < blur) {
+      is_kept = @keeps_what_is_clear(length, part => {
+        step(stroke.at(part), stroke.direction(part) + @leftward * pi / 2.0, @distance)
+      })
 
-      // The examples cover paths that double back, where the turn's sign isn't enough to go by.
-      if index > 0 and blur / @distance < @outward_turn(index) < pi - 1e-9 {
-        swing = pi / 2.0 + @outward_turn(index) * part
-        wanted.push(step(stroke.start, stroke.direction(0) + @leftward * swing, @distance))
-      }
+      if not is_kept { return false }
+    }
+
+    // The examples cover paths that double back, where the turn's sign isn't enough to go by.
+    if @outward_turn(index) is some(turn) and blur / @distance < turn < pi - 1e-9 {
+      is_kept = @keeps_what_is_clear(turn * @distance, part => {
+        step(stroke.start, stroke.direction(0) + @leftward * (pi / 2.0 + turn * part), @distance)
+      })
+
+      if not is_kept { return false }
     }
   }
 
-  // A wanted point is at exactly the distance from its own segment, but for rounding.
-  size = @distance + (@source.map(stroke => stroke.end.length() + stroke.radius()).max() else 0.0)
-  wanted.all(at => {
-    not @is_clear(at, size * 2e-15) or @pieces.any(piece => stroke_of(piece).gap_to(at) <= blur)
+  true
+}
+
+// `place` gives the points of a shifted segment or a bridge, from 0 to 1.
+fn Case.keeps_what_is_clear(self, length: F64, place: fn(F64) -> Point) -> Bool {
+  inner_parts.all(part => {
+    at = place(part)
+    if not @is_clear(at) { return true }
+    if @pieces.any(piece => stroke_of(piece).gap_to(at) <= max(blur, @tolerance / 2.0)) {
+      return true
+    }
+
+    // A run that's no longer than half the tolerance may go.
+    stride = @tolerance / 32.0 / length
+    @tolerance > blur and not [stride, -stride].any(way => {
+      List
+        .filled_by(18, count => part + way * F64(count))
+        .all(next => 0.0 <= next <= 1.0 and @is_clear(place(next)))
+    })
   })
+}
+
+// A point of the offset is at exactly the distance from its own segment, but for rounding.
+fn Case.is_clear(self, at: Point) -> Bool {
+  @kept.all(
+    segment => segment is not some(stroke) or stroke.gap_to(at) >= @distance - @own_rounding
+  )
 }
 
 fn Case.is_beside_its_origin(self, piece: Piece) -> Bool {
@@ -110,9 +158,11 @@ fn Case.is_beside_its_origin(self, piece: Piece) -> Bool {
     at = stroke_of(piece).at(part)
     match piece.origin {
       :segment(index) => @source[index].gap_to(at).is_near(@distance, @tolerance)
-        and @source[index].leftness(at).is_near(@leftward * @distance, @tolerance)
+        and @kept[index] is some(stroke)
+        and stroke.leftness(at).is_near(@leftward * @distance, @tolerance)
       :corner(index) => gap(at, @source[index].start).is_near(@distance, @tolerance)
-        and (@outward_turn(index) > 0.0 or @outward_turn(index) < 1e-9 - pi)
+        and @outward_turn(index) is some(turn)
+        and (turn > 0.0 or turn < 1e-9 - pi)
         and stroke_of(piece).sweep * @leftward <= 0.0
     }
   })
@@ -120,7 +170,10 @@ fn Case.is_beside_its_origin(self, piece: Piece) -> Bool {
 
 fn Case.has_true_shape(self, piece: Piece) -> Bool {
   (turn, chord) = match piece.origin {
-    :segment(index) => (@source[index].sweep.sign(), @source[index].end - @source[index].start)
+    :segment(index) => {
+      stroke = @kept[index] else return false
+      (stroke.sweep.sign(), stroke.end - stroke.start)
+    }
     :corner(_) => (-@leftward, point(0, 0))
   }
 

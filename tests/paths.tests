@@ -101,3 +101,15 @@ pub fn grid_curls(edit rng: Rng) -> Path {
 
   from_origin(segments)
 }
+
+pub fn any_path(edit rng: Rng) -> Path {
+  match rng.below(7) {
+    0 => scribble(edit rng)
+    1 => road(edit rng, 0)
+    2 => road(edit rng, 0.01)
+    3 => grid_walk(edit rng, 0)
+    4 => grid_walk(edit rng, 0.01)
+    5 => curls(edit rng)
+    else => grid_curls(edit rng)
+  }
+}

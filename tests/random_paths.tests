@@ -2,19 +2,22 @@
 
 import parallels { Offset, Path, Segment, Side, offset, point }
 import random
-import ./model { broken_rule, is_within_tolerance, narrowest_break }
+import ./model { broken_rule, narrowest_break }
 import ./paths {
-  arc, between, curls, from_origin, grid_curls, grid_walk, line, moved, road, scribble,
+  any_path, arc, between, curls, from_origin, grid_curls, grid_walk, line, moved, road, scribble,
 }
 
 const cases = 1000
 
 // A break that's narrower than `least_break` is taken for a joint that was missed.
-fn fault(path: Path, distance: F64, least_break: F64 = 1e-5) -> Text? {
+fn fault(path: Path, distance: F64, least_break: F64 = 1e-5, tolerance: F64? = none) -> Text? {
   for side in Side.all {
-    result = offset(path, side, distance)
-    case = "{side} by {distance} of {path}"
-    if broken_rule(path, side, distance, none, result) is some(rule) { return "{rule}: {case}" }
+    result = offset(path, side, distance, tolerance)
+    case = "{side} by {distance} within {result.tolerance} of {path}"
+    if broken_rule(path, side, distance, tolerance, result) is some(rule) {
+      return "{rule}: {case}"
+    }
+
     if narrowest_break(result) < least_break { return "a run stops where one starts: {case}" }
   }
 
@@ -68,14 +71,19 @@ test "grid walks that only just miss their ties" {
   }
 }
 
-test "any tolerance that's accepted is kept" {
+test "every rule holds at any tolerance that's accepted" {
   var rng = random.new(5)
-  for _ in 0..cases {
-    path = if rng.chance(0.5) { road(edit rng, 0.01) } else { grid_walk(edit rng, 0.01) }
-    distance = between(edit rng, 0.05, 3)
-    finest = offset(path, :left, 0).tolerance * 30.0
-    tolerance = if rng.chance(0.5) { finest } else { rng.float() }
-    expect is_within_tolerance(path, distance, tolerance, offset(path, :left, distance, tolerance))
+  for _ in 0..2 * cases {
+    (path, distance) = (any_path(edit rng), between(edit rng, 0.05, 3))
+    finest = offset(path, :left, 0).tolerance + distance * 5e-13
+    tolerance = [
+      finest,
+      finest * 30.0,
+      0.1.powi(rng.between(1, 9)),
+      rng.float(),
+      8.0 * rng.float(),
+    ][rng.below(5)]
+    expect fault(path, distance, least_break: 0, tolerance: tolerance) == none
   }
 }
 
@@ -117,7 +125,8 @@ test "points that nearly repeat change nothing" {
       }
     }
 
-    result = offset(Path { ..path, segments: stuttered }, :left, 1)
+    expect fault(from_origin(stuttered), 1, least_break: 1e-7) == none
+    result = offset(from_origin(stuttered), :left, 1)
     expect are_alike(offset(path, :left, 1), result, 1, 1e-5)
   }
 }

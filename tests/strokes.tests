@@ -19,6 +19,7 @@ pub fn strokes_of(path: Path) -> List<Stroke> {
   for segment in path.segments {
     stroke = match segment {
       :line_to(end) => Stroke { start, end, center: start, sweep: 0.0 }
+      :arc_to(end, _) if end == start => Stroke { start, end, center: start, sweep: 0.0 }
       :arc_to(end, sweep) => {
         rise = gap(start, end) / 2.0 / (sweep / 2.0).tan()
         center = step((start + end) / 2.0, bearing(start, end) + pi / 2.0, rise)
@@ -48,6 +49,13 @@ pub fn Stroke.radius(self) -> F64 { gap(@center, @start) }
 
 pub fn Stroke.length(self) -> F64 {
   if @sweep == 0.0 { gap(@start, @end) } else { @radius() * @sweep.abs() }
+}
+
+// Returns the size of the numbers that go into working with the stroke.
+pub fn Stroke.extent(self) -> F64 { @end.length() + @radius() }
+
+pub fn Stroke.slid(self, by: Point) -> Stroke {
+  Stroke { ..self, start: @start + by, end: @end + by, center: @center + by }
 }
 
 pub fn Stroke.at(self, part: F64) -> Point {
