@@ -1,7 +1,8 @@
 // A slow, plain account of what an offset has to be, which judges one at sample points.
 
 import math { pi, tau }
-import parallels { Offset, Path, Piece, Point, Side, point }
+import parallels { Arc, Offset, Path, Piece, Point, Shape, Side, point }
+import ./paths { moved }
 import ./strokes { Stroke, bearing, gap, step, stroke_of, strokes_of }
 
 // The inner ones are at odd places, so that they miss points where a grid's shapes merely touch.
@@ -9,22 +10,23 @@ const inner_parts = [0.0013, 0.0871, 0.2113, 0.3571, 0.4903, 0.6311, 0.7687, 0.9
 
 const parts: List<F64> = [0.0] + inner_parts[..] + [1.0]
 
-// Where two curves touch, rounding can move their meeting this far along them.
-const blur = 1e-5
-
+// The strokes and the pieces are measured from the path's start, which keeps the model precise in
+// map coordinates.
 type Case {
   source: List<Stroke>,
   kept: List<Stroke?>,  // The same, without the segments that only repeat a point.
   distance: F64,
   leftward: F64,
-  tolerance: F64,     // This is what the caller was promised, whatever the offset says of itself.
+  tolerance: F64,  // This is what the caller was promised, whatever the offset says of itself.
   own_rounding: F64,  // How far off the model's arithmetic can be.
+  rounding: F64,  // The most that one of the caller's coordinates can be rounded by.
+  blur: F64,  // Where two curves touch, rounding can move their meeting this far along them.
   offset: Offset,
   pieces: List<Piece>,
 }
 
 // Returns the first rule that the offset breaks. The path has to be within about 100 units of the
-// origin.
+// place where it starts.
 pub fn broken_rule(
   path: Path,
   side: Side,
@@ -32,8 +34,9 @@ pub fn broken_rule(
   tolerance: F64?,
   offset: Offset,
 ) -> Text? {
-  source = strokes_of(path)
-  promised = tolerance else max(distance / 1e6, finest_tolerance(source, distance))
+  source = strokes_of(moved(path, at => at - path.start))
+  rounding = F64.epsilon() * path.start.length()
+  promised = tolerance else max(distance / 1e6, finest_tolerance(strokes_of(path), distance))
   case = Case {
     source,
     kept: without_repeats(source, promised / 8.0),
@@ -41,8 +44,10 @@ pub fn broken_rule(
     leftward: if side is :left { 1.0 } else { -1.0 },
     tolerance: promised,
     own_rounding: 2e-15 * (distance + (source.map(stroke => stroke.extent()).max() else 0.0)),
+    rounding,
+    blur: 1e-5 + 32.0 * (rounding * distance).sqrt(),
     offset,
-    pieces: offset.runs.flat_map(run => run.pieces),
+    pieces: offset.runs.flat_map(run => run.pieces).map(piece => slid(piece, -path.start)),
   }
 
   if not (offset.tolerance / case.tolerance).is_near(1, 1e-9) { return "the tolerance is wrong" }
@@ -52,6 +57,7 @@ pub fn broken_rule(
   if not case.pieces.all(piece => case.has_true_shape(piece)) { return "a shape is wrong" }
   if not case.reports_collapses() { return "the collapsed arcs are wrong" }
   if not case.has_no_gaps() { return "a run has a gap" }
+  if not case.pieces.all(piece => case.reads_alike(piece)) { return "a piece contradicts itself" }
   if case.has_a_crossing() { return "two pieces cross" }
   none
 }
@@ -59,6 +65,15 @@ pub fn broken_rule(
 fn finest_tolerance(source: [Stroke], distance: F64) -> F64 {
   extents = source.map(stroke => max(stroke.start.x.abs(), stroke.start.y.abs()) + stroke.length())
   2048.0 * F64.epsilon() * ((extents.max() else 0.0) + distance)
+}
+
+fn slid(piece: Piece, by: Point) -> Piece {
+  shape = match piece.shape {
+    :line => Shape.line
+    :arc(arc) => Shape.arc(Arc { ..arc, center: arc.center + by })
+  }
+
+  Piece { ..piece, start: piece.start + by, end: piece.end + by, shape }
 }
 
 fn without_repeats(source: [Stroke], reach: F64) -> List<Stroke?> {
@@ -106,7 +121,7 @@ fn Case.loses_nothing(self) -> Bool {
     stroke = segment else continue
     radius_left = stroke.radius() - stroke.sweep.sign() * @leftward * @distance
     length = stroke.length() - stroke.sweep * @leftward * @distance
-    if not (@is_shrinking(stroke) and radius_left < blur) {
+    if not (@is_shrinking(stroke) and radius_left < @blur) {
       is_kept = @keeps_what_is_clear(length, part => {
         step(stroke.at(part), stroke.direction(part) + @leftward * pi / 2.0, @distance)
       })
@@ -115,7 +130,7 @@ fn Case.loses_nothing(self) -> Bool {
     }
 
     // The examples cover paths that double back, where the turn's sign isn't enough to go by.
-    if @outward_turn(index) is some(turn) and blur / @distance < turn < pi - 1e-9 {
+    if @outward_turn(index) is some(turn) and @blur / @distance < turn < pi - 1e-9 {
       is_kept = @keeps_what_is_clear(turn * @distance, part => {
         step(stroke.start, stroke.direction(0) + @leftward * (pi / 2.0 + turn * part), @distance)
       })
@@ -132,13 +147,13 @@ fn Case.keeps_what_is_clear(self, length: F64, place: fn(F64) -> Point) -> Bool 
   inner_parts.all(part => {
     at = place(part)
     if not @is_clear(at) { return true }
-    if @pieces.any(piece => stroke_of(piece).gap_to(at) <= max(blur, @tolerance / 2.0)) {
+    if @pieces.any(piece => stroke_of(piece).gap_to(at) <= max(@blur, @tolerance / 2.0)) {
       return true
     }
 
     // A run that's no longer than half the tolerance may go.
     stride = @tolerance / 32.0 / length
-    @tolerance > blur and not [stride, -stride].any(way => {
+    @tolerance > @blur and not [stride, -stride].any(way => {
       List
         .filled_by(18, count => part + way * F64(count))
         .all(next => 0.0 <= next <= 1.0 and @is_clear(place(next)))
@@ -195,7 +210,8 @@ fn Case.reports_collapses(self) -> Bool {
     if is_reported and @pieces.any(piece => piece.origin == :segment(index)) { return false }
 
     radius_left = if @is_shrinking(stroke) { stroke.radius() - @distance } else { F64.infinity() }
-    if (is_reported and radius_left > 1e-11) or (not is_reported and radius_left <= 0.0) {
+    if (is_reported and radius_left > 1e-11 + 64.0 * @rounding)
+        or (not is_reported and radius_left <= 0.0) {
       return false
     }
   }
@@ -207,9 +223,7 @@ fn Case.has_no_gaps(self) -> Bool {
   for run in @offset.runs {
     var pen = if run.is_closed { run.pieces[run.pieces.size - 1].end } else { run.pieces[0].start }
     for piece in run.pieces {
-      stroke = stroke_of(piece)
-      if piece.start != pen or gap(stroke.at(1), piece.end) > @tolerance { return false }
-      if gap(piece.point_at(0.3), stroke.at(0.3)) > 1e-9 { return false }
+      if piece.start != pen { return false }
       pen = piece.end
     }
   }
@@ -217,12 +231,20 @@ fn Case.has_no_gaps(self) -> Bool {
   true
 }
 
-fn Case.has_a_crossing(self) -> Bool {
-  strokes = @pieces.map(stroke_of)
-  strokes.any(a => strokes.any(b => crosses(a, b, @tolerance)))
+// However a caller follows a piece, they have to get to the same places.
+fn Case.reads_alike(self, piece: Piece) -> Bool {
+  stroke = stroke_of(piece)
+  allowance = if stroke.is_flat() { @tolerance / 4.0 } else { 1e-9 }
+  gap(stroke.at(1), piece.end) <= @tolerance
+    and parts.all(part => gap(piece.point_at(part), stroke.at(part)) <= allowance)
 }
 
-fn crosses(a: Stroke, b: Stroke, tolerance: F64) -> Bool {
+fn Case.has_a_crossing(self) -> Bool {
+  strokes = @pieces.map(stroke_of)
+  strokes.any(a => strokes.any(b => crosses(a, b, @tolerance, @blur)))
+}
+
+fn crosses(a: Stroke, b: Stroke, tolerance: F64, blur: F64) -> Bool {
   for index in 1..parts.size {
     var low = parts[index - 1], high = parts[index]
     (before, after) = (b.leftness(a.at(low)), b.leftness(a.at(high)))

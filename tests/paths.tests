@@ -113,3 +113,33 @@ pub fn any_path(edit rng: Rng) -> Path {
     else => grid_curls(edit rng)
   }
 }
+
+// Hundreds of lines and arcs that stay near one another, and so fill a deep tree.
+pub fn ramble(edit rng: Rng) -> Path {
+  var segments = List<Segment>(), pen = point(0, 0)
+  for _ in 0..rng.between(50, 300) {
+    pen = pen * 0.99 + point(rng.normal(), rng.normal()) * 2.0
+    segments.push(
+      if rng.chance(0.5) { :line_to(pen) } else { :arc_to(pen, between(edit rng, -4, 4)) }
+    )
+  }
+
+  from_origin(segments)
+}
+
+// A line to the right, with a stretch of tiny, slightly crooked lines and arcs in the middle.
+pub fn rough_line(edit rng: Rng) -> Path {
+  (stride, roughness) = (0.1.powi(rng.between(1, 9)), 0.1.powi(rng.between(1, 12)))
+  var segments: List<Segment> = [line(5, 0)], x = 5.0
+  for _ in 0..40 {
+    x += stride * between(edit rng, 0.5, 1)
+    end = point(x, stride * roughness * between(edit rng, -1, 1))
+    segments.push(
+      if rng.chance(0.7) { :line_to(end) } else { :arc_to(end, roughness * rng.normal()) }
+    )
+  }
+
+  from_origin(segments + [line(20, 0)])
+}
+
+pub fn on_a_map(path: Path) -> Path { moved(path, at => at + point(500_000, 6_000_000)) }

@@ -4,7 +4,8 @@ import parallels { Offset, Path, Segment, Side, offset, point }
 import random
 import ./model { broken_rule, narrowest_break }
 import ./paths {
-  any_path, arc, between, curls, from_origin, grid_curls, grid_walk, line, moved, road, scribble,
+  any_path, arc, between, curls, from_origin, grid_curls, grid_walk, line, moved, on_a_map, ramble,
+  road, rough_line, scribble,
 }
 
 const cases = 1000
@@ -105,7 +106,7 @@ test "a path in map coordinates, far from the origin, gives the same runs" {
   var rng = random.new(7)
   for _ in 0..cases {
     path = if rng.chance(0.5) { road(edit rng, 0) } else { grid_walk(edit rng, 0) }
-    far = offset(moved(path, at => at + point(500_000, 6_000_000)), :left, 1)
+    far = offset(on_a_map(path), :left, 1)
     expect are_alike(offset(path, :left, 1), far, 1, 0.05)
   }
 }
@@ -135,18 +136,29 @@ test "points that nearly repeat change nothing" {
 test "a rough line gives one run at every scale of roughness" {
   var rng = random.new(9)
   for _ in 0..cases / 4 {
-    (stride, roughness) = (0.1.powi(rng.between(1, 9)), 0.1.powi(rng.between(1, 12)))
-    var segments: List<Segment> = [line(5, 0)], x = 5.0
-    for _ in 0..40 {
-      x += stride * between(edit rng, 0.5, 1)
-      end = point(x, stride * roughness * between(edit rng, -1, 1))
-      segments.push(
-        if rng.chance(0.7) { :line_to(end) } else { :arc_to(end, roughness * rng.normal()) }
-      )
+    path = rough_line(edit rng)
+    expect offset(path, :left, 1).runs.size == 1
+    expect fault(path, 1) == none
+  }
+}
+
+test "every rule holds in map coordinates" {
+  var rng = random.new(12)
+  for _ in 0..cases {
+    distance = if rng.chance(0.5) {
+      F64(rng.between(1, 4)) / 2.0
+    } else {
+      between(edit rng, 0.05, 4)
     }
 
-    segments.push(line(20, 0))
-    expect offset(from_origin(segments), :left, 1).runs.size == 1
+    expect fault(on_a_map(any_path(edit rng)), distance, least_break: 2e-7) == none
+  }
+}
+
+test "every rule holds on long paths" {
+  var rng = random.new(13)
+  for _ in 0..cases / 100 {
+    expect fault(ramble(edit rng), between(edit rng, 0.05, 1.5)) == none
   }
 }
 

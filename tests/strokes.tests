@@ -47,12 +47,17 @@ pub fn stroke_of(piece: Piece) -> Stroke {
 
 pub fn Stroke.radius(self) -> F64 { gap(@center, @start) }
 
+// The center of such an arc is too far away to measure from, so it goes by its ends and its sweep.
+pub fn Stroke.is_flat(self) -> Bool { @sweep.abs() < 1.0 and @radius() > 100.0 }
+
 pub fn Stroke.length(self) -> F64 {
   if @sweep == 0.0 { gap(@start, @end) } else { @radius() * @sweep.abs() }
 }
 
 // Returns the size of the numbers that go into working with the stroke.
-pub fn Stroke.extent(self) -> F64 { @end.length() + @radius() }
+pub fn Stroke.extent(self) -> F64 {
+  @end.length() + if @is_flat() { 0.0 } else { @radius() }
+}
 
 pub fn Stroke.slid(self, by: Point) -> Stroke {
   Stroke { ..self, start: @start + by, end: @end + by, center: @center + by }
@@ -60,11 +65,16 @@ pub fn Stroke.slid(self, by: Point) -> Stroke {
 
 pub fn Stroke.at(self, part: F64) -> Point {
   if @sweep == 0.0 { return @start + (@end - @start) * part }
+  if @is_flat() {
+    chord = gap(@start, @end) * (@sweep * part / 2.0).sin() / (@sweep / 2.0).sin()
+    return step(@start, @direction(part / 2.0), chord)
+  }
+
   step(@center, bearing(@center, @start) + @sweep * part, @radius())
 }
 
 pub fn Stroke.direction(self, part: F64) -> F64 {
-  if @sweep == 0.0 { return bearing(@start, @end) }
+  if @sweep == 0.0 or @is_flat() { return bearing(@start, @end) + @sweep * (part - 0.5) }
   bearing(@center, @start) + @sweep * part + @sweep.sign() * pi / 2.0
 }
 
@@ -74,12 +84,21 @@ pub fn Stroke.leftness(self, at: Point) -> F64 {
     return (@end - @start).cross(at - @start) / gap(@start, @end)
   }
 
+  if @is_flat() {
+    // That's (r² - g²) / (r + g), where g is the gap to the center, without the large terms.
+    power = (@end - @start).cross(at - @start) / (@sweep / 2.0).tan() - (at - @start).dot(at - @end)
+    return power / (@radius() + gap(@center, at)) * @sweep.sign()
+  }
+
   (@radius() - gap(@center, at)) * @sweep.sign()
 }
 
 pub fn Stroke.gap_to(self, at: Point) -> F64 {
   is_beside = if @sweep == 0.0 {
     (at - @start).dot(@end - @start) > 0.0 and (at - @end).dot(@start - @end) > 0.0
+  } else if @is_flat() {
+    (bearing(@start, at) - @direction(0)).cos() > 0.0
+      and (bearing(@end, at) - @direction(1)).cos() < 0.0
   } else {
     ((bearing(@center, at) - bearing(@center, @start)) * @sweep.sign()).floor_mod(tau)
       < @sweep.abs()
