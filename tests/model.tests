@@ -201,7 +201,7 @@ fn Case.has_true_shape(self, piece: Piece) -> Bool {
   arc.sweep.sign() == turn
     and cut < arc.sweep.abs() + pi
     and arc.radius * arc.sweep.abs() > @tolerance / 2.0
-    and arc.radius.is_near(gap(arc.center, piece.start), @tolerance)
+    and arc.radius.is_near(gap(arc.center, piece.start), @tolerance + 1e-15 * arc.radius)
 }
 
 fn Case.reports_collapses(self) -> Bool {

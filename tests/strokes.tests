@@ -19,7 +19,12 @@ pub fn strokes_of(path: Path) -> List<Stroke> {
   for segment in path.segments {
     stroke = match segment {
       :line_to(end) => Stroke { start, end, center: start, sweep: 0.0 }
-      :arc_to(end, _) if end == start => Stroke { start, end, center: start, sweep: 0.0 }
+      :arc_to(end, sweep) if end == start or sweep.abs() < F64.epsilon() => Stroke {
+        start,
+        end,
+        center: start,
+        sweep: 0.0,
+      }
       :arc_to(end, sweep) => {
         rise = gap(start, end) / 2.0 / (sweep / 2.0).tan()
         center = step((start + end) / 2.0, bearing(start, end) + pi / 2.0, rise)
