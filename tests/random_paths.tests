@@ -1,6 +1,6 @@
 // Offsets of generated paths, judged by the model.
 
-import parallels { Offset, Path, Segment, Side, offset, point }
+import parallels { Offset, Origin, Path, Point, Segment, Side, offset, point }
 import random
 import ./model { broken_rule, narrowest_break }
 import ./paths {
@@ -93,6 +93,26 @@ fn are_alike(a: Offset, b: Offset, scale: F64, allowance: F64) -> Bool {
     and a.runs.sum(run => run.length()).is_near(b.runs.sum(run => run.length() / scale), allowance)
 }
 
+// Scaling by a power of two rounds nothing, so any difference would come from a limit in the
+// package that doesn't go by the path's size.
+test "units that differ by a power of two give exactly the same offset" {
+  var rng = random.new(14)
+  for _ in 0..cases {
+    (path, scale) = (any_path(edit rng), 2.0.powi(rng.between(-300, 300)))
+    plain = offset(path, :left, 1)
+    scaled = offset(moved(path, at => at * scale), :left, scale)
+    expect outline(scaled, scale) == outline(plain, 1)
+    expect scaled.collapsed == plain.collapsed and scaled.tolerance == plain.tolerance * scale
+  }
+}
+
+fn outline(result: Offset, unit: F64) -> List<List<(Origin, Point, Point, F64)>> {
+  result.runs.map(run => run.pieces.map(piece => {
+    (piece.origin, piece.start / unit, piece.end / unit, piece.length() / unit)
+  }))
+}
+
+// Other seeds can fail this about once in a million paths, for the reason that the next test shows.
 test "the units don't matter" {
   var rng = random.new(6)
   for _ in 0..cases {
@@ -100,6 +120,25 @@ test "the units don't matter" {
     scaled = offset(moved(path, at => at * scale), :left, scale)
     expect are_alike(offset(path, :left, 1), scaled, scale, 1e-9)
   }
+}
+
+// The line goes back along the arc to within a millionth of a radian, and the middle run ends where
+// it enters their margins at that angle. A power of ten rounds differently, by 1e-15 sideways, and
+// at such an angle that's 1e-9 along the run.
+test "other units can slide a run's end along a shallow crossing, but not off the offset" {
+  path = from_origin([
+    :arc_to(point(1.041646115409069, -3.9065174416088784), -1.3696776481135944),
+    line(4.844179432328762, 4.511958615235308),
+    line(1.4790526750475426, -1.7077473512011725),
+    line(6.55898792452771, -6.01954760261199),
+  ])
+
+  plain = outline(offset(path, :left, 1), 1)
+  scaled = outline(offset(moved(path, at => at * 1e-41), :left, 1e-41), 1e-41)
+  slide = scaled[1][0].1 - plain[1][0].1
+  spoke = plain[1][0].1 - point(1.041646115409069, -3.9065174416088784)
+  expect slide.length() < 1e-8 and slide.dot(spoke).abs() < 2e-14
+  expect fault(path, 1) == none
 }
 
 test "a path in map coordinates, far from the origin, gives the same runs" {
