@@ -66,6 +66,9 @@ fn Fit.joint_at(self, at: Point, before: Fragment, after: Fragment) -> Joint? {
   head = second.between_positions(0, joint.start)
   if not (distance(tail.start, at) <= @reach and distance(head.end, at) <= @reach) { return none }
 
+  // If most of both would go, then this is where `after` leads on to `before`.
+  if tail.length > first.length / 2.0 and head.length > second.length / 2.0 { return none }
+
   // Only one of them may be long, since two could just be covering for each other.
   can_spare = if head.length <= @graze {
     tail.length <= @graze or @is_redundant(tail, after)

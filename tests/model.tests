@@ -114,6 +114,8 @@ fn Case.outward_turn(self, index: Int) -> F64? {
   (pi - turn * @leftward).floor_mod(tau) - pi
 }
 
+fn Case.doubles_back(self, turn: F64) -> Bool { turn.abs() > pi - 1e-9 - 64.0 * @rounding }
+
 fn Case.is_shrinking(self, stroke: Stroke) -> Bool { stroke.sweep * @leftward > 0.0 }
 
 fn Case.loses_nothing(self) -> Bool {
@@ -130,7 +132,7 @@ fn Case.loses_nothing(self) -> Bool {
     }
 
     // The examples cover paths that double back, where the turn's sign isn't enough to go by.
-    if @outward_turn(index) is some(turn) and @blur / @distance < turn < pi - 1e-9 {
+    if @outward_turn(index) is some(turn) and @blur / @distance < turn and not @doubles_back(turn) {
       is_kept = @keeps_what_is_clear(turn * @distance, part => {
         step(stroke.start, stroke.direction(0) + @leftward * (pi / 2.0 + turn * part), @distance)
       })
@@ -177,7 +179,7 @@ fn Case.is_beside_its_origin(self, piece: Piece) -> Bool {
         and stroke.leftness(at).is_near(@leftward * @distance, @tolerance)
       :corner(index) => gap(at, @source[index].start).is_near(@distance, @tolerance)
         and @outward_turn(index) is some(turn)
-        and (turn > 0.0 or turn < 1e-9 - pi)
+        and (turn > 0.0 or @doubles_back(turn))
         and stroke_of(piece).sweep * @leftward <= 0.0
     }
   })

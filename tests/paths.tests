@@ -143,3 +143,20 @@ pub fn rough_line(edit rng: Rng) -> Path {
 }
 
 pub fn on_a_map(path: Path) -> Path { moved(path, at => at + point(500_000, 6_000_000)) }
+
+// A left turn, into which the path comes back to end. That leaves only the tip of an offset of 1.
+pub fn plugged_corner(edit rng: Rng) -> Path {
+  (inward, half_angle) = (between(edit rng, 0, tau), between(edit rng, 0.2, 1.2))
+  end = 1.0 / half_angle.sin() + 1.0 + 0.1.pow(between(edit rng, 2, 5.8))
+  Path {
+    start: polar(9, inward + half_angle),
+    segments: [
+      point(0, 0),
+      polar(9, inward - half_angle),
+      polar(9, inward),
+      polar(end, inward),
+    ].map(at => Segment.line_to(at)),
+  }
+}
+
+fn polar(radius: F64, angle: F64) -> Point { point(angle.cos(), angle.sin()) * radius }

@@ -4,8 +4,8 @@ import parallels { Offset, Origin, Path, Point, Segment, Side, offset, point }
 import random
 import ./model { broken_rule, narrowest_break }
 import ./paths {
-  any_path, arc, between, curls, from_origin, grid_curls, grid_walk, line, moved, on_a_map, ramble,
-  road, rough_line, scribble,
+  any_path, arc, between, curls, from_origin, grid_curls, grid_walk, line, moved, on_a_map,
+  plugged_corner, ramble, road, rough_line, scribble,
 }
 
 const cases = 1000
@@ -194,6 +194,15 @@ test "every rule holds in map coordinates" {
   }
 }
 
+test "a run that's only just there is kept" {
+  var rng = random.new(15)
+  for _ in 0..cases {
+    path = plugged_corner(edit rng)
+    expect fault(path, 1, least_break: 0) == none
+    expect fault(on_a_map(path), 1, least_break: 0) == none
+  }
+}
+
 test "every rule holds on long paths" {
   var rng = random.new(13)
   for _ in 0..cases / 100 {
@@ -216,6 +225,20 @@ test "pieces that share a line or a circle aren't cut for each other" {
 
   retraced = [arc(3, -3, 1), arc(2, -2, 1), line(-1, -2), line(1, -2), line(-2, -2), line(-2, -3)]
   expect fault(from_origin(retraced), 1) == none
+}
+
+test "a tiny bridge and a tiny arc aren't joined backward, and so cut away" {
+  path = on_a_map(from_origin([
+    arc(1.0057346208, 0.006041624, -2),
+    arc(3.00567883864, 2.00630709, -1),
+    arc(5.00852192426, 0.006413629, 3),
+    arc(3.0055349093, 2.006912056, -3),
+    line(6.0089070401, 2.004402253),
+  ]))
+
+  runs = offset(path, :right, 2).runs
+  expect runs.any(run => run.pieces.map(piece => piece.origin) == [:corner(3), :segment(3)])
+  expect fault(path, 2) == none
 }
 
 test "whatever the numbers, the answer is a refusal or is finite" (
