@@ -1,47 +1,77 @@
 // A tree of rectangles, for finding the curves that are near another.
 
+must not panic
+
 import ./bounds { Bounds }
 import ./plane { point }
 
 // The root comes first, and each branch is followed by its first child.
-pub type Tree { nodes: List<Node> }
+pub type Tree { nodes: List<Node>, pub readonly item_count: Int }
+  claim are_linked(@nodes, @item_count)
 
 data Node { bounds: Bounds, kind: Kind }
 
 type Kind = leaf(Int) | branch(Int)  // These hold an item's index, and the second child's.
 
+// Returns true if each leaf names an item, and each branch's children come after it.
+spec fn are_linked(nodes: [Node], item_count: Int) -> Bool {
+  every at, node in nodes {
+    match node.kind {
+      :leaf(index) => 0 <= index < item_count
+      :branch(second) => at < second < nodes.size
+    }
+  }
+}
+
 // The nodes that a search has yet to look into.
 pub type Search { pending: List<Int> }
 
-pub fn Tree.new(take items: List<Bounds>) -> Tree {
-  var tree = Tree { nodes: [] }
-  var parts = items, indexes = List.filled_by(parts.size, index => index)
-  if not parts.is_empty() { tree.add_subtree(edit parts, edit indexes) }
-  tree
-}
+// Where a subtree's root goes, and the range of the parts that it holds.
+data Subtree { root: Int, from: Int, to: Int }
 
-// allow(deep-input): each level leaves out at least a sixteenth of the parts.
-fn Tree.add_subtree(edit self, edit parts: [Bounds], edit indexes: [Int]) {
-  require not parts.is_empty()
+spec fn Subtree.node_count(self) -> Int { 2 * (@to - @from) - 1 }
+
+pub fn Tree.new(take items: List<Bounds>) -> Tree {
+  claim result.item_count == (old items).size
   claim terminates
 
-  if parts.size == 1 {
-    return @nodes.push(Node { bounds: parts[0], kind: :leaf(indexes[0]) })
-  }
-
-  bounds = Bounds.around(parts)
-  count = split(bounds, edit parts, edit indexes)
+  item_count = items.size
+  if item_count == 0 { return Tree { nodes: [], item_count } }
 
   // A subtree with n leaves has 2n - 1 nodes.
-  @nodes.push(Node { bounds, kind: :branch(@nodes.size + 2 * count) })
-  @add_subtree(edit parts[..count], edit indexes[..count])
-  @add_subtree(edit parts[count..], edit indexes[count..])
+  var parts = items, indexes = List.filled_by(item_count, index => index)
+  var nodes = List.filled(2 * item_count - 1, Node { bounds: parts[0], kind: :leaf(0) })
+  var unbuilt: List<Subtree> = [Subtree { root: 0, from: 0, to: item_count }]
+  while unbuilt.pop() is some(Subtree { root, from, to }) {
+    invariant are_linked(nodes, item_count)
+    invariant every index in indexes { 0 <= index < item_count }
+    invariant every subtree in unbuilt {
+      0 <= subtree.from < subtree.to <= item_count
+        and 0 <= subtree.root <= nodes.size - subtree.node_count()
+    }
+
+    decreases unbuilt.sum(subtree => subtree.node_count())
+
+    if to - from == 1 {
+      nodes[root] = Node { bounds: parts[from], kind: :leaf(indexes[from]) }
+      continue
+    }
+
+    bounds = Bounds.around(parts[from..to])
+    count = split(bounds, edit parts[from..to], edit indexes[from..to])
+    nodes[root] = Node { bounds, kind: :branch(root + 2 * count) }
+    unbuilt.push(Subtree { root: root + 2 * count, from: from + count, to })
+    unbuilt.push(Subtree { root: root + 1, from, to: from + count })
+  }
+
+  Tree { nodes, item_count }
 }
 
 // Moves the parts that are on one side of the middle to the front, and returns how many they are.
 fn split(bounds: Bounds, edit parts: [Bounds], edit indexes: [Int]) -> Int {
-  require parts.size >= 2
+  require parts.size >= 2, indexes.size == parts.size
   claim 0 < result < parts.size
+  claim every index in indexes { (old indexes).has(index) }
 
   var low = bounds.locate(parts[0].center), high = low
   for part in parts {
@@ -65,14 +95,48 @@ fn split(bounds: Bounds, edit parts: [Bounds], edit indexes: [Int]) -> Int {
   if count == 0 { parts.size / 2 } else { count.clamp(least, parts.size - least) }
 }
 
+// Returns true if the search is one of this tree's.
+pub spec fn Tree.owns(self, search: Search) -> Bool {
+  every at in search.pending { 0 <= at < @nodes.size }
+}
+
+// Returns how many more nodes a search could look at.
+pub spec fn Tree.work_left(self, search: Search) -> Int {
+  claim result >= 0
+
+  search.pending.sum(at => count_under(@nodes, at))
+}
+
+spec fn count_under(nodes: [Node], at: Int) -> Int {
+  claim result >= 1
+  decreases max(nodes.size - at, 0)
+
+  if nodes.get(at) is some(node) and node.kind is :branch(second) and at < second {
+    1 + count_under(nodes, at + 1) + count_under(nodes, second)
+  } else {
+    1
+  }
+}
+
 pub fn Tree.search(self) -> Search {
+  claim @owns(result)
+
   Search { pending: if @nodes.is_empty() { [] } else { [0] } }
 }
 
 // Returns the index of another item that may be within `radius` of the target, tending to give the
 // nearest first. The target can shrink from one call to the next, which spares some of the work.
 pub fn Tree.next(self, edit search: Search, target: Bounds, radius: F64) -> Int? {
+  proved require @owns(search)
+  claim @owns(search)
+  claim if result is some(index) { 0 <= index < @item_count }
+  claim result is none or @work_left(search) < @work_left(old search)
+
   while search.pending.pop() is some(at) {
+    invariant @owns(search)
+    invariant @work_left(search) <= @work_left(old search)
+    decreases @work_left(search)
+
     node = @nodes[at]
     if node.bounds.gap_squared(target) > radius * radius { continue }
 
@@ -90,13 +154,24 @@ pub fn Tree.next(self, edit search: Search, target: Bounds, radius: F64) -> Int?
 }
 
 fn Tree.nearest_first(self, a: Int, b: Int, target: Bounds) -> (Int, Int) {
+  require 0 <= a < @nodes.size, 0 <= b < @nodes.size
+
   (to_a, to_b) = (@nodes[a].bounds.center - target.center, @nodes[b].bounds.center - target.center)
   if to_a.length_squared() <= to_b.length_squared() { (a, b) } else { (b, a) }
 }
 
 // Returns the index of every item within `radius` of the target, and perhaps of some others.
 pub fn Tree.near(self, target: Bounds, radius: F64) -> List<Int> {
+  claim every index in result { 0 <= index < @item_count }
+  claim terminates
+
   var search = @search(), found = List<Int>()
-  while @next(edit search, target, radius) is some(index) { found.push(index) }
+  while @next(edit search, target, radius) is some(index) {
+    invariant @owns(search)
+    decreases @work_left(search)
+
+    found.push(index)
+  }
+
   found
 }
