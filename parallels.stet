@@ -3,6 +3,10 @@
 
 pub module
 
+// Whatever numbers a caller passes, they get an offset or a Problem.
+must not panic
+must terminate
+
 import ./geometry/plane
 import ./stages/link { link }
 import ./stages/request { Request, is_sound, radius_left }

@@ -1,7 +1,5 @@
 // A tree of rectangles, for finding the curves that are near another.
 
-must not panic
-
 import ./bounds { Bounds }
 import ./plane { point }
 

@@ -46,6 +46,16 @@ type Links {
   has_previous: List<Bool>,
   is_dropped: List<Bool>,
 }
+  claim @next.size == @fragments.size
+  claim @has_previous.size == @fragments.size
+  claim @is_dropped.size == @fragments.size
+  claim every next in @next { next is not some(index) or 0 <= index < @fragments.size }
+
+spec fn Links.has(self, index: Int) -> Bool { 0 <= index < @fragments.size }
+
+spec fn Links.has_all(self, indexes: [Int]) -> Bool {
+  every index in indexes { @has(index) }
+}
 
 fn Links.new(take fragments: List<Fragment>) -> Links {
   Links {
@@ -56,20 +66,35 @@ fn Links.new(take fragments: List<Fragment>) -> Links {
   }
 }
 
-fn Links.can_lead(self, index: Int) -> Bool { @next[index] is none and not @is_dropped[index] }
+fn Links.can_lead(self, index: Int) -> Bool {
+  proved require @has(index)
 
-fn Links.can_follow(self, index: Int) -> Bool { not (@has_previous[index] or @is_dropped[index]) }
+  @next[index] is none and not @is_dropped[index]
+}
+
+fn Links.can_follow(self, index: Int) -> Bool {
+  proved require @has(index)
+
+  not (@has_previous[index] or @is_dropped[index])
+}
 
 // The fragments that followed no other when this was made, arranged for searching.
 type Starts { indexes: List<Int>, tree: Tree }
+  claim @tree.item_count == @indexes.size
 
 fn Links.starts_among(self, group: [Int]) -> Starts {
+  proved require @has_all(group)
+  claim @has_all(result.indexes)
+
   indexes = group.filter(index => @can_follow(index))
   Starts { tree: Tree(indexes.map(index => Bounds.of(@fragments[index].curve))), indexes }
 }
 
 // Returns the fragments that might follow one, in the path's order from there on.
 fn Links.candidates(self, from: Int, starts: Starts, fit: Fit) -> List<Int> {
+  proved require @has(from), @has_all(starts.indexes)
+  claim @has_all(result)
+
   starts.tree.near(Bounds.of(@fragments[from].curve), fit.widest_gap + fit.reach)
     .map(at => starts.indexes[at])
     .filter(index => @can_follow(index))
@@ -78,6 +103,7 @@ fn Links.candidates(self, from: Int, starts: Starts, fit: Fit) -> List<Int> {
 
 // Where there's a choice, as in a passage that's exactly wide enough, the path's order wins.
 fn Links.join_among(edit self, group: [Int], fit: Fit) {
+  proved require @has_all(group)
   claim have_same_origins(@fragments, old @fragments)
 
   for at in 1..group.size { @try_join(group[at - 1], group[at], fit) }
@@ -91,28 +117,53 @@ fn Links.join_among(edit self, group: [Int], fit: Fit) {
 // Carries each chain on through the scraps. Where the path's points are very close together, many
 // scraps overlap in no useful order, so each step takes the one that gets furthest.
 fn Links.fill_gaps(edit self, all: [Int], fit: Fit) {
+  proved require @has_all(all)
   claim have_same_origins(@fragments, old @fragments)
+  claim terminates
 
   starts = @starts_among(all)
   for first in all {
     var from = first
     while not @is_dropped[from] {
+      invariant @has(from)
+      decreases @loose_ends()
+
       others = @candidates(from, starts, fit).filter(index => index != from)
       for index in others { @drop_if_passed(index, from, fit) }
       if not @can_lead(from) { break }
 
-      gains = others
-        .filter(to => @can_follow(to))
-        .filter_map(to => { (to, try fit.gain(@fragments[from], @fragments[to])) })
-      (to, _) = gains.max_by(((_, gain)) => gain) else break
+      to = @best_follower(from, others, fit) else break
       @try_join(from, to, fit)
       from = to
     }
   }
 }
 
+// Returns the one of `others` that would take a chain furthest, if any can be joined on.
+fn Links.best_follower(self, from: Int, others: [Int], fit: Fit) -> Int? {
+  proved require @is_loose_end(from), @has_all(others), not others.has(from)
+  claim if result is some(to) { @can_join(from, to, fit) }
+
+  var best: Int? = none, most = 0.0
+  for to in others {
+    invariant if best is some(chosen) { @can_join(from, chosen, fit) }
+
+    if not @can_follow(to) { continue }
+    gain = fit.gain(@fragments[from], @fragments[to]) else continue
+    if best is none or gain > most {
+      best = to
+      most = gain
+    }
+  }
+
+  best
+}
+
 // Drops an unused scrap that gets no further than a fragment of a chain already does.
 fn Links.drop_if_passed(edit self, index: Int, by: Int, fit: Fit) {
+  proved require @has(index), @has(by)
+  claim @next == old @next
+
   (scrap, path) = (@fragments[index], @fragments[by].curve)
   if not (fit.is_scrap(scrap) and @can_lead(index) and fit.merges_into(scrap.curve, path)) {
     return
@@ -124,9 +175,24 @@ fn Links.drop_if_passed(edit self, index: Int, by: Int, fit: Fit) {
   }
 }
 
+spec fn Links.loose_ends(self) -> Int { @next.count(next => next is none) }
+
+spec fn Links.is_loose_end(self, index: Int) -> Bool {
+  @has(index) and @next[index] is none and not @is_dropped[index]
+}
+
+spec fn Links.can_join(self, from: Int, to: Int, fit: Fit) -> Bool {
+  @is_loose_end(from)
+    and @has(to)
+    and not (from == to or @has_previous[to] or @is_dropped[to])
+    and fit.joint(@fragments[from], @fragments[to]) is not none
+}
+
 // Connects two fragments if both are free and they can be cut to meet.
 fn Links.try_join(edit self, from: Int, to: Int, fit: Fit) {
+  proved require @has(from), @has(to)
   claim have_same_origins(@fragments, old @fragments)
+  claim if (old self).can_join(from, to, fit) { @loose_ends() < (old self).loose_ends() }
 
   if not (@can_lead(from) and @can_follow(to)) { return }
 
@@ -145,6 +211,8 @@ fn Links.try_join(edit self, from: Int, to: Int, fit: Fit) {
 
 // Returns the indexes of each chain's fragments.
 fn Links.walks(self) -> List<List<Int>> {
+  claim every walk in result { not walk.is_empty() and @has_all(walk) }
+
   // An open chain starts at a fragment that follows none. Whatever is left is on a closed one.
   var walks = List<List<Int>>(), is_taken = copy @is_dropped
   for is_closed in [false, true] {
@@ -158,8 +226,13 @@ fn Links.walks(self) -> List<List<Int>> {
 }
 
 fn Links.follow(self, head: Int, edit is_taken: [Bool]) -> List<Int> {
+  proved require @has(head), is_taken.size == @fragments.size, not is_taken[head]
+  claim not result.is_empty() and @has_all(result)
+
   var walk = List<Int>(), at = head
   while not is_taken[at] {
+    decreases is_taken.count(taken => not taken)
+
     is_taken[at] = true
     walk.push(at)
     at = @next[at] else break
@@ -170,6 +243,7 @@ fn Links.follow(self, head: Int, edit is_taken: [Bool]) -> List<Int> {
 
 // Returns none if the chain is only a speck.
 fn Links.chain_of(self, walk: [Int], request: Request) -> Chain? {
+  proved require not walk.is_empty(), @has_all(walk)
   claim if result is some(chain) { are_from(chain.fragments, @fragments) }
 
   fragments = walk.map(index => @fragments[index])
@@ -190,6 +264,8 @@ fn without_whiskers(fragments: [Fragment], longest: F64) -> [Fragment] {
 }
 
 fn count_whiskers(fragments: [Fragment], longest: F64) -> Int {
+  claim 0 <= result <= fragments.size
+
   var length = 0.0
   for index, fragment in fragments {
     length += fragment.curve.length

@@ -50,6 +50,8 @@ pub fn trim(pieces: [RawPiece], request: Request) -> List<Fragment> {
 // A piece that's too near except where it touches the offset leaves a whisker there. Its length
 // goes by the square root of the slack, so a quarter of the slack would leave only half of it.
 fn is_whisker(curve: Curve, request: Request, tree: Tree) -> Bool {
+  proved require tree.item_count == request.source.size
+
   if curve.length > request.longest_whisker() { return false }
 
   clear = clear_spans(curve, request.source, tree, request.distance - request.slack / 4.0)
@@ -58,12 +60,19 @@ fn is_whisker(curve: Curve, request: Request, tree: Tree) -> Bool {
 
 // Returns the stretches of a piece that are at least `margin` from all of the source.
 fn clear_spans(piece: Curve, source: [Curve], tree: Tree, margin: F64) -> List<Span> {
+  proved require tree.item_count == source.size
+
+  if not (0.0 < piece.length) { return [] }
+
   var clear: List<Span> = [Span { from: 0.0, to: piece.length }]
   if margin <= 0.0 { return clear }
 
   // Only what's left of the piece can still be cut, so the search narrows as it goes.
   var search = tree.search(), left = Bounds.of(piece)
   while tree.next(edit search, left, margin) is some(index) {
+    invariant tree.owns(search)
+    decreases tree.work_left(search)
+
     holes = spans_within(piece, source[index], margin)
     if holes.is_empty() { continue }
 
