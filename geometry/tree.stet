@@ -5,18 +5,18 @@ import ./plane { point }
 
 // The root comes first, and each branch is followed by its first child.
 pub type Tree { nodes: List<Node>, pub readonly item_count: Int }
-  claim are_linked(@nodes, @item_count)
+  claim are_linked(@nodes, @nodes.size, @item_count)
 
 data Node { bounds: Bounds, kind: Kind }
 
 type Kind = leaf(Int) | branch(Int)  // These hold an item's index, and the second child's.
 
 // Returns true if each leaf names an item, and each branch's children come after it.
-spec fn are_linked(nodes: [Node], item_count: Int) -> Bool {
+spec fn are_linked(nodes: [Node], node_count: Int, item_count: Int) -> Bool {
   every at, node in nodes {
     match node.kind {
       :leaf(index) => 0 <= index < item_count
-      :branch(second) => at < second < nodes.size
+      :branch(second) => at < second < node_count
     }
   }
 }
@@ -24,42 +24,38 @@ spec fn are_linked(nodes: [Node], item_count: Int) -> Bool {
 // The nodes that a search has yet to look into.
 pub type Search { pending: List<Int> }
 
-// Where a subtree's root goes, and the range of the parts that it holds.
-data Subtree { root: Int, from: Int, to: Int }
+// The range of the parts that go under one node.
+data Subtree { from: Int, to: Int }
 
+// A subtree with n leaves has 2n - 1 nodes.
 spec fn Subtree.node_count(self) -> Int { 2 * (@to - @from) - 1 }
 
 pub fn Tree.new(take items: List<Bounds>) -> Tree {
   claim result.item_count == (old items).size
-  claim terminates
 
   item_count = items.size
   if item_count == 0 { return Tree { nodes: [], item_count } }
 
-  // A subtree with n leaves has 2n - 1 nodes.
-  var parts = items, indexes = List.filled_by(item_count, index => index)
-  var nodes = List.filled(2 * item_count - 1, Node { bounds: parts[0], kind: :leaf(0) })
-  var unbuilt: List<Subtree> = [Subtree { root: 0, from: 0, to: item_count }]
-  while unbuilt.pop() is some(Subtree { root, from, to }) {
-    invariant are_linked(nodes, item_count)
+  node_count = 2 * item_count - 1
+  var parts = items, indexes = List.filled_by(item_count, index => index), nodes = List<Node>()
+  var unbuilt: List<Subtree> = [Subtree { from: 0, to: item_count }]
+  for at in 0..node_count {
+    invariant nodes.size == at and are_linked(nodes, node_count, item_count)
     invariant every index in indexes { 0 <= index < item_count }
-    invariant every subtree in unbuilt {
-      0 <= subtree.from < subtree.to <= item_count
-        and 0 <= subtree.root <= nodes.size - subtree.node_count()
-    }
+    invariant every subtree in unbuilt { 0 <= subtree.from < subtree.to <= item_count }
+    invariant at + unbuilt.sum(subtree => subtree.node_count()) == node_count
 
-    decreases unbuilt.sum(subtree => subtree.node_count())
-
+    Subtree { from, to } = unbuilt.pop() else never
     if to - from == 1 {
-      nodes[root] = Node { bounds: parts[from], kind: :leaf(indexes[from]) }
+      nodes.push(Node { bounds: parts[from], kind: :leaf(indexes[from]) })
       continue
     }
 
     bounds = Bounds.around(parts[from..to])
     count = split(bounds, edit parts[from..to], edit indexes[from..to])
-    nodes[root] = Node { bounds, kind: :branch(root + 2 * count) }
-    unbuilt.push(Subtree { root: root + 2 * count, from: from + count, to })
-    unbuilt.push(Subtree { root: root + 1, from, to: from + count })
+    nodes.push(Node { bounds, kind: :branch(at + 2 * count) })
+    unbuilt.push(Subtree { from: from + count, to })
+    unbuilt.push(Subtree { from, to: from + count })
   }
 
   Tree { nodes, item_count }
