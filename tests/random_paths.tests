@@ -203,6 +203,14 @@ test "a run that's only just there is kept" {
   }
 }
 
+test "every rule holds at distances far smaller than the path, or larger" {
+  var rng = random.new(16)
+  for _ in 0..cases / 2 {
+    distance = 10.0.pow(between(edit rng, -11, 1.5))
+    expect fault(any_path(edit rng), distance, least_break: distance / 1e7) == none
+  }
+}
+
 test "every rule holds on long paths" {
   var rng = random.new(13)
   for _ in 0..cases / 100 {
@@ -245,8 +253,9 @@ test "whatever the numbers, the answer is a refusal or is finite" (
   path: Path,
   side: Side,
   distance: F64,
+  tolerance: F64?,
 ) {
-  result = offset(path, side, distance) catch _ { return }
+  result = offset(path, side, distance, tolerance) catch _ { return }
   expect result.runs.all(run => run.length().is_finite())
   expect result.runs.all(run => run.pieces.all(piece => piece.point_at(0.5).is_finite()))
 }
