@@ -1,4 +1,5 @@
 import math { tau }
+import ../geometry/curve { Curve }
 import ../geometry/plane { point }
 import ./request { Path, Segment, Side }
 import ./shift { Origin, shift }
@@ -51,4 +52,48 @@ test "a passage that closes very gradually leaves one chain" {
   taper = 10.0.powi(-each(1..14))
   wedge = lines([(9, taper), (9, 2.0 - taper), (-3, 2.0 + taper)])
   expect chains_of([:line_to(point(1, 0))] + wedge, :left, 1).size == 1
+}
+
+// A stretch of the x axis.
+fn dash(from: F64, to: F64, is_whisker: Bool = false) -> Fragment {
+  curve = Curve.between(point(from, 0), point(to, 0), 0)
+  Fragment { origin: :segment(0), curve, uncut: curve, is_whisker }
+}
+
+// Here a sliver is 0.001, a scrap is up to 0.008 long, and up to 0.512 of whiskers can go.
+fn spans_of(dashes: [Fragment]) -> List<List<(F64, F64)>> {
+  request = Request { source: [], side: :left, distance: 1.0, tolerance: 0.008, slack: 1e-6 }
+  link(dashes, request).map(chain => chain.fragments.map(fragment => {
+    (fragment.curve.start.x.round_to(6), fragment.curve.end.x.round_to(6))
+  }))
+}
+
+test "a gap is closed only if it's no wider than a sliver" {
+  end = each(1.007, 2.0)
+  expect spans_of([dash(0, 1), dash(1.0009, end)]).size == 1
+  expect spans_of([dash(0, 1), dash(1.0011, end)]).size == 2
+}
+
+test "a scrap that leads nowhere doesn't keep a gap open" {
+  spur = Curve.between(point(1, 0), point(1, 0.003), 0)
+  scrap = Fragment { origin: :segment(0), curve: spur, uncut: spur, is_whisker: false }
+  expect spans_of([dash(0, 1), scrap, dash(1.0009, 2)]) == [[(0.0, 1.0), (1.0009, 2.0)]]
+}
+
+test "fragments that overlap for a long way are cut to meet" {
+  expect spans_of([dash(0, 2), dash(1, 3)]) == [[(0.0, 1.0), (1.0, 3.0)]]
+}
+
+test "of several scraps, a chain takes the one that gets furthest" {
+  expect spans_of([dash(0, 1), dash(1, 1.002), dash(1, 1.006), dash(1, 1.004)])
+    == [[(0.0, 1.0), (1.0, 1.006)]]
+}
+
+test "a chain of nothing but whiskers loses only its ends" {
+  whiskers = List.filled_by(5, index => dash(F64(index) / 2.0, F64(index + 1) / 2.0, true))
+  expect spans_of(whiskers) == [[(0.5, 1.0), (1.0, 1.5), (1.5, 2.0)]]
+}
+
+test "a tiny fragment doesn't pass for a full circle" {
+  expect not Fit { reach: 0.1, graze: 0.1, widest_gap: 0.1 }.closes(dash(0, 0.01).curve)
 }

@@ -249,6 +249,18 @@ test "a tiny bridge and a tiny arc aren't joined backward, and so cut away" {
   expect fault(path, 2) == none
 }
 
+test "slivers in a row are kept as a curve, and not all absorbed" {
+  // Each piece is 0.008 long, where up to 0.0125 can be absorbed.
+  segments = List.filled_by(200, index => {
+    angle = F64(index + 1) / 64.0
+    line(10.0 * angle.sin(), 10.0 - 10.0 * angle.cos())
+  })
+
+  [run] = offset(from_origin(segments), :left, 9.5, 0.1).runs else panic("one run")
+  expect run.length().is_near(0.5 * 200.0 / 64.0, 0.2)
+  expect fault(from_origin(segments), 9.5, tolerance: 0.1) == none
+}
+
 test "whatever the numbers, the answer is a refusal or is finite" (
   path: Path,
   side: Side,
