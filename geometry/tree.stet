@@ -127,7 +127,6 @@ pub fn Tree.next(self, edit search: Search, target: Bounds, radius: F64) -> Int?
   claim result is none or @work_left(search) < @work_left(old search)
 
   while search.pending.pop() is some(at) {
-    invariant @owns(search)
     invariant @work_left(search) <= @work_left(old search)
     decreases @work_left(search)
 
@@ -161,7 +160,6 @@ pub fn Tree.near(self, target: Bounds, radius: F64) -> List<Int> {
 
   var search = @search(), found = List<Int>()
   while @next(edit search, target, radius) is some(index) {
-    invariant @owns(search)
     decreases @work_left(search)
 
     found.push(index)

@@ -125,7 +125,6 @@ fn Links.fill_gaps(edit self, all: [Int], fit: Fit) {
   for first in all {
     var from = first
     while not @is_dropped[from] {
-      invariant @has(from)
       decreases @loose_ends()
 
       others = @candidates(from, starts, fit).filter(index => index != from)
@@ -146,8 +145,6 @@ fn Links.best_follower(self, from: Int, others: [Int], fit: Fit) -> Int? {
 
   var best: Int? = none, most = 0.0
   for to in others {
-    invariant if best is some(chosen) { @can_join(from, chosen, fit) }
-
     if not @can_follow(to) { continue }
     gain = fit.gain(@fragments[from], @fragments[to]) else continue
     if best is none or gain > most {

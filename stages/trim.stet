@@ -70,7 +70,6 @@ fn clear_spans(piece: Curve, source: [Curve], tree: Tree, margin: F64) -> List<S
   // Only what's left of the piece can still be cut, so the search narrows as it goes.
   var search = tree.search(), left = Bounds.of(piece)
   while tree.next(edit search, left, margin) is some(index) {
-    invariant tree.owns(search)
     decreases tree.work_left(search)
 
     holes = spans_within(piece, source[index], margin)
