@@ -1,28 +1,30 @@
 # Notes
 
 ## Open questions
-- **Is an arc whose radius shrinks to exactly zero reported?** The spec says "past zero". Nothing is left of such an arc either, so it's dropped and reported too.
+- **Is an arc whose radius shrinks to exactly zero reported?** The spec says "past zero". Nothing is left of such an arc either, so it's dropped and reported too. So is one whose radius is left within rounding of zero, which is 1.4e-14 of the path's size plus the distance.
 - **Is a loop inside a pocket false?** A passage that's too narrow can open into room enough for the offset. That loop isn't too close to the source, so it's kept, as a closed run of its own.
 - **Who states the tolerance?** The caller may. Otherwise the package chooses one, and the result always says which was used.
 
 ## Rules that must always hold
-1. No kept point is nearer the source than the distance, beyond the tolerance.
+1. No kept point is nearer the source than the distance, beyond the tolerance, which is the caller's if they gave one.
 2. Only what's too near is thrown away: the rest of each shifted segment and each bridge is kept.
 3. Every piece names the one segment or corner that it came from, and lies beside it, at the distance and on the side that were asked for.
 4. An arc whose radius would shrink past zero gives no piece and is reported, and no other segment is reported.
 5. A run has no gaps: each piece starts exactly where the one before it ends.
 6. No run crosses itself or another.
 7. Numbers that can't give a sound answer are refused, with the reason.
+8. Every call ends, and none panics.
 
 ## Other rules
 - A path that ends at its start is still open: the corner there isn't bridged.
 - The path's ends get no caps, but they do push the offset away, so a run can stop beside one.
 - A path may cross itself. A run then goes on along whichever piece meets it, which may be from an earlier segment.
 - A passage that's exactly twice the distance wide is kept, as a line in and a line out. One that's off by no more than rounding may go either way.
-- Where the path goes straight back along itself, the tip is an outer corner on both sides. If it turns back by any less, the inner side is trimmed as at any corner.
+- Where the path goes straight back along itself, the tip is an outer corner on both sides. If it turns back by any less, the inner side is trimmed as at any corner. If it does so to within rounding and then bends away, the side that it bends to is the inner one.
 - Where the path retraces a stretch in the same direction, its offset may come once or twice.
 - A distance of 0 gives the path itself, uncut where it crosses itself. A path with no length gives no runs.
 - A segment that stays within an eighth of the tolerance of the last point kept counts as a repeat of it: it gives no piece, and the corner there is named after the next segment.
 - A piece no longer than an eighth of the tolerance is usually absorbed by the next. An arc no longer than half of it is returned as a line, and a run no longer than that is dropped, as is a lone point.
-- An arc whose sweep is below 2e-16 is a line.
+- An arc whose sweep is below 2e-16 is a line, and one whose end or center is within about 1e-162 of its start is a repeated point. Neither is reported.
+- Where the offset only grazes what's too near, rounding decides where a run ends, by up to about 1e-6 × √(distance × largest coordinate), and a run of that size may come or go.
 - Rounding can't order the pieces of a rough stretch whose points are closer together than about 1e-6 × √(distance × largest coordinate). A run may, rarely, be split there, with a gap of about that size.

@@ -48,24 +48,33 @@ It fails with a `Problem` for a number that isn't finite or is beyond 1e100, a n
 | Field | What it holds |
 |-|-|
 | `runs` | Any number of runs, including none, which go in the path's direction. Each has `pieces`, `is_closed` and `length()`. A pocket behind a narrow passage gets a closed run of its own. |
-| `collapsed` | The index of each arc that was dropped because its radius would shrink to zero or past it. |
+| `collapsed` | The index of each arc that was dropped because its radius would shrink to zero or past it, in order. |
 | `tolerance` | The tolerance that was used. No kept point is nearer the path than the distance less this. |
 
 A piece has a `start`, an `end`, `length()`, `point_at(fraction)`, and:
-- a `shape`, which is `:line` or `:arc(Arc { center, radius, sweep })`. The center of a nearly straight arc is too far away to be precise, so follow one by its ends and sweep, or by `point_at`.
+- a `shape`, which is `:line` or `:arc(Arc { center, radius, sweep })`. The center of a nearly straight arc is too far away to be precise, so follow one by its ends and sweep, or by `point_at`. Only the sweep tells a full circle from an arc of no length.
 - an `origin`, which is `:segment(i)`, or `:corner(i)` for the corner at the start of segment i.
 
 A path of 100,000 segments typically takes from a third of a second to a second, and the time grows about in step with the size (bench/main.stet). It's slower if many segments are at nearly the distance from each piece, and can be quadratic if the path is mostly large arcs nested in one another.
 
 ## What's proved, and what's tested
-Proved, for every call that returns:
+Proved, for every input, given that the standard library's sort works as it says:
+- No call panics, short of running out of memory, and every call ends. How long it takes isn't proved.
+- A coordinate, sweep, distance or tolerance that's out of range is always refused. With the default tolerance, nothing else is. A tolerance in range is only ever refused as too fine, with a coarser one named. Where that limit lies is only tested.
+- If you give a tolerance, the result states that one. The size of the default is only tested.
 - A run is never empty, each piece starts exactly where the one before it ends, and a closed run ends exactly at its start.
 - Each piece names a segment or an inner point of the path that exists, and never an arc that was reported as dropped. That it's the right one is only tested.
-- A coordinate, sweep or distance that's out of range is always refused. With the default tolerance, nothing else is.
+- Each arc that has its center on the offset's side, and a radius of at most the distance, is reported, once and in order. Nothing else is, except perhaps such an arc whose radius is larger by no more than the tolerance. The proof goes by a formula for the radius and the side, as floats round it. That the formula fits the arc is only tested.
+- Every arc in the result is longer than half the tolerance.
 
-Only tested, by hand-worked examples and by thousands of generated paths that a separate plain model judges at sample points:
-- No kept point is too near the path, beyond the tolerance.
+`stet add` says that 5 loops may not terminate, because it doesn't run their proofs. `stet prove deps` does, and you can call `offset` under `must not panic` and `must terminate`.
+
+The geometry is only tested:
+- No kept point is too near the path, or too far from it, beyond the tolerance that was asked for.
 - What's far enough away is kept, and no two pieces cross.
-- Each piece lies beside its origin, at the distance and on the side that were asked for.
-- The arcs that are reported are those with no radius left.
-- Runs aren't broken where they could be joined. NOTES.md has a rare exception.
+- Each piece lies beside its origin, at the distance and on the side that were asked for, and has its shape and direction.
+- A machine that follows an arc by its ends and center doesn't cut a turn too many.
+- Runs aren't broken where they could be joined.
+- The units don't matter, and units that differ by a power of two give exactly the same offset.
+
+Those tests are hand-worked examples, and some 12,000 generated paths that a separate plain model judges at sample points. They include full circles, exact ties, map coordinates, nearly repeated points, rough lines, tiny runs, tolerances from the finest to far above the distance, and paths of up to 300 segments. One path of 100,000 segments is checked just by its length and its number of pieces. NOTES.md has the rare cases that rounding decides.
