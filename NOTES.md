@@ -26,5 +26,5 @@
 - A segment that stays within an eighth of the tolerance of the last point kept counts as a repeat of it: it gives no piece, and the corner there is named after the next segment.
 - A piece no longer than an eighth of the tolerance is usually absorbed by the next. An arc no longer than half of it is returned as a line, and a run no longer than that is dropped, as is a lone point.
 - An arc whose sweep is below 2e-16 is a line, and one whose end or center is within about 1e-162 of its start is a repeated point. Neither is reported.
-- Where the offset only grazes what's too near, rounding decides where a run ends, by up to about 1e-6 × √(distance × largest coordinate), and a run of that size may come or go.
+- Where the offset only grazes what's too near, rounding decides where a run ends, typically to within 1e-6 × √(distance × largest coordinate), and a run of that size may come or go.
 - Rounding can't order the pieces of a rough stretch whose points are closer together than about 1e-6 × √(distance × largest coordinate). A run may, rarely, be split there, with a gap of about that size.
