@@ -96,6 +96,13 @@ test "a nearly repeated point throws no arc to the wrong side" {
   expect describe(offset(elbow, :left, 2)) == ["(0 2): s0 line to (8 2), s2 line to (8 10)"]
 }
 
+test "nor does a point that wobbles from one side of a corner to the other" {
+  // Both extra points are within an eighth of the tolerance of the corner, but not of each other.
+  elbow = polyline([(0, 0), (10, 0), (10.001, 0), (9.9996, 0), (10, 10)])
+  expect describe(offset(elbow, :left, 2, tolerance: 0.01))
+    == ["(0 2): s0 line to (8 2), s3 line to (8 10)"]
+}
+
 test "a bridge far shorter than the tolerance is left out" {
   kinked = polyline([(0, 0), (10, 0), (20, -0.001)])
   expect offset(kinked, :left, 1, tolerance: 0.01).runs[0].pieces.size == 2
