@@ -79,7 +79,7 @@ fn slid(piece: Piece, by: Point) -> Piece {
 fn without_repeats(source: [Stroke], reach: F64) -> List<Stroke?> {
   var kept = List<Stroke?>(), pen = source.first()?.start else point(0, 0)
   for stroke in source {
-    if stroke.length() <= reach and gap(pen, stroke.end) <= reach {
+    if stroke.farthest_from(pen) <= reach {
       kept.push(none)
       continue
     }

@@ -3,6 +3,7 @@
 import math { pi, tau }
 import parallels { Path, Point, Segment, point }
 import random { Rng }
+import ./strokes { strokes_of }
 
 pub fn from_origin(segments: [Segment]) -> Path { Path { start: point(0, 0), segments } }
 
@@ -140,6 +141,21 @@ pub fn rough_line(edit rng: Rng) -> Path {
   }
 
   from_origin(segments + [line(20, 0)])
+}
+
+// Lines, arcs and circles that go anywhere within `reach` of a point, and then return to it.
+pub fn wobble(edit rng: Rng, at: Point, reach: F64) -> List<Segment> {
+  var segments = List<Segment>()
+  for _ in 0..6 {
+    (near, sweep) = (at + polar(reach * rng.float(), tau * rng.float()), between(edit rng, -6, 6))
+    next = [Segment.line_to(near), Segment.arc_to(near, sweep), Segment.arc_around(near, sweep)]
+    segments.push(next[rng.below(3)])
+
+    strokes = strokes_of(Path { start: at, segments })
+    if strokes.any(stroke => stroke.farthest_from(at) > reach) { _ = segments.pop() }
+  }
+
+  segments + [Segment.line_to(at)]
 }
 
 pub fn on_a_map(path: Path) -> Path { moved(path, at => at + point(500_000, 6_000_000)) }

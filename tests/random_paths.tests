@@ -2,10 +2,11 @@
 
 import parallels { Offset, Origin, Path, Point, Segment, Side, offset, point }
 import random
+import ./drawing { describe }
 import ./model { broken_rule, narrowest_break }
 import ./paths {
   any_path, arc, between, curls, from_origin, grid_curls, grid_walk, line, moved, on_a_map,
-  plugged_corner, ramble, road, rough_line, scribble,
+  plugged_corner, ramble, road, rough_line, scribble, wobble,
 }
 
 const cases = 1000
@@ -168,6 +169,24 @@ test "points that nearly repeat change nothing" {
     expect fault(from_origin(stuttered), 1, least_break: 1e-7) == none
     result = offset(from_origin(stuttered), :left, 1)
     expect are_alike(offset(path, :left, 1), result, 1, 1e-5)
+  }
+}
+
+test "whatever stays within an eighth of the tolerance of a point just repeats that point" {
+  var rng = random.new(17)
+  for _ in 0..cases / 2 {
+    (path, tolerance) = (scribble(edit rng), 0.1.powi(rng.between(1, 7)))
+    var wobbly = List<Segment>(), still = List<Segment>()
+    for segment in path.segments {
+      (:line_to(end) | :arc_to(end, _)) = segment else panic("a scribble has no other segments")
+      extra = wobble(edit rng, end, 0.99 * tolerance / 8.0)
+      wobbly += [segment] + extra
+      still += [segment] + extra.map(_ => Segment.line_to(end))
+    }
+
+    side = Side.all[rng.below(2)]
+    expect describe(offset(from_origin(wobbly), side, 1, tolerance))
+      == describe(offset(from_origin(still), side, 1, tolerance))
   }
 }
 

@@ -111,3 +111,10 @@ pub fn Stroke.gap_to(self, at: Point) -> F64 {
 
   if is_beside { @leftness(at).abs() } else { min(gap(at, @start), gap(at, @end)) }
 }
+
+pub fn Stroke.farthest_from(self, at: Point) -> F64 {
+  opposite = ((bearing(at, @center) - bearing(@center, @start)) * @sweep.sign()).floor_mod(tau)
+  if opposite < @sweep.abs() { return gap(at, @center) + @radius() }
+
+  max(gap(at, @start), gap(at, @end))
+}
