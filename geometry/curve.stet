@@ -3,7 +3,7 @@
 // A curve is described from its start, and never from its center. The center of a nearly straight
 // arc is so far away that anything measured from there is lost to rounding.
 
-import math { tau }
+import math { pi, tau }
 import ./plane { Point, Vector, distance, left_of, rotated }
 
 // A position on a curve is the length along it from its start.
@@ -78,13 +78,9 @@ pub fn Curve.between_positions(self, from: F64, to: F64) -> Curve {
 
 // Returns the position of the curve's nearest point to `target`.
 pub fn Curve.nearest_position(self, target: Point) -> F64 {
-  ahead = (target - @start).dot(@heading)
-  if @is_line() { return ahead.clamp(0.0, @length) }
+  if @is_line() { return (target - @start).dot(@heading).clamp(0.0, @length) }
 
-  // The angle at the center, from the start to the target, in the direction of travel.
-  bend = @curvature.abs()
-  angle = (ahead * bend).atan2(1.0 - @curvature * @heading.cross(target - @start))
-  position = @within_one_turn(angle / bend)
+  position = @within_one_turn(@angle_to(target) / @curvature.abs())
   if position <= @length { return position }
 
   if distance(target, @start) <= distance(target, @end) { 0.0 } else { @length }
@@ -92,6 +88,16 @@ pub fn Curve.nearest_position(self, target: Point) -> F64 {
 
 pub fn Curve.distance_to(self, target: Point) -> F64 {
   distance(target, @point_at(@nearest_position(target)))
+}
+
+// Returns true if no point of the curve is more than `radius` from `target`.
+pub fn Curve.stays_within(self, radius: F64, target: Point) -> Bool {
+  if not (distance(target, @end) <= radius and distance(target, @start) <= radius) { return false }
+  if @is_line() { return true }
+
+  // A circle's farthest point is on the other side of its center.
+  farthest = @within_one_turn((@angle_to(target) + pi) / @curvature.abs())
+  farthest > @length or distance(target, @point_at(farthest)) <= radius
 }
 
 // Returns the parallel curve that lies `shift` to the left, or to the right if that's negative.
@@ -140,6 +146,12 @@ pub fn Curve.crossings(self, other: Curve) -> List<F64> {
   }
 
   positions
+}
+
+// Returns the angle at an arc's center from its start to the target, in the direction of travel.
+fn Curve.angle_to(self, target: Point) -> F64 {
+  ahead = (target - @start).dot(@heading)
+  (ahead * @curvature.abs()).atan2(1.0 - @curvature * @heading.cross(target - @start))
 }
 
 // Brings a position on an arc's circle into the first turn after its start.

@@ -27,6 +27,15 @@ test "the nearest point is beside the curve, or else at an end" {
   expect dome().nearest_position(point(-0.1, -3)) == dome().length
 }
 
+test "the farthest point is across the center, or else at an end" {
+  expect dome().stays_within(2.01, point(0, -1)) and not dome().stays_within(1.99, point(0, -1))
+  expect dome().stays_within(1.42, point(0, 1)) and not dome().stays_within(1.41, point(0, 1))
+
+  line = Curve.between(point(0, 0), point(4, 0), 0)
+  x = each(1.0, 3.0)
+  expect line.stays_within(3, point(x, 0)) and not line.stays_within(2.99, point(x, 0))
+}
+
 test "a nearly straight arc keeps its precision" {
   arc = Curve.between(point(0, 0), point(8, 0), 1e-11)
   expect arc.middle().y.is_near(-1e-11, 1e-20)

@@ -208,7 +208,7 @@ fn welded(curves: [Curve], radius: F64) -> List<Curve> {
   var kept = List<Curve>(), pen = first.start
   for curve in curves {
     lag = pen - curve.start
-    moved = if curve.length <= radius and (curve.end - pen).length() <= radius {
+    moved = if curve.stays_within(radius, pen) {
       Curve { ..curve, start: pen, end: pen, length: 0.0 }
     } else if curve.is_line() {
       Curve.between(pen, curve.end, 0.0)
