@@ -178,6 +178,17 @@ test "a run of two tiny pieces survives in map coordinates" {
   expect offset(curl, :left, 1).runs.first() is some(tiny) and tiny.length().is_near(0.00324, 1e-5)
 }
 
+test "a nearly straight lane in map coordinates has one marking" {
+  // It turns right by 3.4e-7 radians.
+  lane = polyline([
+    (500_000, 6e6),
+    (499_997.643068223, 6_000_009.718275187),
+    (499_995.28613975336, 6_000_019.436551175),
+  ])
+
+  expect offset(lane, :left, 1).runs.map(run => run.length().round_to(3)) == [20.0]
+}
+
 test "an arc around a center that doesn't turn is a line, and isn't reported" {
   sweep = each(0.0, -0.0, 1e-17, -1e-17)
   still = Path { start: point(0, 0), segments: [:arc_around(point(0, 0.5), sweep)] }
