@@ -1,5 +1,6 @@
 // Offsets of generated paths, judged by the model.
 
+import math { tau }
 import parallels { Offset, Origin, Path, Point, Segment, Side, offset, point }
 import random
 import ./drawing { describe }
@@ -8,6 +9,7 @@ import ./paths {
   any_path, arc, between, curls, from_origin, grid_curls, grid_walk, line, moved, on_a_map,
   plugged_corner, ramble, road, rough_line, scribble, wobble,
 }
+import ./strokes { step }
 
 const cases = 1000
 
@@ -197,6 +199,26 @@ test "a rough line gives one run at every scale of roughness" {
     path = rough_line(edit rng)
     expect offset(path, :left, 1).runs.size == 1
     expect fault(path, 1) == none
+  }
+}
+
+// Each length that the package passes over is some power of two times the tolerance, if that's the
+// finest. A bridge that's just about so long mustn't be too short to keep, but too long to skip.
+test "a kink never splits a run, whatever the length of its bridge" {
+  var rng = random.new(18)
+  start = each(point(0, 0), point(500_000, 6e6))
+  for _ in 0..20 * cases {
+    heading = between(edit rng, 0, tau)
+    corner = step(start, heading, 10)
+    lane = Path { start, segments: [:line_to(corner), :line_to(step(corner, heading, 10))] }
+    finest = offset(lane, :left, 0).tolerance + 5e-13
+    kink = finest * 2.0.powi(rng.between(-8, 1)) * between(edit rng, 0.99, 1.01)
+    kinked = Path {
+      start,
+      segments: [:line_to(corner), :line_to(step(corner, heading + kink, 10))],
+    }
+
+    expect Side.all.all(side => offset(kinked, side, 1, finest).runs.size == 1)
   }
 }
 
