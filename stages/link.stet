@@ -26,7 +26,11 @@ pub fn link(take fragments: List<Fragment>, request: Request) -> List<Chain> {
 
   reach = 4.0 * request.slack
   exact = Fit { reach, graze: request.graze(), widest_gap: reach }
-  loose = Fit { ..exact, widest_gap: request.sliver() }
+
+  // A scrap that gains no more than the reach is dropped, so the gap that it leaves can be that
+  // wide, and wider by rounding. At the finest tolerance, a sliver alone would only equal the
+  // reach.
+  loose = Fit { ..exact, widest_gap: max(request.sliver(), reach + request.slack) }
 
   // Scraps may lead nowhere, so they only get to fill the gaps that the other fragments leave.
   all = List.filled_by(fragments.size, index => index)
