@@ -39,6 +39,22 @@ test "a bend whose radius is the distance becomes a sharp corner" {
   expect inner.collapsed == [1]
 }
 
+test "a sharp tip is bridged on its outside, though its coordinates were rounded" {
+  // At 10 the arc leaves straight back along the line. At any less, it first dips just below it.
+  top = each(10.0001, 10.0, 9.999999999999, 9.9999)
+  thorn = Path {
+    start: point(0, 0),
+    segments: [:line_to(point(10, 0)), :arc_to(point(0, top), -pi / 2.0)],
+  }
+
+  expect describe(offset(thorn, :right, 1)) == [
+    "(0 -1): s0 line to (10 -1), c1 arc 180 around (10 0) to (10 1), "
+      + "s1 arc -90 around (10 10) to (1 10)",
+  ]
+  expect describe(offset(thorn, :left, 1))
+    == ["(0 1): s0 line to (3.675 1), s1 arc -55 around (10 10) to (-1 10)"]
+}
+
 test "a narrow passage splits the offset, and the pocket behind it is kept" {
   flask = polyline([
     (0, 0),
