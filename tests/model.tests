@@ -106,15 +106,41 @@ fn Case.keeps_its_distance(self) -> Bool {
   }))
 }
 
-// Returns how far the path turns away from the offset at the start of a segment, if that's a
-// corner.
-fn Case.outward_turn(self, index: Int) -> F64? {
+// Returns the two segments that meet at the start of one, if that's a corner.
+fn Case.corner(self, index: Int) -> (Stroke, Stroke)? {
   before = try @kept[try @kept[..index].find_last_where(stroke => stroke is not none)]
-  turn = (try @kept[index]).direction(0) - before.direction(1)
-  (pi - turn * @leftward).floor_mod(tau) - pi
+  (before, try @kept[index])
 }
 
-fn Case.doubles_back(self, turn: F64) -> Bool { turn.abs() > pi - 1e-9 - 64.0 * @rounding }
+// Returns how far the path turns away from the offset at the start of a segment, if that's a
+// corner. A tip with a false loop turns the other way around.
+fn Case.outward_turn(self, index: Int) -> F64? {
+  (before, after) = try @corner(index)
+  turn = (pi - (after.direction(0) - before.direction(1)) * @leftward).floor_mod(tau) - pi
+  if @false_loop(index) is none { turn } else { turn - tau * turn.sign() }
+}
+
+// Returns the length of the loop at a tip, if it's too thin and too short to have been meant.
+fn Case.false_loop(self, index: Int) -> F64? {
+  (before, after) = try @corner(index)
+  turn = after.direction(0) - before.direction(1)
+  bend = before.sweep / before.length() + after.sweep / after.length()
+
+  // Seen from the tip, the two are  x sin(turn) - bend x² / 2  apart.
+  length = 2.0 * turn.sin() / bend
+  width = turn.sin() * length / 2.0 - bend * length * length / 8.0
+  is_short = 0.0 < length < min(before.length(), after.length()) / 4.0
+  if turn.cos() < 0.0 and is_short and width.abs() <= @tolerance / 8.0 { length } else { none }
+}
+
+// Returns how much of the segments at a corner gives no offset, for lying inside a false loop's
+// tip.
+fn Case.lost_to_loop(self, index: Int) -> F64 {
+  length = @false_loop(index) else return 0.0
+  if @outward_turn(index) is some(turn) and turn < 0.0 { 2.0 * length } else { 0.0 }
+}
+
+fn Case.doubles_back(self, turn: F64) -> Bool { turn.abs().is_near(pi, 1e-9 + 64.0 * @rounding) }
 
 fn Case.is_shrinking(self, stroke: Stroke) -> Bool { stroke.sweep * @leftward > 0.0 }
 
@@ -124,8 +150,12 @@ fn Case.loses_nothing(self) -> Bool {
     radius_left = stroke.radius() - stroke.sweep.sign() * @leftward * @distance
     length = stroke.length() - stroke.sweep * @leftward * @distance
     if not (@is_shrinking(stroke) and radius_left < @blur) {
-      is_kept = @keeps_what_is_clear(length, part => {
-        step(stroke.at(part), stroke.direction(part) + @leftward * pi / 2.0, @distance)
+      next = @kept[index + 1..].find_where(later => later is not none)
+      head = @lost_to_loop(index) / stroke.length()
+      tail = (next.map(skipped => @lost_to_loop(index + 1 + skipped)) else 0.0) / stroke.length()
+      is_kept = @keeps_what_is_clear(length * (1.0 - head - tail), part => {
+        along = head + part * (1.0 - head - tail)
+        step(stroke.at(along), stroke.direction(along) + @leftward * pi / 2.0, @distance)
       })
 
       if not is_kept { return false }

@@ -3,7 +3,7 @@
 import math { pi, tau }
 import parallels { Path, Point, Segment, point }
 import random { Rng }
-import ./strokes { strokes_of }
+import ./strokes { step, strokes_of }
 
 pub fn from_origin(segments: [Segment]) -> Path { Path { start: point(0, 0), segments } }
 
@@ -48,6 +48,30 @@ pub fn road(edit rng: Rng, kink: F64) -> Path {
   }
 
   Path { start: point(0, 0), segments }
+}
+
+// Lines and arcs that each leave straight back along the one before, and bend away from it.
+pub fn thorns(edit rng: Rng) -> Path {
+  var segments = List<Segment>(), pen = point(0, 0), angle = between(edit rng, 0, tau)
+  var curvature = 0.0
+  for _ in 0..rng.between(2, 6) {
+    bend = between(edit rng, 0.1, 2) * if rng.chance(0.5) { 1.0 } else { -1.0 }
+    curvature = if curvature.abs() > 0.1 and rng.chance(0.3) { 0.0 } else { bend - curvature }
+    length = min(between(edit rng, 1, 6), 5.0 / curvature.abs())
+    sweep = curvature * length
+    chord = if sweep == 0.0 { length } else { 2.0 * (sweep / 2.0).sin() / curvature }
+    pen = step(pen, angle + sweep / 2.0, chord)
+    segments.push(if sweep == 0.0 { :line_to(pen) } else { :arc_to(pen, sweep) })
+    angle += sweep + pi
+  }
+
+  from_origin(segments)
+}
+
+// The path as it would be read back from a file.
+pub fn with_decimals(path: Path, places: Int) -> Path {
+  scale = 10.0.powi(places)
+  moved(path, at => point((at.x * scale).round(), (at.y * scale).round()) / scale)
 }
 
 // A walk on a small grid, full of exact ties: retraced lines, cusps, touching circles and slots

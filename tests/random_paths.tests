@@ -7,7 +7,7 @@ import ./drawing { describe }
 import ./model { broken_rule, narrowest_break }
 import ./paths {
   any_path, arc, between, curls, from_origin, grid_curls, grid_walk, line, moved, on_a_map,
-  plugged_corner, ramble, road, rough_line, scribble, wobble,
+  plugged_corner, ramble, road, rough_line, scribble, thorns, with_decimals, wobble,
 }
 import ./strokes { step }
 
@@ -150,6 +150,24 @@ test "a path in map coordinates, far from the origin, gives the same runs" {
     path = if rng.chance(0.5) { road(edit rng, 0) } else { grid_walk(edit rng, 0) }
     far = offset(on_a_map(path), :left, 1)
     expect are_alike(offset(path, :left, 1), far, 1, 0.05)
+  }
+}
+
+test "rounding a path's coordinates changes none of its sharp tips" {
+  var rng = random.new(19)
+  for _ in 0..cases {
+    (path, distance) = (thorns(edit rng), between(edit rng, 0.05, 2))
+    (rounded, side) = (with_decimals(path, rng.between(6, 14)), Side.all[rng.below(2)])
+    expect are_alike(offset(path, side, distance), offset(rounded, side, distance), 1, 0.01)
+  }
+}
+
+test "every rule holds at sharp tips, whether their loops are thinner than the tolerance or not" {
+  var rng = random.new(20)
+  for _ in 0..cases {
+    (path, distance) = (thorns(edit rng), between(edit rng, 0.05, 2))
+    rounded = with_decimals(path, rng.between(1, 8))
+    expect fault(rounded, distance, least_break: 0, tolerance: 0.1.powi(rng.between(0, 9))) == none
   }
 }
 
