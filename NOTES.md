@@ -3,11 +3,12 @@
 ## Open questions
 - **Is an arc whose radius shrinks to exactly zero reported?** The spec says "past zero". Nothing is left of such an arc either, so it's dropped and reported too. So is one whose radius is left within rounding of zero, which is 1.4e-14 of the path's size plus the distance.
 - **Is a loop inside a pocket false?** A passage that's too narrow can open into room enough for the offset. That loop isn't too close to the source, so it's kept, as a closed run of its own.
+- **Is a hair-thin loop at a sharp tip false?** Rounded coordinates often make one where an arc leaves straight back along a line or an arc. One that's no wider than an eighth of the tolerance is passed over, so the tip is bridged on its outside. Taking it as drawn would move that half circle to the other side's offset.
 - **Who states the tolerance?** The caller may. Otherwise the package chooses one, and the result always says which was used.
 
 ## Rules that must always hold
 1. No kept point is nearer the source than the distance, beyond the tolerance, which is the caller's if they gave one.
-2. Only what's too near is thrown away: the rest of each shifted segment and each bridge is kept.
+2. Only what's too near is thrown away: the rest of each shifted segment and each bridge is kept, apart from the details below that are finer than the tolerance.
 3. Every piece names the one segment or corner that it came from, and lies beside it, at the distance and on the side that were asked for.
 4. An arc whose radius would shrink past zero gives no piece and is reported, and no other segment is reported.
 5. A run has no gaps: each piece starts exactly where the one before it ends.
@@ -20,7 +21,8 @@
 - The path's ends get no caps, but they do push the offset away, so a run can stop beside one.
 - A path may cross itself. A run then goes on along whichever piece meets it, which may be from an earlier segment.
 - A passage that's exactly twice the distance wide is kept, as a line in and a line out. One that's off by no more than rounding may go either way.
-- Where the path goes straight back along itself, the tip is an outer corner on both sides. If it turns back by any less, the inner side is trimmed as at any corner. If it does so to within rounding and then bends away, the side that it bends to is the inner one.
+- Where the path goes straight back along itself, the tip is an outer corner on both sides. If it turns back by any less, the inner side is trimmed as at any corner. If it goes straight back and then bends away, the side that it bends to is the inner one.
+- That holds too if the two segments first cross in a false loop, which is one that's no wider than an eighth of the tolerance, and shorter than a quarter of each. On the inner side, twice the loop's length gives no offset.
 - Where the path retraces a stretch in the same direction, its offset may come once or twice.
 - A distance of 0 gives the path itself, uncut where it crosses itself. A path with no length gives no runs.
 - A segment that stays within an eighth of the tolerance of the last point kept counts as a repeat of it: it gives no piece, and the corner there is named after the next segment.

@@ -4,11 +4,16 @@ import math { tau }
 import ../geometry/curve { Curve }
 import ../geometry/plane { left_of }
 import ./request { Request }
+import ./twist { Twist, twists_by_segment, without_twists }
 
 // Each holds an index into the path's segments. A corner is the one at that segment's start.
 pub type Origin = segment(Int) | corner(Int)
 
-pub data RawPiece { origin: Origin, curve: Curve }
+pub data RawPiece {
+  origin: Origin,
+  curve: Curve,
+  twists: List<Twist>,  // Those that it goes around, and so may be too near by their width.
+}
 
 pub data RawOffset {
   pieces: List<RawPiece>,  // In the order of the path.
@@ -35,6 +40,7 @@ pub fn shift(request: Request) -> RawOffset {
 
   claim every at in 1..result.collapsed.size { result.collapsed[at - 1] < result.collapsed[at] }
 
+  twists = twists_by_segment(request)
   var pieces = List<RawPiece>(), collapsed = List<Int>()
   var previous: Curve? = none
   for index, curve in request.source {
@@ -42,12 +48,17 @@ pub fn shift(request: Request) -> RawOffset {
     if is_dropped { collapsed.push(index) }
     if curve.length == 0.0 { continue }
 
-    if previous is some(before) and bridge(before, curve, request) is some(arc) {
-      pieces.push(RawPiece { origin: :corner(index), curve: arc })
+    at_start = twists[index].filter(twist => twist.after == index)
+    if previous is some(before)
+        and bridge(before, curve, not at_start.is_empty(), request) is some(arc) {
+      pieces.push(RawPiece { origin: :corner(index), curve: arc, twists: at_start })
     }
 
-    if not is_dropped and curve.shifted(request.shift()) is some(beside) {
-      pieces.push(RawPiece { origin: :segment(index), curve: beside })
+    // Inside a tip, the offset of a twist would come out on the far side of the path.
+    untwisted = without_twists(curve, index, twists[index].filter(twist => twist.is_inner))
+    if not is_dropped and untwisted.shifted(request.shift()) is some(beside) {
+      around = twists[index].filter(twist => not twist.is_inner)
+      pieces.push(RawPiece { origin: :segment(index), curve: beside, twists: around })
     }
 
     previous = curve
@@ -57,8 +68,8 @@ pub fn shift(request: Request) -> RawOffset {
 }
 
 // Returns the arc around the corner between two segments, unless it's an inner or a smooth one.
-fn bridge(before: Curve, after: Curve, request: Request) -> Curve? {
-  length = outward_turn(before, after, request) * request.distance
+fn bridge(before: Curve, after: Curve, is_twisted: Bool, request: Request) -> Curve? {
+  length = outward_turn(before, after, is_twisted, request) * request.distance
   if length <= request.slack / 4.0 or request.distance <= request.slack { return none }
 
   heading = before.heading_at(before.length)
@@ -66,7 +77,7 @@ fn bridge(before: Curve, after: Curve, request: Request) -> Curve? {
 }
 
 // Returns the angle by which the path turns away from the offset's side, or toward it if negative.
-fn outward_turn(before: Curve, after: Curve, request: Request) -> F64 {
+fn outward_turn(before: Curve, after: Curve, is_twisted: Bool, request: Request) -> F64 {
   outward = if request.side is :left { -1.0 } else { 1.0 }
   heading = before.heading_at(before.length)
   sine = outward * heading.cross(after.heading)
@@ -74,7 +85,7 @@ fn outward_turn(before: Curve, after: Curve, request: Request) -> F64 {
   turn = sine.atan2(cosine)
 
   reach = min(before.length, after.length)
-  if cosine >= 0.0 or sine.abs() * reach > request.slack { return turn }
+  if not is_twisted and (cosine >= 0.0 or sine.abs() * reach > request.slack) { return turn }
 
   // The path doubles back, so the sign of the turn is only rounding. What counts is the way that
   // the segments then bend apart. If they don't, the tip is an outer corner on both sides.

@@ -11,6 +11,7 @@ import ../geometry/spans { Span, without }
 import ../geometry/tree { Tree }
 import ./request { Request }
 import ./shift { Origin, RawPiece }
+import ./twist { Twist, without_twists }
 
 // A stretch of a raw piece that survived.
 pub data Fragment {
@@ -33,13 +34,13 @@ pub fn trim(pieces: [RawPiece], request: Request) -> List<Fragment> {
   tree = Tree(request.source.map(Bounds.of))
   var fragments = List<Fragment>()
   for piece in pieces {
-    for span in clear_spans(piece.curve, request.source, tree, margin) {
+    for span in clear_spans(piece.curve, piece.twists, request.source, tree, margin) {
       curve = piece.curve.between_positions(span.from, span.to)
       fragments.push(Fragment {
         origin: piece.origin,
         curve,
         uncut: piece.curve,
-        is_whisker: is_whisker(curve, request, tree),
+        is_whisker: is_whisker(curve, piece.twists, request, tree),
       })
     }
   }
@@ -49,17 +50,24 @@ pub fn trim(pieces: [RawPiece], request: Request) -> List<Fragment> {
 
 // A piece that's too near except where it touches the offset leaves a whisker there. Its length
 // goes by the square root of the slack, so a quarter of the slack would leave only half of it.
-fn is_whisker(curve: Curve, request: Request, tree: Tree) -> Bool {
+fn is_whisker(curve: Curve, twists: [Twist], request: Request, tree: Tree) -> Bool {
   proved require tree.item_count == request.source.size
 
   if curve.length > request.longest_whisker() { return false }
 
-  clear = clear_spans(curve, request.source, tree, request.distance - request.slack / 4.0)
+  margin = request.distance - request.slack / 4.0
+  clear = clear_spans(curve, twists, request.source, tree, margin)
   clear.sum(span => span.to - span.from) < 0.6 * curve.length
 }
 
-// Returns the stretches of a piece that are at least `margin` from all of the source.
-fn clear_spans(piece: Curve, source: [Curve], tree: Tree, margin: F64) -> List<Span> {
+// Returns the stretches of a piece that are at least `margin` from all of the source but `twists`.
+fn clear_spans(
+  piece: Curve,
+  twists: [Twist],
+  source: [Curve],
+  tree: Tree,
+  margin: F64,
+) -> List<Span> {
   proved require tree.item_count == source.size
 
   if not (0.0 < piece.length) { return [] }
@@ -72,7 +80,7 @@ fn clear_spans(piece: Curve, source: [Curve], tree: Tree, margin: F64) -> List<S
   while tree.next(edit search, left, margin) is some(index) {
     decreases tree.work_left(search)
 
-    holes = spans_within(piece, source[index], margin)
+    holes = spans_within(piece, without_twists(source[index], index, twists), margin)
     if holes.is_empty() { continue }
 
     for hole in holes { clear = without(clear, hole) }

@@ -115,7 +115,7 @@ fn outline(result: Offset, unit: F64) -> List<List<(Origin, Point, Point, F64)>>
   }))
 }
 
-// Other seeds can fail this about once in a million paths, for the reason that the next test shows.
+// Other seeds may, very rarely, fail this for the reason that the next test shows.
 test "the units don't matter" {
   var rng = random.new(6)
   for _ in 0..cases {
@@ -125,9 +125,9 @@ test "the units don't matter" {
   }
 }
 
-// The line goes back along the arc to within a millionth of a radian, and the middle run ends where
-// it enters their margins at that angle. A power of ten rounds differently, by 1e-15 sideways, and
-// at such an angle that's 1e-9 along the run.
+// The line goes back along the arc to within a millionth of a radian, and makes a loop that only
+// counts at about the finest tolerance. The middle run then ends where it enters their margins at
+// that angle. A power of ten rounds differently, by 1e-15 sideways, which is 1e-9 along the run.
 test "other units can slide a run's end along a shallow crossing, but not off the offset" {
   path = from_origin([
     :arc_to(point(1.041646115409069, -3.9065174416088784), -1.3696776481135944),
@@ -136,12 +136,13 @@ test "other units can slide a run's end along a shallow crossing, but not off th
     line(6.55898792452771, -6.01954760261199),
   ])
 
-  plain = outline(offset(path, :left, 1), 1)
-  scaled = outline(offset(moved(path, at => at * 1e-41), :left, 1e-41), 1e-41)
+  plain = outline(offset(path, :left, 1, 7e-12), 1)
+  scaled = outline(offset(moved(path, at => at * 1e-41), :left, 1e-41, 7e-53), 1e-41)
+  expect plain.size == 3 and scaled.size == 3
   slide = scaled[1][0].1 - plain[1][0].1
   spoke = plain[1][0].1 - point(1.041646115409069, -3.9065174416088784)
   expect slide.length() < 1e-8 and slide.dot(spoke).abs() < 2e-14
-  expect fault(path, 1) == none
+  expect fault(path, 1) == none and fault(path, 1, tolerance: 7e-12) == none
 }
 
 test "a path in map coordinates, far from the origin, gives the same runs" {
