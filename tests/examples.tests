@@ -55,6 +55,14 @@ test "a sharp tip is bridged on its outside, though its coordinates were rounded
     == ["(0 1): s0 line to (3.675 1), s1 arc -55 around (10 10) to (-1 10)"]
 }
 
+test "so is one whose point is repeated" {
+  tip = Segment.line_to(point(10, 0))
+  thorn = Path { start: point(0, 0), segments: [tip, tip, :arc_to(point(0, 9.9999), -pi / 2.0)] }
+  expect offset(thorn, :right, 1).runs.map(run => run.pieces.map(piece => piece.origin))
+    == [[:segment(0), :corner(2), :segment(2)]]
+  expect offset(thorn, :left, 1).runs.size == 1
+}
+
 test "a narrow passage splits the offset, and the pocket behind it is kept" {
   flask = polyline([
     (0, 0),

@@ -172,6 +172,25 @@ test "every rule holds at sharp tips, whether their loops are thinner than the t
   }
 }
 
+test "an arc that goes back along itself has no false loop, and loses nothing" {
+  var rng = random.new(21)
+  center = point(0, 0)
+  for _ in 0..cases {
+    (angle, out) = (between(edit rng, 0, tau), between(edit rng, 1, 4))
+    back = out * between(edit rng, 0.5, 1)
+    path = Path {
+      start: step(center, angle, 3),
+      segments: [
+        :arc_to(step(center, angle + out, 3), out),
+        :arc_to(step(center, angle + out - back, 3), -back),
+      ],
+    }
+
+    expect offset(path, :left, 1).runs is [run]
+      and run.length().is_near(2.0 * out + tau / 2.0 + 4.0 * back, 1e-6)
+  }
+}
+
 test "points that nearly repeat change nothing" {
   var rng = random.new(8)
   for _ in 0..cases {
