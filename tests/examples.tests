@@ -255,6 +255,17 @@ test "a run is dropped if it's no longer than half the tolerance" {
     == ["(0 1): s0 line to (0.25 1), s1 line to (0.25 1.25)"]
 }
 
+test "a hole that's barely wider than the tool gives no run of a single point" {
+  // The offset's two arcs are 0.0045 and 0.0012 long: one becomes a line, and the other a sliver.
+  center = point(0, 0)
+  hole = Path {
+    start: point(3.0009, 0),
+    segments: [:arc_around(center, 5), :arc_around(center, tau - 5.0)],
+  }
+
+  expect describe(offset(hole, :left, 3, tolerance: 0.01)) == []
+}
+
 test "a segment repeats a point if it stays within an eighth of the tolerance" {
   stair = polyline([(0, 0), (4, 0), (4, 0.125), (8, 0)])
   expect describe(offset(stair, :left, 0, tolerance: 1.01))
