@@ -92,6 +92,11 @@ pub fn offset(path: Path, side: Side, distance: F64, tolerance: F64? = none) -> 
     every run in result.runs { run.has_no_tiny_arc(result.tolerance) }
   }
 
+  // No run is a mere speck.
+  claim if succeeds {
+    every run in result.runs { not (run.length() <= result.tolerance / 2.0) }
+  }
+
   asked = Request(path, side, distance, tolerance)
   raw = shift(asked)
   chains = link(trim(raw.pieces, asked), asked)

@@ -51,6 +51,7 @@ pub fn run_of(chain: Chain, request: Request) -> Run? {
   }
 
   claim if result is some(run) { run.has_no_tiny_arc(request.tolerance) }
+  claim if result is some(run) { not (run.length() <= request.tolerance / 2.0) }
 
   // A sliver is left out, and the next piece starts early to make up for it.
   sliver = request.sliver()
