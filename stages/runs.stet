@@ -42,7 +42,7 @@ pub fn Piece.point_at(self, fraction: F64) -> Point {
   @start + left_of(spoke) * angle.sin() - spoke * (2.0 * (angle / 2.0).sin().powi(2))
 }
 
-// Returns none if the chain is nothing but slivers around one point.
+// Returns none if the run would be no longer than half the tolerance.
 pub fn run_of(chain: Chain, request: Request) -> Run? {
   claim if result is some(run) {
     every piece in run.pieces {
@@ -75,7 +75,11 @@ pub fn run_of(chain: Chain, request: Request) -> Run? {
 
   if pieces.is_empty() { return none }
   if chain.is_closed { pieces[pieces.size - 1].end = start }
-  Run { pieces, is_closed: chain.is_closed }
+
+  // Without its slivers, and with lines for its shortest arcs, a run can be far shorter than its
+  // chain.
+  run = Run { pieces, is_closed: chain.is_closed }
+  if run.length() <= request.tolerance / 2.0 { none } else { run }
 }
 
 fn shape_of(curve: Curve, tolerance: F64) -> Shape {
