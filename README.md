@@ -37,7 +37,7 @@ segment(2) ends at 7.0, 10.0
 | Segment | What it is |
 |-|-|
 | `:line_to(end)` | A straight line. |
-| `:arc_to(end, sweep)` | An arc of less than a full turn. For a DXF bulge, the sweep is `4 * atan(bulge)`. |
+| `:arc_to(end, sweep)` | An arc of less than a full turn, so one that ends at its start is just a repeated point. For a DXF bulge, the sweep is `4 * atan(bulge)`. |
 | `:arc_around(center, sweep)` | An arc of up to a full turn. |
 
 The tolerance is optional. The default is a millionth of the distance, or the finest that floats can keep if that's coarser, which is about 5e-13 of the largest coordinate, length or distance.
@@ -55,26 +55,36 @@ A piece has a `start`, an `end`, `length()`, `point_at(fraction)`, and:
 - a `shape`, which is `:line` or `:arc(Arc { center, radius, sweep })`. The center of a nearly straight arc is too far away to be precise, so follow one by its ends and sweep, or by `point_at`. Only the sweep tells a full circle from an arc of no length.
 - an `origin`, which is `:segment(i)`, or `:corner(i)` for the corner at the start of segment i.
 
-A path of 100,000 segments typically takes from a third of a second to a second, and the time grows about in step with the size (bench/main.stet). It's slower if many segments are at nearly the distance from each piece, and can be quadratic if the path is mostly large arcs nested in one another.
+A path of 100,000 segments typically takes from a third of a second to a second, and the time grows about in step with the size (bench/main.stet). It can be quadratic for these:
+
+| Path | Segments | Time |
+|-|-|-|
+| Large arcs nested in one another, as in a spiral of half circles | 4,000 | 23 s |
+| The same stretch, gone over again and again | 4,000 | 2 to 16 s |
+| A finely drawn half circle, offset to its center | 16,000 | 4.5 s |
+| One long segment whose offset is cut by a tooth at every other point | 100,000 | 5 s |
 
 ## What's proved, and what's tested
-Proved, for every input, given that the standard library's sort works as it says:
+Proved, for every input, given that the standard library works as it says:
 - No call panics, short of running out of memory, and every call ends. How long it takes isn't proved.
-- A coordinate, sweep, distance or tolerance that's out of range is always refused. With the default tolerance, nothing else is. A tolerance in range is only ever refused as too fine, with a coarser one named. Where that limit lies is only tested.
+- A coordinate, sweep, distance or tolerance that's out of range is always refused. With the default tolerance, nothing else is. A tolerance in range is only ever refused as too fine, with a coarser one named. Where that limit lies is only tested, and so is which `Problem` a number that's out of range gets.
 - If you give a tolerance, the result states that one. The size of the default is only tested.
 - A run is never empty, each piece starts exactly where the one before it ends, and a closed run ends exactly at its start.
 - Each piece names a segment or an inner point of the path that exists, and never an arc that was reported as dropped. That it's the right one is only tested.
 - Each arc that has its center on the offset's side, and a radius of at most the distance, is reported, once and in order. Nothing else is, except perhaps such an arc whose radius is larger by no more than the tolerance. The proof goes by a formula for the radius and the side, as floats round it. That the formula fits the arc is only tested.
-- Every arc in the result is longer than half the tolerance.
+- No run, and no arc in a run, is as short as half the tolerance.
+
+None of that says where a run lies, or that there are any.
 
 `stet add` says that 5 loops may not terminate, because it doesn't run their proofs. `stet prove deps` does, and you can call `offset` under `must not panic` and `must terminate`.
 
 The geometry is only tested:
 - No kept point is too near the path, or too far from it, beyond the tolerance that was asked for.
 - What's far enough away is kept, and no two pieces cross.
+- Rounding the coordinates of a sharp tip doesn't move its bridge to the other side.
 - Each piece lies beside its origin, at the distance and on the side that were asked for, and has its shape and direction.
 - A machine that follows an arc by its ends and center doesn't cut a turn too many.
 - Runs aren't broken where they could be joined.
 - The units don't matter, and units that differ by a power of two give exactly the same offset.
 
-Those tests are hand-worked examples, and some 12,000 generated paths that a separate plain model judges at sample points. They include full circles, exact ties, map coordinates, nearly repeated points, rough lines, tiny runs, tolerances from the finest to far above the distance, and paths of up to 300 segments. One path of 100,000 segments is checked just by its length and its number of pieces. NOTES.md has the rare cases that rounding decides.
+Those tests are hand-worked examples, and some 13,000 generated paths that a separate plain model judges at sample points. They include full circles, exact ties, map coordinates, nearly repeated points, sharp tips, rough lines, tiny runs, tolerances from the finest to far above the distance, and paths of up to 300 segments. One path of 100,000 segments is checked just by its length and its number of pieces. NOTES.md has the cases that rounding decides.

@@ -87,12 +87,12 @@ pub fn offset(path: Path, side: Side, distance: F64, tolerance: F64? = none) -> 
     }
   }
 
-  // No arc is so short that a machine could take it for a whole circle.
+  // No arc is as short as half the tolerance.
   claim if succeeds {
     every run in result.runs { run.has_no_tiny_arc(result.tolerance) }
   }
 
-  // No run is a mere speck.
+  // Nor is any run.
   claim if succeeds {
     every run in result.runs { not (run.length() <= result.tolerance / 2.0) }
   }
