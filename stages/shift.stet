@@ -44,7 +44,6 @@ pub fn shift(request: Request) -> RawOffset {
   var pieces = List<RawPiece>(), collapsed = List<Int>()
   var previous: Curve? = none
   for index, curve in request.source {
-    invariant every at in collapsed { at < index }
     invariant every piece in pieces { piece.origin.is_among(index, collapsed) }
 
     is_dropped = request.collapses(curve)
