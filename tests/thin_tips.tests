@@ -1,0 +1,91 @@
+// Tips whose two ways stay within an eighth of the tolerance of each other, worked out by hand.
+
+import math { pi }
+import parallels { Offset, Origin, Path, Point, Run, Side, offset, point }
+import ./drawing { describe, polyline }
+import ./paths { moved, with_decimals }
+import ./strokes { gap, stroke_of }
+
+fn runs(path: Path, side: Side, distance: F64 = 1.0) -> List<Run> {
+  offset(path, side, distance, 0.01).runs
+}
+
+fn are_as_long(runs: [Run], lengths: [F64], allowance: F64 = 0.01) -> Bool {
+  runs.size == lengths.size
+    and List
+      .filled_by(runs.size, at => runs[at].length() - lengths[at])
+      .all(miss => miss.abs() <= allowance)
+}
+
+fn goes(run: Run, start: Point, end: Point) -> Bool {
+  gap(run.pieces[0].start, start) <= 0.01 and gap(run.pieces[run.pieces.size - 1].end, end) <= 0.01
+}
+
+fn origin_at(run: Run, at: Point) -> Origin? {
+  run.pieces.first_where(piece => stroke_of(piece).gap_to(at) <= 0.01)?.origin
+}
+
+fn turned(path: Path, degrees: Int) -> Path {
+  (cosine, sine) = (F64(degrees).to_radians().cos(), F64(degrees).to_radians().sin())
+  moved(path, at => point(at.x * cosine - at.y * sine, at.x * sine + at.y * cosine))
+}
+
+test "a tip's sides are the same whether its ways cross, touch or just miss" {
+  path = polyline([(0, 0), (10, 0), (6, each(-0.0001, 0.0, 0.0001)), (6, 10)])
+  expect runs(path, :right) is [outer]
+    and goes(outer, point(0, -1), point(7, 10))
+    and outer.length().is_near(25.142, 0.01)
+    and origin_at(outer, point(11, 0)) == :corner(1)
+  expect describe(offset(path, :left, 1, 0.01)) == ["(0 1): s0 line to (5 1), s2 line to (5 10)"]
+}
+
+test "they're the same at any angle, with rounded coordinates" {
+  path = with_decimals(turned(polyline([(0, 0), (10, 0), (6, 0), (6, 10)]), each(0..90)), 6)
+  expect are_as_long(runs(path, :right), [25.142]) and are_as_long(runs(path, :left), [14])
+}
+
+test "a thin stretch can take several segments" {
+  path = polyline([(0, 0), (10, 0), (9.95, -0.001), (9.9, 0.001), (9.8, 0.002), (9, 0.05), (9, 10)])
+  expect runs(path, :right) is [outer]
+    and goes(outer, point(0, -1), point(10, 10))
+    and outer.length().is_near(22.142, 0.01)
+    and origin_at(outer, point(11, 0)) == :corner(1)
+  expect describe(offset(path, :left, 1, 0.01)) == ["(0 1): s0 line to (8 1), s5 line to (8 10)"]
+}
+
+test "a slit whose edges cross is gone around on one side, and passed by on the other" {
+  slit = polyline([(-10, 0), (0.0001, 0), (0, 10), (-0.0001, 0), (10, 0)])
+  expect runs(slit, :left) is [outer]
+    and goes(outer, point(-10, 1), point(10, 1))
+    and outer.length().is_near(39.142, 0.01)
+    and origin_at(outer, point(0, 11)) == :corner(2)
+  expect runs(slit, :right) is [inner]
+    and goes(inner, point(-10, -1), point(10, -1))
+    and inner.length().is_near(20, 0.01)
+}
+
+test "a finely drawn taper keeps its sides at 3 decimals" {
+  angles = List.filled_by(315, index => F64(index) / 314.0 * pi / 2.0)
+  taper = polyline([(-10.0, 0.0)] + angles.map(a => (-10.0 * a.sin(), 10.0 - 10.0 * a.cos())))
+  path = with_decimals(turned(taper, each(0..90)), 3)
+  expect are_as_long(runs(path, :right), [27.281], 0.1)
+  expect are_as_long(runs(path, :left), [14.214], 0.1)
+}
+
+test "a wider loop is taken as it's drawn" {
+  path = polyline([(0, 0), (10, 0), (6, -0.1), (6, 10)])
+  expect are_as_long(runs(path, :right), [5.564, 9])
+  expect are_as_long(runs(path, :left), [14, 10.594])
+}
+
+test "if the ways never part, both sides go around the tip" {
+  expect runs(polyline([(0, 0), (10, 0), (6, 0)]), each(Side.all)) is [run]
+    and run.length().is_near(17.142, 0.01)
+    and origin_at(run, point(11, 0)) == :corner(1)
+}
+
+test "a slot that's barely too narrow stays uncut, unless the distance is a little less" {
+  slot = polyline([(-10, 0), (0, 0), (0, -20), (5.9999, -20), (5.9999, 0), (20, 0)])
+  expect are_as_long(runs(slot, :left, 3), [33.390])
+  expect are_as_long(runs(slot, :left, 2.999), [67.426])
+}
