@@ -2,6 +2,7 @@
 
 import math { pi, tau }
 import parallels { Arc, Offset, Path, Piece, Point, Shape, Side, point }
+import ./partings { ThinTip, thin_tips }
 import ./paths { moved }
 import ./strokes { Stroke, bearing, gap, step, stroke_of, strokes_of }
 
@@ -15,6 +16,7 @@ const parts: List<F64> = [0.0] + inner_parts[..] + [1.0]
 type Case {
   source: List<Stroke>,
   kept: List<Stroke?>,  // The same, without the segments that only repeat a point.
+  tips: List<ThinTip>,
   distance: F64,
   leftward: F64,
   tolerance: F64,  // This is what the caller was promised, whatever the offset says of itself.
@@ -23,6 +25,7 @@ type Case {
   blur: F64,  // Where two curves touch, rounding can move their meeting this far along them.
   offset: Offset,
   pieces: List<Piece>,
+  opposite: List<Piece>,  // Those of the offset on the other side.
 }
 
 // Returns the first rule that the offset breaks. The path has to be within about 100 units of the
@@ -33,13 +36,16 @@ pub fn broken_rule(
   distance: F64,
   tolerance: F64?,
   offset: Offset,
+  opposite: Offset,
 ) -> Text? {
   source = strokes_of(moved(path, at => at - path.start))
   rounding = F64.epsilon() * path.start.length()
   promised = tolerance else max(distance / 1e6, finest_tolerance(strokes_of(path), distance))
+  kept = without_repeats(source, promised / 8.0)
   case = Case {
     source,
-    kept: without_repeats(source, promised / 8.0),
+    kept,
+    tips: thin_tips(kept, promised / 8.0),
     distance,
     leftward: if side is :left { 1.0 } else { -1.0 },
     tolerance: promised,
@@ -48,6 +54,7 @@ pub fn broken_rule(
     blur: 1e-5 + 32.0 * (rounding * distance).sqrt(),
     offset,
     pieces: offset.runs.flat_map(run => run.pieces).map(piece => slid(piece, -path.start)),
+    opposite: opposite.runs.flat_map(run => run.pieces).map(piece => slid(piece, -path.start)),
   }
 
   if not (offset.tolerance / case.tolerance).is_near(1, 1e-9) { return "the tolerance is wrong" }
@@ -113,11 +120,23 @@ fn Case.corner(self, index: Int) -> (Stroke, Stroke)? {
 }
 
 // Returns how far the path turns away from the offset at the start of a segment, if that's a
-// corner. A tip with a false loop turns the other way around.
+// corner. A thin tip turns toward its inner side, however it's drawn. If its ways never part, a
+// false loop turns it the other way around.
 fn Case.outward_turn(self, index: Int) -> F64? {
   (before, after) = try @corner(index)
   turn = (pi - (after.direction(0) - before.direction(1)) * @leftward).floor_mod(tau) - pi
+  if @tip_at(index)?.inward is some(inward) {
+    return if inward == @leftward { -turn.abs() } else { turn.floor_mod(tau) }
+  }
+
   if @false_loop(index) is none { turn } else { turn - tau * turn.sign() }
+}
+
+fn Case.tip_at(self, index: Int) -> ThinTip? { @tips.first_where(tip => tip.corner == F64(index)) }
+
+// Returns true if the offset may be inside a thin stretch, at this place on the path.
+fn Case.is_inside_tip(self, place: F64) -> Bool {
+  @tips.any(tip => tip.from <= place <= tip.to and tip.inward != -@leftward)
 }
 
 // Returns the length of the loop at a tip, if it's too thin and too short to have been meant.
@@ -155,7 +174,8 @@ fn Case.loses_nothing(self) -> Bool {
       tail = (next.map(skipped => @lost_to_loop(index + 1 + skipped)) else 0.0) / stroke.length()
       is_kept = @keeps_what_is_clear(length * (1.0 - head - tail), part => {
         along = head + part * (1.0 - head - tail)
-        step(stroke.at(along), stroke.direction(along) + @leftward * pi / 2.0, @distance)
+        at = step(stroke.at(along), stroke.direction(along) + @leftward * pi / 2.0, @distance)
+        (at, F64(index) + along)
       })
 
       if not is_kept { return false }
@@ -164,7 +184,8 @@ fn Case.loses_nothing(self) -> Bool {
     // The examples cover paths that double back, where the turn's sign isn't enough to go by.
     if @outward_turn(index) is some(turn) and @blur / @distance < turn and not @doubles_back(turn) {
       is_kept = @keeps_what_is_clear(turn * @distance, part => {
-        step(stroke.start, stroke.direction(0) + @leftward * (pi / 2.0 + turn * part), @distance)
+        angle = stroke.direction(0) + @leftward * (pi / 2.0 + turn * part)
+        (step(stroke.start, angle, @distance), F64(index))
       })
 
       if not is_kept { return false }
@@ -174,23 +195,32 @@ fn Case.loses_nothing(self) -> Bool {
   true
 }
 
-// `place` gives the points of a shifted segment or a bridge, from 0 to 1.
-fn Case.keeps_what_is_clear(self, length: F64, place: fn(F64) -> Point) -> Bool {
+// `place` gives the points of a shifted segment or a bridge, from 0 to 1, each with the place on
+// the path that it comes from.
+fn Case.keeps_what_is_clear(self, length: F64, place: fn(F64) -> (Point, F64)) -> Bool {
   inner_parts.all(part => {
-    at = place(part)
-    if not @is_clear(at) { return true }
-    if @pieces.any(piece => stroke_of(piece).gap_to(at) <= max(@blur, @tolerance / 2.0)) {
+    (at, source) = place(part)
+    if not @is_clear(at) or @is_on(@pieces, at) { return true }
+
+    // Inside a thin stretch a point is either between the two ways, or else the outer side's.
+    if @is_inside_tip(source) and (@distance < @tolerance / 8.0 or @is_on(@opposite, at)) {
       return true
     }
 
-    // A run that's no longer than half the tolerance may go.
+    // A run that's no longer than half the tolerance may go. A thin stretch can end one.
     stride = @tolerance / 32.0 / length
     @tolerance > @blur and not [stride, -stride].any(way => {
-      List
-        .filled_by(18, count => part + way * F64(count))
-        .all(next => 0.0 <= next <= 1.0 and @is_clear(place(next)))
+      List.filled_by(18, count => part + way * F64(count)).all(next => {
+        (there, its_source) = place(next)
+        is_cut = @is_inside_tip(its_source) and not @is_inside_tip(source)
+        0.0 <= next <= 1.0 and @is_clear(there) and not is_cut
+      })
     })
   })
+}
+
+fn Case.is_on(self, pieces: [Piece], at: Point) -> Bool {
+  pieces.any(piece => stroke_of(piece).gap_to(at) <= max(@blur, @tolerance / 2.0))
 }
 
 // A point of the offset is at exactly the distance from its own segment, but for rounding.
@@ -209,7 +239,9 @@ fn Case.is_beside_its_origin(self, piece: Piece) -> Bool {
         and stroke.leftness(at).is_near(@leftward * @distance, @tolerance)
       :corner(index) => gap(at, @source[index].start).is_near(@distance, @tolerance)
         and @outward_turn(index) is some(turn)
-        and (turn > 0.0 or @doubles_back(turn))
+        and (turn > 0.0
+          or @doubles_back(turn)
+          or (@tip_at(index) is some(tip) and tip.inward is none))
         and stroke_of(piece).sweep * @leftward <= 0.0
     }
   })

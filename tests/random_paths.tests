@@ -5,6 +5,7 @@ import parallels { Offset, Origin, Path, Point, Segment, Side, offset, point }
 import random
 import ./drawing { describe }
 import ./model { broken_rule, narrowest_break }
+import ./needles { needle }
 import ./paths {
   any_path, arc, between, curls, from_origin, grid_curls, grid_walk, line, moved, on_a_map,
   plugged_corner, ramble, road, rough_line, scribble, thorns, with_decimals, wobble,
@@ -15,10 +16,11 @@ const cases = 1000
 
 // A break that's narrower than `least_break` is taken for a joint that was missed.
 fn fault(path: Path, distance: F64, least_break: F64 = 1e-5, tolerance: F64? = none) -> Text? {
-  for side in Side.all {
-    result = offset(path, side, distance, tolerance)
+  (left, right) =
+    (offset(path, :left, distance, tolerance), offset(path, :right, distance, tolerance))
+  for (side, result, opposite) in [(Side.left, left, right), (Side.right, right, left)] {
     case = "{side} by {distance} within {result.tolerance} of {path}"
-    if broken_rule(path, side, distance, tolerance, result) is some(rule) {
+    if broken_rule(path, side, distance, tolerance, result, opposite) is some(rule) {
       return "{rule}: {case}"
     }
 
@@ -169,6 +171,32 @@ test "every rule holds at sharp tips, whether their loops are thinner than the t
     (path, distance) = (thorns(edit rng), between(edit rng, 0.05, 2))
     rounded = with_decimals(path, rng.between(1, 8))
     expect fault(rounded, distance, least_break: 0, tolerance: 0.1.powi(rng.between(0, 9))) == none
+  }
+}
+
+// The careful drawing is offset so finely that its tip is taken as it's drawn.
+test "a thin tip has the offset of the same tip, drawn with its two ways not quite touching" {
+  var rng = random.new(22)
+  is_on_a_map = each(false, true)
+  for _ in 0..cases / 2 {
+    (tolerance, distance) = (0.1.pow(between(edit rng, 2, 4)), between(edit rng, 0.05, 2))
+    paths = needle(edit rng, tolerance / 8.0)
+    drawn = if is_on_a_map { on_a_map(paths.drawn) } else { paths.drawn }
+    for side in Side.all {
+      meant = offset(paths.meant, side, distance, 1e-9)
+      expect are_alike(meant, offset(drawn, side, distance, tolerance), 1, 10.0 * tolerance)
+    }
+  }
+}
+
+test "every rule holds at thin tips, whether their ways cross by less than the limit or by more" {
+  set_time_limit(120s)
+  var rng = random.new(23)
+  for _ in 0..cases / 4 {
+    (tolerance, distance) = (0.1.pow(between(edit rng, 2, 7)), between(edit rng, 0.05, 2))
+    width = tolerance / if rng.chance(0.5) { 8.0 } else { 2.0 }
+    expect fault(needle(edit rng, width).drawn, distance, least_break: 0, tolerance: tolerance)
+      == none
   }
 }
 

@@ -68,6 +68,10 @@ pub fn Stroke.slid(self, by: Point) -> Stroke {
   Stroke { ..self, start: @start + by, end: @end + by, center: @center + by }
 }
 
+pub fn Stroke.backward(self) -> Stroke {
+  Stroke { ..self, start: @end, end: @start, sweep: -@sweep }
+}
+
 pub fn Stroke.at(self, part: F64) -> Point {
   if @sweep == 0.0 { return @start + (@end - @start) * part }
   if @is_flat() {
