@@ -99,7 +99,7 @@ pub fn offset(path: Path, side: Side, distance: F64, tolerance: F64? = none) -> 
 
   asked = Request(path, side, distance, tolerance)
   raw = shift(asked)
-  chains = link(trim(raw.pieces, asked), asked)
+  chains = link(trim(raw, asked), asked)
 
   Offset {
     runs: chains.filter_map(chain => run_of(chain, asked)),

@@ -17,9 +17,9 @@ pub data Fit {
 // The position at which one curve should end, and that at which the next should start.
 pub data Joint { end: F64, start: F64 }
 
-// A scrap is so short that it may overlap its neighbors entirely, or be there only by rounding.
+// A scrap may overlap its neighbors entirely, or be there only by rounding.
 pub fn Fit.is_scrap(self, fragment: Fragment) -> Bool {
-  fragment.is_whisker or fragment.curve.length <= @graze
+  fragment.is_whisker or fragment.is_spare or fragment.curve.length <= @graze
 }
 
 // Returns true if a curve ends on another, going the same way.

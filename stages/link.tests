@@ -7,7 +7,7 @@ import ./trim { trim }
 
 fn chains_of(segments: [Segment], side: Side, by: F64) -> List<Chain> {
   request = Request(Path { start: point(0, 0), segments }, side, by, none)
-  link(trim(shift(request).pieces, request), request)
+  link(trim(shift(request), request), request)
 }
 
 fn lines(corners: [(F64, F64)]) -> List<Segment> {
@@ -62,7 +62,15 @@ fn dash(from: F64, to: F64, is_whisker: Bool = false) -> Fragment {
 
 // Here a sliver is 0.001, a scrap is up to 0.008 long, and up to 0.512 of whiskers can go.
 fn spans_of(dashes: [Fragment]) -> List<List<(F64, F64)>> {
-  request = Request { source: [], side: :left, distance: 1.0, tolerance: 0.008, slack: 1e-6 }
+  request = Request {
+    source: [],
+    tree: Tree([]),
+    side: :left,
+    distance: 1.0,
+    tolerance: 0.008,
+    slack: 1e-6,
+  }
+
   link(dashes, request).map(chain => chain.fragments.map(fragment => {
     (fragment.curve.start.x.round_to(6), fragment.curve.end.x.round_to(6))
   }))

@@ -1,8 +1,10 @@
 // What the caller asks for, checked and put in the form that the later stages use.
 
 import math { tau }
+import ../geometry/bounds { Bounds }
 import ../geometry/curve { Curve }
 import ../geometry/plane { Point }
+import ../geometry/tree { Tree }
 
 pub data Path { start: Point, segments: List<Segment> }
 
@@ -49,11 +51,12 @@ const finest_tolerance_in_slacks = 32.0
 
 pub data Request {
   source: List<Curve>,  // One for each segment. Those too short to have a direction have no length.
+  tree: Tree,           // This finds the segments that are near a curve.
   side: Side,
   distance: F64,
   tolerance: F64,
   slack: F64,  // Differences smaller than this may be nothing but rounding.
-}
+} where tree.item_count == source.size
 
 // Returns true if all of the path's numbers are in range. A NaN never is.
 pub spec fn is_sound(path: Path) -> Bool {
@@ -126,12 +129,25 @@ pub fn Request.new(path: Path, side: Side, distance: F64, tolerance: F64?) -> Re
   if tolerance is some(given) and given < finest { fail :tolerance_too_fine(finest) }
 
   chosen = tolerance else max(distance / 1e6, finest)
-  Request { source: welded(curves, chosen / 8.0), side, distance, tolerance: chosen, slack }
+  source = welded(curves, chosen / 8.0)
+  Request { tree: Tree(source.map(Bounds.of)), source, side, distance, tolerance: chosen, slack }
 }
 
 // Returns how far the offset lies to the left of the source.
 pub fn Request.shift(self) -> F64 {
   if @side is :left { @distance } else { -@distance }
+}
+
+pub spec fn Request.has(self, index: Int) -> Bool { 0 <= index < @source.size }
+
+// Returns the index of the segment that leads into the corner at the start of another, if there's a
+// corner there. A repeated point has none.
+pub fn Request.segment_before(self, index: Int) -> Int? {
+  proved require @has(index)
+  claim if result is some(before) { @has(before) }
+
+  if @source[index].length == 0.0 { return none }
+  @source[..index].find_last_where(curve => curve.length != 0.0)
 }
 
 // Returns true for an arc that would shrink to no radius, or to one that may be only rounding.

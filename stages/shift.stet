@@ -3,21 +3,24 @@
 import math { tau }
 import ../geometry/curve { Curve }
 import ../geometry/plane { left_of }
-import ./request { Request }
-import ./twist { Twist, twists_by_segment, without_twists }
+import ./marks { Marks, marks_of }
+import ./request { Request, Side }
 
 // Each holds an index into the path's segments. A corner is the one at that segment's start.
 pub type Origin = segment(Int) | corner(Int)
 
-pub data RawPiece {
-  origin: Origin,
-  curve: Curve,
-  twists: List<Twist>,  // Those that it goes around, and so may be too near by their width.
-}
+pub data RawPiece { origin: Origin, curve: Curve }
 
 pub data RawOffset {
   pieces: List<RawPiece>,  // In the order of the path.
   collapsed: List<Int>,    // The arcs that had no radius left.
+  marks: Marks,
+}
+
+pub fn Origin.index(self) -> Int {
+  match self {
+    :segment(index) | :corner(index) => index
+  }
 }
 
 // Returns true if this is a corner between two of the segments, or a segment that wasn't dropped.
@@ -40,7 +43,7 @@ pub fn shift(request: Request) -> RawOffset {
 
   claim every at in 1..result.collapsed.size { result.collapsed[at - 1] < result.collapsed[at] }
 
-  twists = twists_by_segment(request)
+  marks = marks_of(request)
   var pieces = List<RawPiece>(), collapsed = List<Int>()
   var previous: Curve? = none
   for index, curve in request.source {
@@ -50,47 +53,49 @@ pub fn shift(request: Request) -> RawOffset {
     if is_dropped { collapsed.push(index) }
     if curve.length == 0.0 { continue }
 
-    at_start = twists[index].filter(twist => twist.after == index)
     if previous is some(before)
-        and bridge(before, curve, not at_start.is_empty(), request) is some(arc) {
-      pieces.push(RawPiece { origin: :corner(index), curve: arc, twists: at_start })
+        and bridge(before, curve, marks.get(index)?.inner_side, request.shift(), request.slack)
+          is some(arc) {
+      pieces.push(RawPiece { origin: :corner(index), curve: arc })
     }
 
-    // Inside a tip, the offset of a twist would come out on the far side of the path.
-    untwisted = without_twists(curve, index, twists[index].filter(twist => twist.is_inner))
-    if not is_dropped and untwisted.shifted(request.shift()) is some(beside) {
-      around = twists[index].filter(twist => not twist.is_inner)
-      pieces.push(RawPiece { origin: :segment(index), curve: beside, twists: around })
+    if not is_dropped and curve.shifted(request.shift()) is some(beside) {
+      pieces.push(RawPiece { origin: :segment(index), curve: beside })
     }
 
     previous = curve
   }
 
-  RawOffset { pieces, collapsed }
+  RawOffset { pieces, collapsed, marks }
 }
 
-// Returns the arc around the corner between two segments, unless it's an inner or a smooth one.
-fn bridge(before: Curve, after: Curve, is_twisted: Bool, request: Request) -> Curve? {
-  length = outward_turn(before, after, is_twisted, request) * request.distance
-  if length <= request.slack / 4.0 or request.distance <= request.slack { return none }
+// Returns the arc that lies `shift` to the left of the corner between two segments, unless that's
+// an inner or a smooth one.
+pub fn bridge(before: Curve, after: Curve, inner_side: Side?, shift: F64, slack: F64) -> Curve? {
+  side = if shift > 0.0 { Side.left } else { Side.right }
+  length = outward_turn(before, after, inner_side, side, slack) * shift.abs()
+  if length <= slack / 4.0 or shift.abs() <= slack { return none }
 
   heading = before.heading_at(before.length)
-  Curve(before.end + left_of(heading) * request.shift(), heading, -1.0 / request.shift(), length)
+  Curve(before.end + left_of(heading) * shift, heading, -1.0 / shift, length)
 }
 
-// Returns the angle by which the path turns away from the offset's side, or toward it if negative.
-fn outward_turn(before: Curve, after: Curve, is_twisted: Bool, request: Request) -> F64 {
-  outward = if request.side is :left { -1.0 } else { 1.0 }
+// Returns the angle by which the path turns away from a side, or toward it if negative.
+fn outward_turn(before: Curve, after: Curve, inner_side: Side?, side: Side, slack: F64) -> F64 {
+  outward = if side is :left { -1.0 } else { 1.0 }
   heading = before.heading_at(before.length)
   sine = outward * heading.cross(after.heading)
   cosine = heading.dot(after.heading)
   turn = sine.atan2(cosine)
+  if inner_side is some(inner) {
+    return if inner == side { -turn.abs() } else { turn.floor_mod(tau) }
+  }
 
   reach = min(before.length, after.length)
-  if not is_twisted and (cosine >= 0.0 or sine.abs() * reach > request.slack) { return turn }
+  if cosine >= 0.0 or sine.abs() * reach > slack { return turn }
 
   // The path doubles back, so the sign of the turn is only rounding. What counts is the way that
   // the segments then bend apart. If they don't, the tip is an outer corner on both sides.
   inward_gap = outward * (before.curvature + after.curvature) * reach * reach / 2.0
-  if inward_gap > request.slack { -turn.abs() } else { turn.floor_mod(tau) }
+  if inward_gap > slack { -turn.abs() } else { turn.floor_mod(tau) }
 }

@@ -1,11 +1,11 @@
 import math { pi }
-import ../geometry/plane { Point, distance }
+import ../geometry/plane { Point, distance, point }
 import ./request { Path, Segment, Side }
 import ./shift { shift }
 
 fn trimmed(segments: [Segment], side: Side, by: F64) -> List<Fragment> {
   request = Request(Path { start: point(0, 0), segments }, side, by, none)
-  trim(shift(request).pieces, request)
+  trim(shift(request), request)
 }
 
 fn Fragment.spans(self, start: Point, end: Point) -> Bool {

@@ -89,3 +89,86 @@ test "a slot that's barely too narrow stays uncut, unless the distance is a litt
   expect are_as_long(runs(slot, :left, 3), [33.390])
   expect are_as_long(runs(slot, :left, 2.999), [67.426])
 }
+
+test "the limit is an eighth of the tolerance" {
+  path = polyline([(0, 0), (10, 0), (6, -0.00125), (6, 10)])
+  side = each(Side.all)
+  expect offset(path, side, 1, 0.0101).runs.size == 1
+    and offset(path, side, 1, 0.0099).runs.size == 2
+}
+
+test "the inner side goes once around a mouth that's an outer corner" {
+  x = each(-0.0001, 0.0, 0.0001)
+  arrow = polyline([(-10, 10), (x, 0), (0, 20), (-x, 0), (10, 10)])
+  expect are_as_long(runs(arrow, :right), [2.0 * 200.0.sqrt() + pi / 2.0])
+}
+
+test "a way may step backward within a thin stretch" {
+  y = each(-0.0001, 0.0001)
+  path = polyline([(0, 0), (10, 0), (8, y), (9, y), (6, y), (6, 10)])
+  expect are_as_long(runs(path, :left), [14])
+  expect runs(path, :right).first() is some(outer) and outer.length().is_near(25.142, 0.01)
+}
+
+test "a way out may turn off so sharply that it makes a second thin tip" {
+  path = polyline([(0, 0), (10, 0), (6, each(-0.0003, 0.0, 0.0003)), (16, each(0.01, 0.1))])
+  expect runs(path, :left) is [inner] and inner.length().is_near(16, 0.02)
+  expect runs(path, :right) is [outer] and outer.length().is_near(16, 0.02)
+}
+
+test "a thin stretch may be a full circle, and so end at its own tip" {
+  center = point(0, 3)
+  ring = Path {
+    start: point(-5, -5),
+    segments: [
+      :line_to(point(0, 0)),
+      :arc_around(center, 2.0 * pi),
+      :arc_around(center, -2.0 * pi),
+      :line_to(point(5, -5)),
+    ],
+  }
+
+  expect are_as_long(runs(ring, :right), [2.0 * (50.0.sqrt() - 1.0)])
+}
+
+test "a circle that leads into a tip counts by the end that does so" {
+  // The way out leaves to the left of the stick, and so to the right of the circle's start.
+  lollipop = Path {
+    start: point(0, 0),
+    segments: [
+      :arc_around(point(0, 3), 2.0 * pi),
+      :line_to(point(0, -10)),
+      :line_to(point(0, 0)),
+      :line_to(point(10, -3)),
+    ],
+  }
+
+  side = each(Side.all)
+  expect runs(lollipop, side).any(run => origin_at(run, point(0, -11)) == :corner(2))
+    == (side == :right)
+}
+
+test "a step backward has no inner side, so each side keeps the step's offset" {
+  path = polyline([(0, 0), (10, 0), (6, 0), (15, 0)])
+  expect runs(path, each(Side.all)).any(run => run.pieces.any(piece => piece.origin == :segment(1)))
+}
+
+test "if the path starts before the ways part, both sides go around the tip" {
+  path = polyline([(6, 0), (10, 0), (0, 0), (0, 10)])
+  expect runs(path, each(Side.all)).any(run => origin_at(run, point(11, 0)) == :corner(1))
+}
+
+test "two segments that bend apart, but by too little to part, still have a false loop passed over" {
+  // The arc dips below the line for a ninth of its length.
+  path = Path {
+    start: point(0, 0),
+    segments: [:line_to(point(10, 0)), :arc_to(point(0, 0.0008), -0.00018)],
+  }
+
+  expect are_as_long(runs(path, :right), [20.0 + pi]) and runs(path, :left).is_empty()
+}
+
+test "an offset that fits between the two ways is kept" {
+  path = polyline([(0, 0), (10, 0), (6, 0.001), (6, 10)])
+  expect are_as_long(runs(path, :left, 0.00025), [20]) and are_as_long(runs(path, :left, 0), [24])
+}

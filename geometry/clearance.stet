@@ -1,0 +1,95 @@
+// Finds the stretches of a curve that are near other curves, and those that are clear of them.
+
+import ./bounds { Bounds }
+import ./curve { Curve }
+import ./plane { Point, left_of, point }
+import ./spans { Span, without }
+import ./tree { Tree }
+
+// Returns what's left of a piece once each segment within `radius` of it has cut its holes.
+pub fn clear_spans(
+  piece: Curve,
+  segments: [Curve],
+  tree: Tree,
+  radius: F64,
+  holes_of: fn(Int, Curve) -> List<Span>,
+) -> List<Span> {
+  proved require tree.item_count == segments.size
+
+  if not (0.0 < piece.length) { return [] }
+
+  var clear: List<Span> = [Span { from: 0.0, to: piece.length }]
+  if radius <= 0.0 { return clear }
+
+  // Only what's left of the piece can still be cut, so the search narrows as it goes.
+  var search = tree.search(), left = Bounds.of(piece)
+  while tree.next(edit search, left, radius) is some(index) {
+    decreases tree.work_left(search)
+
+    holes = holes_of(index, segments[index])
+    if holes.is_empty() { continue }
+
+    for hole in holes { clear = without(clear, hole) }
+    if clear.is_empty() { break }
+    left = Bounds.of(piece.between_positions(clear[0].from, clear[clear.size - 1].to))
+  }
+
+  clear
+}
+
+// Returns the stretches of a piece that are less than `margin` from one segment.
+pub fn spans_within(piece: Curve, segment: Curve, margin: F64) -> List<Span> {
+  // The margin's edge lies on a circle around each end of the segment and a parallel on each side.
+  var cuts: List<F64> = [0.0, piece.length]
+  for end in [segment.start, segment.end] {
+    cuts.append(piece.crossings(Curve(end + point(margin, 0), point(0, 1), 1.0 / margin, 0)))
+  }
+
+  for shift in [margin, -margin] {
+    if segment.shifted(shift) is some(edge) { cuts.append(piece.crossings(edge)) }
+  }
+
+  spans_where(piece, cuts, at => segment.distance_to(at) < margin)
+}
+
+// Returns true if all of a piece is less than `margin` from one segment.
+pub fn is_within(piece: Curve, segment: Curve, margin: F64) -> Bool {
+  if not [piece.start, piece.end].all(end => segment.distance_to(end) < margin) { return false }
+  if piece.is_line() and segment.is_line() { return true }
+
+  var reached = 0.0
+  for span in spans_within(piece, segment, margin) {
+    if span.from == reached { reached = span.to }
+  }
+
+  reached == piece.length
+}
+
+// Returns the stretches of a piece in the band that `edge` swept, as it was shifted to the left by
+// `shift`. The band is longer by `slack` at each end, so that no crack opens between two that meet.
+pub fn spans_swept(piece: Curve, edge: Curve, shift: F64, slack: F64) -> List<Span> {
+  var cuts: List<F64> = [0.0, piece.length]
+  cuts.append(piece.crossings(edge))
+  if edge.shifted(-shift) is some(base) { cuts.append(piece.crossings(base)) }
+  for end in [0.0, edge.length] {
+    cuts.append(piece.crossings(Curve(edge.point_at(end), left_of(edge.heading_at(end)), 0, 0)))
+  }
+
+  spans_where(piece, cuts, at => {
+    position = edge.nearest_position(at)
+    (heading, to_edge) = (edge.heading_at(position), edge.point_at(position) - at)
+    heading.dot(to_edge).abs() <= slack and 0.0 < heading.cross(to_edge) / shift <= 1.0
+  })
+}
+
+// Between two cuts the piece is all inside or all outside, so one point speaks for the rest.
+fn spans_where(piece: Curve, take cuts: List<F64>, is_inside: fn(Point) -> Bool) -> List<Span> {
+  cuts.sort()
+  var inside = List<Span>()
+  for index in 1..cuts.size {
+    (from, to) = (cuts[index - 1], cuts[index])
+    if from < to and is_inside(piece.point_at((from + to) / 2.0)) { inside.push(Span { from, to }) }
+  }
+
+  inside
+}

@@ -1,0 +1,126 @@
+// Trims as if the two ways of each thin tip didn't quite touch.
+//
+// Where they cross, the inner side of each sticks out through the other, by up to a sliver. So here
+// a segment's margin is taken one side at a time: its front, which the offset is on, and its back.
+
+import math { pi }
+import ../geometry/clearance { clear_spans, spans_swept, spans_within }
+import ../geometry/curve { Curve }
+import ../geometry/plane { Point, Vector, distance, left_of }
+import ../geometry/spans { Span, without }
+import ./marks { Mark, Marks }
+import ./request { Request }
+import ./shift { RawPiece, bridge }
+
+// Returns the stretches of a piece that are too near a marked segment. A back that lies against the
+// other way has a sliver less of margin, so that it never cuts that way's offset.
+pub fn spans_within_marked(
+  piece: Curve,
+  index: Int,
+  margin: F64,
+  marks: Marks,
+  request: Request,
+) -> List<Span> {
+  proved require request.has(index)
+
+  segment = request.source[index]
+  if segment.length == 0.0 { return [] }
+
+  shift = margin.copysign(request.shift())
+  front =
+    [corner_edge(index, shift, marks, request), segment.shifted(shift)].filter_map(edge => edge)
+  back =
+    back_edges(index, -shift, marks, request) + ends_of(index, request).map(end => end.edge(-shift))
+  spans_within(piece, segment, margin - request.sliver())
+    + front.flat_map(edge => spans_swept(piece, edge, shift, request.slack))
+    + back.flat_map(edge => spans_swept(piece, edge, -shift, request.slack))
+}
+
+// Returns the stretches of a piece that come from inside a thin stretch, but lie outside it, behind
+// the path. Not all of the inside can go, since its mouth may be an outer corner.
+pub fn leaks(piece: RawPiece, marks: Marks, request: Request) -> List<Span> {
+  proved require request.has(piece.origin.index())
+
+  own = request.source[piece.origin.index()]
+  mark = marks.get(piece.origin.index()) else return []
+  var inside = covered_spans(piece, own, mark)
+  if inside.is_empty() { return [] }
+
+  reach = request.distance + request.sliver() + request.slack
+  shift = -reach.copysign(request.shift())
+  clear = clear_spans(piece.curve, request.source, request.tree, reach, (index, segment) => {
+    if segment.length == 0.0 { return [] }
+
+    // If the path starts or ends at the mouth itself, that takes nothing from the mouth's bridge.
+    ends = ends_of(index, request).filter(end => distance(end.at, own.start) > request.sliver())
+    edges = back_edges(index, shift, marks, request) + ends.map(end => end.edge(shift))
+    edges.flat_map(edge => spans_swept(piece.curve, edge, shift, request.slack))
+  })
+
+  for span in clear { inside = without(inside, span) }
+  inside
+}
+
+// Returns the stretches of a piece that come from where its segment's front isn't bare.
+fn covered_spans(piece: RawPiece, segment: Curve, mark: Mark) -> List<Span> {
+  if not (0.0 < piece.curve.length) { return [] }
+
+  var covered: List<Span> = [Span { from: 0.0, to: piece.curve.length }]
+  if piece.origin is :corner(_) {
+    return if mark.bare_front.any(span => span.from < 0.0) { [] } else { covered }
+  }
+
+  scale = piece.curve.length / segment.length
+  for span in mark.bare_front {
+    (from, to) = (span.from * scale, span.to * scale)
+    if from < to { covered = without(covered, Span { from, to }) }
+  }
+
+  covered
+}
+
+// Returns the edge of the margin where a segment's back is bare, with that of its corner.
+fn back_edges(index: Int, shift: F64, marks: Marks, request: Request) -> List<Curve> {
+  proved require request.has(index)
+
+  segment = request.source[index]
+  var edges = List<Curve?>()
+  for span in (marks.get(index) else Mark {}).bare_back {
+    if span.from < 0.0 { edges.push(corner_edge(index, shift, marks, request)) }
+    bare = segment.between_positions(max(span.from, 0.0), min(span.to, segment.length))
+    edges.push(bare.shifted(shift))
+  }
+
+  edges.filter_map(edge => edge)
+}
+
+fn corner_edge(index: Int, shift: F64, marks: Marks, request: Request) -> Curve? {
+  proved require request.has(index)
+
+  before = request.source[try request.segment_before(index)]
+  bridge(before, request.source[index], marks.get(index)?.inner_side, shift, request.slack)
+}
+
+// One of the path's two ends. What's beyond it counts as behind the path.
+data End { at: Point, outward: Vector }
+
+// Returns those that are on one segment.
+fn ends_of(index: Int, request: Request) -> List<End> {
+  proved require request.has(index)
+
+  segment = request.source[index]
+  var ends = List<End>()
+  if request.segment_before(index) is none {
+    ends.push(End { at: segment.start, outward: -segment.heading })
+  }
+
+  if request.source[index + 1..].all(later => later.length == 0.0) {
+    ends.push(End { at: segment.end, outward: segment.heading_at(segment.length) })
+  }
+
+  ends
+}
+
+fn End.edge(self, shift: F64) -> Curve {
+  Curve.around(@at + left_of(@outward) * shift, @at, -pi.copysign(shift))
+}

@@ -1,0 +1,122 @@
+// Finds the path's thin tips, and which side of each is the inner one.
+//
+// A tip is thin for as long as its way in and its way out stay within a sliver of each other. There
+// the least rounding can make them cross. Taken at its word, that swaps the tip's inside and
+// outside, so the sides go by how the two ways part instead.
+
+import ../geometry/curve { Curve }
+import ../geometry/plane { Point }
+import ./request { Request, Side }
+import ./way { Exit, Place, Way }
+
+// This goes from a place on a tip's way in, through the tip, to a place on its way out.
+pub data Stretch { from: Place, to: Place }
+
+pub data Tip {
+  inner_side: Side,
+  thin: Stretch,
+
+  // Where the two ways have their inner sides against each other. That's all of the thin stretch,
+  // unless one way folds back on itself, as in a Z, and so lies against itself instead.
+  paired: Stretch,
+}
+
+// Returns the thin tip at the start of a segment, unless that corner can be taken as it's drawn.
+pub fn tip_at(after: Int, request: Request) -> Tip? {
+  proved require request.has(after)
+
+  before = try request.segment_before(after)
+  if is_plain(request.source[before], request.source[after], request.sliver()) { return none }
+
+  parting_tip(before, after, request) else twisted_tip(before, after, request)
+}
+
+// Returns true for a blunt corner, or one whose two segments soon part, without crossing first.
+fn is_plain(first: Curve, second: Curve, sliver: F64) -> Bool {
+  heading = first.heading_at(first.length)
+  if heading.dot(second.heading) >= 0.0 { return true }
+
+  // Lines would be four slivers apart at this length, and bending may take back one of those.
+  sine = heading.cross(second.heading).abs()
+  length = 4.0 * sliver / sine
+  length <= min(first.length, second.length)
+    and length * (first.curvature.abs() + second.curvature.abs()) <= sine / 2.0
+}
+
+// Follows each way in turn, for as long as it stays near what's been followed of the other. Returns
+// none if the path starts or ends before they part.
+fn parting_tip(before: Int, after: Int, request: Request) -> Tip? {
+  proved require request.has(before), request.has(after)
+
+  var way_in = Way.at_end_of(before), way_out = Way.at_start_of(after)
+  loop {
+    invariant way_in.is_on(request) and way_out.is_on(request)
+    decreases request.source.size - way_out.last
+
+    reached = way_out.last
+    exit_in = try way_in.follow_back(way_out, request)
+    exit_out = try way_out.follow_on(way_in, request)
+    if way_out.last == reached {
+      return parted(way_in, exit_in, way_out, exit_out, request.source[after].start, request)
+    }
+  }
+}
+
+// Returns none if neither way leaves to a side of the other.
+fn parted(
+  way_in: Way,
+  exit_in: Exit,
+  way_out: Way,
+  exit_out: Exit,
+  tip: Point,
+  request: Request,
+) -> Tip? {
+  proved require way_in.is_on(request), way_out.is_on(request)
+
+  (feet_in, feet_out) = (way_in.feet(exit_out, request), way_out.feet(exit_in, request))
+  is_folded = way_in.folds(request) or way_out.folds(request)
+  thin = Stretch { from: exit_in.place, to: exit_out.place }
+  paired = if is_folded {
+    Stretch { from: (try feet_in.first()).place, to: (try feet_out.last()).place }
+  } else {
+    thin
+  }
+
+  // Whichever way is on the other's left, left is the inner side. One that leaves past the tip, or
+  // past a fold, whose two feet cancel, is on neither side. If both do, it's only a step backward.
+  for (exit, feet) in [(exit_out, feet_in), (exit_in, feet_out)] {
+    leftness = feet.sum(foot => foot.leftness)
+    is_past_tip = is_folded and exit.is_beside(tip, request)
+    if is_past_tip or leftness.abs() < 0.4 * request.sliver() { continue }
+
+    return Tip { inner_side: if leftness > 0.0 { :left } else { :right }, thin, paired }
+  }
+
+  none
+}
+
+// Two segments that never get a sliver apart can still cross in a short loop, and then bend away
+// from each other. The side that they bend to is the inner one.
+fn twisted_tip(before: Int, after: Int, request: Request) -> Tip? {
+  proved require request.has(before), request.has(after)
+
+  // If they never part by more than rounding, then the path just retraces itself.
+  (first, second) = (request.source[before], request.source[after])
+  bend = first.curvature + second.curvature
+  reach = min(first.length, second.length)
+  if bend.abs() * reach * reach / 2.0 <= request.slack { return none }
+
+  // At a length x from the tip, they're about  x sine - bend x² / 2  apart.
+  sine = first.heading_at(first.length).cross(second.heading)
+  length = 2.0 * sine / bend
+  width = length * sine.abs() / 4.0
+  if not (0.0 < length < reach / 4.0 and width <= request.sliver()) { return none }
+
+  // This is the loop, and as much again for good measure.
+  thin = Stretch {
+    from: Place { index: before, position: first.length - 2.0 * length },
+    to: Place { index: after, position: 2.0 * length },
+  }
+
+  Tip { inner_side: if bend < 0.0 { :left } else { :right }, thin, paired: thin }
+}
