@@ -90,6 +90,19 @@ test "a slot that's barely too narrow stays uncut, unless the distance is a litt
   expect are_as_long(runs(slot, :left, 2.999), [67.426])
 }
 
+test "that distance cuts a rounded slot whole, at any angle" {
+  slot = polyline([(-10, 0), (0, 0), (0, -20), (6, -20), (6, 0), (20, 0)])
+  rounded = with_decimals(turned(slot, each(0..90)), each(3, 4, 6))
+  expect are_as_long(runs(rounded, :left, 2.999), [67.426])
+}
+
+test "a tolerance of 12 in the last decimal place is enough for a rounded tip" {
+  places = each(2, 3, 6)
+  exact = polyline([(1.2345678, 0.7654321), (10, 0.7654321), (3, 0.7654321), (3, 10)])
+  rounded = with_decimals(turned(exact, each(0..90)), places)
+  expect Side.all.all(side => offset(rounded, side, 0.5, 12.0 * 0.1.powi(places)).runs.size == 1)
+}
+
 test "the limit is an eighth of the tolerance" {
   path = polyline([(0, 0), (10, 0), (6, -0.00125), (6, 10)])
   side = each(Side.all)
