@@ -44,6 +44,13 @@ The tolerance is optional. The default is a millionth of the distance, or the fi
 
 It fails with a `Problem` for a number that isn't finite or is beyond 1e100, a negative distance, a sweep that's too large, or a tolerance that's finer than it can keep.
 
+### Rounded coordinates
+**Pass a tolerance of at least 12 in the last decimal place,** such as 0.012 for 3 decimals or 0.000012 for 6. The default is often too fine. An arc of most of a turn magnifies the rounding of its ends, and needs more.
+
+That's because rounding can make the way into a sharp tip cross the way out, as in a slit or a fine taper. For as long as the two stay within **an eighth of the tolerance** of each other, the tip is *thin*, and crossing counts for nothing. The side that the way out then leaves to is the inner one, and gets nothing from the thin stretch, while the other side goes around the tip. A loop that's any wider is taken as it's drawn, which puts the run around the tip on the other side. So is a tip whose path starts or ends before its two ways part. Keep the distance above a sixteenth of the tolerance, or the offset can fit inside the tip.
+
+**A slot that's exactly as wide as its cutter is usually lost,** in whole or in part, once its coordinates are rounded. If it's too narrow at all it stays uncut, whatever the tolerance, since its two sides' offsets would cross. So pass a distance that's smaller by the rounding: 2.999 cuts a slot of 6 whole, at 3, 4 or 6 decimals.
+
 ## What comes out
 | Field | What it holds |
 |-|-|
@@ -55,7 +62,7 @@ A piece has a `start`, an `end`, `length()`, `point_at(fraction)`, and:
 - a `shape`, which is `:line` or `:arc(Arc { center, radius, sweep })`. The center of a nearly straight arc is too far away to be precise, so follow one by its ends and sweep, or by `point_at`. Only the sweep tells a full circle from an arc of no length.
 - an `origin`, which is `:segment(i)`, or `:corner(i)` for the corner at the start of segment i.
 
-A path of 100,000 segments typically takes from a third of a second to a second, and the time grows about in step with the size (bench/main.stet). It can be quadratic for these:
+A path of 100,000 segments typically takes from a third of a second to a second, and the time grows about in step with the size (bench/main.stet). One that's mostly thin tips takes two to six times as long. It can be quadratic for these:
 
 | Path | Segments | Time |
 |-|-|-|
@@ -76,15 +83,15 @@ Proved, for every input, given that the standard library works as it says:
 
 None of that says where a run lies, or that there are any.
 
-`stet add` says that 5 loops may not terminate, because it doesn't run their proofs. `stet prove deps` does, and you can call `offset` under `must not panic` and `must terminate`.
+`stet add` says that 6 loops may not terminate, because it doesn't run their proofs. `stet prove deps` does, and you can call `offset` under `must not panic` and `must terminate`.
 
 The geometry is only tested:
 - No kept point is too near the path, or too far from it, beyond the tolerance that was asked for.
 - What's far enough away is kept, and no two pieces cross.
-- Rounding the coordinates of a sharp tip doesn't move its bridge to the other side.
+- Rounding the coordinates of a sharp tip doesn't move its bridge to the other side, and a thin tip has the offset of one whose ways don't quite touch.
 - Each piece lies beside its origin, at the distance and on the side that were asked for, and has its shape and direction.
 - A machine that follows an arc by its ends and center doesn't cut a turn too many.
 - Runs aren't broken where they could be joined.
 - The units don't matter, and units that differ by a power of two give exactly the same offset.
 
-Those tests are hand-worked examples, and some 13,000 generated paths that a separate plain model judges at sample points. They include full circles, exact ties, map coordinates, nearly repeated points, sharp tips, rough lines, tiny runs, tolerances from the finest to far above the distance, and paths of up to 300 segments. One path of 100,000 segments is checked just by its length and its number of pieces. NOTES.md has the cases that rounding decides.
+Those tests are hand-worked examples, and some 14,000 generated paths that a separate plain model judges at sample points. They include full circles, exact ties, map coordinates, nearly repeated points, sharp and thin tips, rough lines, tiny runs, tolerances from the finest to far above the distance, and paths of up to 300 segments. Another 1,000 thin tips are compared with careful drawings of them, by their runs' number and length. Two paths of 100,000 segments are checked just by their length and their number of runs or pieces. NOTES.md has the cases that rounding decides.
