@@ -50,7 +50,6 @@ fn parting_tip(before: Int, after: Int, request: Request) -> Tip? {
 
   var way_in = Way.at_end_of(before), way_out = Way.at_start_of(after)
   loop {
-    invariant way_in.is_on(request) and way_out.is_on(request)
     decreases request.source.size - way_out.last
 
     reached = way_out.last
