@@ -83,7 +83,7 @@ Proved, for every input, given that the standard library works as it says:
 
 None of that says where a run lies, or that there are any.
 
-`stet add` says that 6 loops may not terminate, because it doesn't run their proofs. `stet prove deps` does, and you can call `offset` under `must not panic` and `must terminate`.
+`stet add` says that 8 loops may not terminate, because it doesn't run their proofs. `stet prove deps` does, and you can call `offset` under `must not panic` and `must terminate`.
 
 The geometry is only tested:
 - No kept point is too near the path, or too far from it, beyond the tolerance that was asked for.

@@ -4,37 +4,40 @@ import ./bounds { Bounds }
 import ./curve { Curve }
 import ./plane { Point, left_of, point }
 import ./spans { Span, without }
-import ./tree { Tree }
+import ./tree { Search, Tree }
 
-// Returns what's left of a piece once each segment within `radius` of it has cut its holes.
-pub fn clear_spans(
+// What's left of a piece, as the items of a tree cut their holes in it one at a time.
+pub type Remains {
   piece: Curve,
-  segments: [Curve],
-  tree: Tree,
-  radius: F64,
-  holes_of: fn(Int, Curve) -> List<Span>,
-) -> List<Span> {
-  proved require tree.item_count == segments.size
+  pub readonly spans: List<Span>,
+  bounds: Bounds,
+  pub readonly search: Search,
+}
 
-  if not (0.0 < piece.length) { return [] }
+pub fn Remains.new(piece: Curve, tree: Tree) -> Remains {
+  claim tree.owns(result.search)
 
-  var clear: List<Span> = [Span { from: 0.0, to: piece.length }]
-  if radius <= 0.0 { return clear }
+  spans: List<Span> = if 0.0 < piece.length { [Span { from: 0.0, to: piece.length }] } else { [] }
+  Remains { piece, spans, bounds: Bounds.of(piece), search: tree.search() }
+}
 
-  // Only what's left of the piece can still be cut, so the search narrows as it goes.
-  var search = tree.search(), left = Bounds.of(piece)
-  while tree.next(edit search, left, radius) is some(index) {
-    decreases tree.work_left(search)
+// Returns the index of another item that may be within `radius` of what's left.
+pub fn Remains.next(edit self, tree: Tree, radius: F64) -> Int? {
+  proved require tree.owns(@search)
+  claim tree.owns(@search)
+  claim if result is some(index) { 0 <= index < tree.item_count }
+  claim result is none or tree.work_left(@search) < tree.work_left(old @search)
 
-    holes = holes_of(index, segments[index])
-    if holes.is_empty() { continue }
+  if @spans.is_empty() or radius <= 0.0 { none } else { tree.next(edit @search, @bounds, radius) }
+}
 
-    for hole in holes { clear = without(clear, hole) }
-    if clear.is_empty() { break }
-    left = Bounds.of(piece.between_positions(clear[0].from, clear[clear.size - 1].to))
-  }
+// Only what's left of the piece can still be cut, so this narrows the search too.
+pub fn Remains.cut(edit self, holes: [Span]) {
+  if holes.is_empty() { return }
 
-  clear
+  for hole in holes { @spans = without(@spans, hole) }
+  if @spans.is_empty() { return }
+  @bounds = Bounds.of(@piece.between_positions(@spans[0].from, @spans[@spans.size - 1].to))
 }
 
 // Returns the stretches of a piece that are less than `margin` from one segment.

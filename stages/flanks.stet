@@ -4,7 +4,7 @@
 // a segment's margin is taken one side at a time: its front, which the offset is on, and its back.
 
 import math { pi }
-import ../geometry/clearance { clear_spans, spans_swept, spans_within }
+import ../geometry/clearance { Remains, spans_swept, spans_within }
 import ../geometry/curve { Curve }
 import ../geometry/plane { Point, Vector, distance, left_of }
 import ../geometry/spans { Span, without }
@@ -39,25 +39,31 @@ pub fn spans_within_marked(
 // Returns the stretches of a piece that come from inside a thin stretch, but lie outside it, behind
 // the path. Not all of the inside can go, since its mouth may be an outer corner.
 pub fn leaks(piece: RawPiece, marks: Marks, request: Request) -> List<Span> {
-  proved require request.has(piece.origin.index())
+  proved require piece.origin.is_among(request.source.size, [])
 
-  own = request.source[piece.origin.index()]
-  mark = marks.get(piece.origin.index()) else return []
+  (:segment(origin) | :corner(origin)) = piece.origin
+  mark = marks.get(origin) else return []
+  own = request.source[origin]
   var inside = covered_spans(piece, own, mark)
   if inside.is_empty() { return [] }
 
   reach = request.distance + request.sliver() + request.slack
   shift = -reach.copysign(request.shift())
-  clear = clear_spans(piece.curve, request.source, request.tree, reach, (index, segment) => {
-    if segment.length == 0.0 { return [] }
+  var clear = Remains(piece.curve, request.tree)
+  while clear.next(request.tree, reach) is some(index) {
+    decreases request.tree.work_left(clear.search)
+
+    if request.source[index].length == 0.0 { continue }
 
     // If the path starts or ends at the mouth itself, that takes nothing from the mouth's bridge.
     ends = ends_of(index, request).filter(end => distance(end.at, own.start) > request.sliver())
     edges = back_edges(index, shift, marks, request) + ends.map(end => end.edge(shift))
-    edges.flat_map(edge => spans_swept(piece.curve, edge, shift, request.slack))
-  })
+    for edge in edges {
+      clear.cut(spans_swept(piece.curve, edge, shift, request.slack))
+    }
+  }
 
-  for span in clear { inside = without(inside, span) }
+  for span in clear.spans { inside = without(inside, span) }
   inside
 }
 

@@ -17,12 +17,6 @@ pub data RawOffset {
   marks: Marks,
 }
 
-pub fn Origin.index(self) -> Int {
-  match self {
-    :segment(index) | :corner(index) => index
-  }
-}
-
 // Returns true if this is a corner between two of the segments, or a segment that wasn't dropped.
 pub spec fn Origin.is_among(self, segment_count: Int, collapsed: [Int]) -> Bool {
   match self {

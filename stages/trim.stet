@@ -4,7 +4,7 @@
 // raw offset crosses itself it also passes into a segment's margin, so every crossing gets its cut.
 // So do the places where it comes too near without a crossing, such as beside the path's ends.
 
-import ../geometry/clearance { clear_spans, spans_within }
+import ../geometry/clearance { Remains, spans_within }
 import ../geometry/curve { Curve }
 import ../geometry/spans { Span, without }
 import ./flanks { leaks, spans_within_marked }
@@ -23,7 +23,7 @@ pub data Fragment {
 
 // Returns the fragments in the order of the path.
 pub fn trim(raw: RawOffset, request: Request) -> List<Fragment> {
-  proved require every piece in raw.pieces { request.has(piece.origin.index()) }
+  proved require every piece in raw.pieces { piece.origin.is_among(request.source.size, []) }
   claim every fragment in result {
     any piece in raw.pieces { piece.origin == fragment.origin }
   }
@@ -69,9 +69,20 @@ fn is_spare(origin: Origin, marks: Marks) -> Bool {
 
 // Returns the stretches of a piece that are at least `margin` from all of the source.
 fn far_spans(piece: Curve, margin: F64, marks: Marks, request: Request) -> List<Span> {
-  clear_spans(piece, request.source, request.tree, margin, (index, segment) => {
-    near = spans_within(piece, segment, margin)
-    if near.is_empty() or not marks.has(index) { return near }
-    spans_within_marked(piece, index, margin, marks, request)
-  })
+  var clear = Remains(piece, request.tree)
+  while clear.next(request.tree, margin) is some(index) {
+    decreases request.tree.work_left(clear.search)
+
+    holes = spans_within(piece, request.source[index], margin)
+    if holes.is_empty() { continue }
+    clear.cut(
+      if marks.has(index) {
+        spans_within_marked(piece, index, margin, marks, request)
+      } else {
+        holes
+      }
+    )
+  }
+
+  clear.spans
 }

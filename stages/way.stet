@@ -1,7 +1,7 @@
 // One of the two ways that meet at a tip, as far as it's been followed.
 
 import math { pi }
-import ../geometry/clearance { clear_spans, is_within, spans_within }
+import ../geometry/clearance { Remains, is_within, spans_within }
 import ../geometry/curve { Curve }
 import ../geometry/plane { Point, distance }
 import ../geometry/spans { Span }
@@ -77,14 +77,16 @@ fn Way.strays_of(self, curve: Curve, request: Request) -> List<Span> {
   sliver = request.sliver()
   if curve.length == 0.0 or is_within(curve, Leg(@longest, request).curve, sliver) { return [] }
 
-  clear_spans(curve, request.source, request.tree, sliver, (index, _) => {
-    var holes = List<Span>()
-    for at in max(2 * index, @first)..min(2 * index + 1, @last) + 1 {
-      holes.append(spans_within(curve, Leg(at, request).curve, sliver))
-    }
+  var strays = Remains(curve, request.tree)
+  while strays.next(request.tree, sliver) is some(index) {
+    decreases request.tree.work_left(strays.search)
 
-    holes
-  })
+    for at in max(2 * index, @first)..min(2 * index + 1, @last) + 1 {
+      strays.cut(spans_within(curve, Leg(at, request).curve, sliver))
+    }
+  }
+
+  strays.spans
 }
 
 // Returns, in order, each place on the way that's nearest to the other's exit.
