@@ -1,7 +1,7 @@
 # Notes
 
 ## Open questions
-- **Does the rule for thin tips hold at a distance below a sixteenth of the tolerance?** Only as far as rules 2 and 6 allow. Such an offset can fit between the two ways, and there the inner side keeps it. Where the ways cross by more than twice the distance, so would the outer side, which is cut into separate runs there.
+None.
 
 ## Rules that must always hold
 1. No kept point is nearer the source than the distance, beyond the tolerance, which is the caller's if they gave one.
@@ -13,6 +13,9 @@
 7. Numbers that can't give a sound answer are refused, with the reason.
 8. Every call ends, and none panics.
 9. Rounding that's well under the tolerance never moves a thin tip's offset to the other side, so long as its two ways part.
+10. Every run of a grown or shrunk region is closed, and lies on the side of the region that was asked for. Rules 1, 2 and 6 hold across all of its outlines.
+11. The outlines' direction, order and starting corners don't change the curves, beyond the tolerance and the limits on rounding below.
+12. Outlines that cross or touch are refused, and never become a tool path.
 
 ## Other rules
 - The caller may state the tolerance. Otherwise the package chooses one, and the result always says which was used.
@@ -26,6 +29,7 @@
 - A tip is thin for as long as its way in and its way out, followed away from it, stay within an eighth of the tolerance of each other. That's measured once repeated points are merged, and may take any number of segments.
 - If the way out then leaves to the left of the way in, left is the inner side, and likewise for right. Touching or crossing within the thin stretch counts for nothing, and nor does going exactly back along the way in. A wider loop is taken as it's drawn.
 - A thin tip's offset is, within the tolerance, that of the same tip with its ways not quite touching. The outer side goes around it without a break, and the inner side gets nothing from the thin stretch. The rest of the path trims both as usual.
+- At a distance below a sixteenth of the tolerance, that holds only as far as rules 2 and 6 allow. Such an offset can fit between the two ways, and there the inner side keeps it. Where the ways cross by more than twice the distance, so would the outer side, which is cut into separate runs there.
 - If the path starts or ends before the ways part, the tip is taken as it's drawn. Where the path goes straight back, it's an outer corner on both sides. If it turns back by any less, the inner side is trimmed as at any corner, so rounding can lose one side of such a stretch.
 - If the two segments at such a tip bend apart, the side that they bend to is the inner one. That holds too if they first cross in a loop that's no wider than an eighth of the tolerance, and shorter than a quarter of each.
 - If a path steps back by more than an eighth of the tolerance and then carries on, as a GPS track may, that step's left is the path's right. Its offset is kept where it's far enough from the path, as a short run on the other side.
@@ -38,3 +42,15 @@
 - An arc whose sweep is below 2e-16 is a line, and one whose end or center is within about 1e-162 of its start is a repeated point. Neither is reported.
 - Where the offset only grazes what's too near, rounding decides where a run ends, typically to within 1e-6 × √(distance × largest coordinate), and a run of that size may come or go.
 - Rounding can't order the pieces of a rough stretch whose points are closer together than about 1e-6 × √(distance × largest coordinate). A run may, rarely, be split there, or leave a stray speck, of about that size.
+
+## Other rules for regions
+The rules above hold for outlines too, across their starts, apart from those about a path's ends or its crossing itself.
+- An outline that doesn't end at its start is closed by a line, which counts as one more segment. Its start is corner 0.
+- The region is whatever lies inside an odd number of the outlines. Growing gives the curves outside it, and shrinking those inside it.
+- Each run has the grown or shrunk region on its left. Runs may come in any order, and start anywhere.
+- A piece names its outline, and its segment or corner, as the caller numbered them, even if it runs against the way that was drawn.
+- Each dropped arc is reported once, in order of outline and then segment.
+- One tolerance covers the call, and goes by the size of the whole drawing.
+- A distance of 0 gives the outlines themselves, with the region on their left. No outlines give no runs.
+- A refusal for crossing or touching names one such pair of segments. Neighbors that only meet at their corner don't count, and nor do two places within one thin tip whose ways part. A miss by less than an eighth of the tolerance may be refused too.
+- An outline that counts as a point is refused and named, and so is one with a bad number.
