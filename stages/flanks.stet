@@ -10,7 +10,7 @@ import ../geometry/plane { Point, Vector, distance, left_of }
 import ../geometry/spans { Span, without }
 import ./marks { Mark, Marks }
 import ./request { Request }
-import ./shift { RawPiece, bridge }
+import ./shift { RawPiece, bridge_at }
 
 // Returns the stretches of a piece that are too near a marked segment. A back that lies against the
 // other way has a sliver less of margin, so that it never cuts that way's offset.
@@ -27,8 +27,7 @@ pub fn spans_within_marked(
   if segment.length == 0.0 { return [] }
 
   shift = margin.copysign(request.shift())
-  front =
-    [corner_edge(index, shift, marks, request), segment.shifted(shift)].filter_map(edge => edge)
+  front = [bridge_at(index, shift, marks, request), segment.shifted(shift)].filter_map(edge => edge)
   back =
     back_edges(index, -shift, marks, request) + ends_of(index, request).map(end => end.edge(-shift))
   spans_within(piece, segment, margin - request.sliver())
@@ -41,7 +40,7 @@ pub fn spans_within_marked(
 pub fn leaks(piece: RawPiece, marks: Marks, request: Request) -> List<Span> {
   proved require piece.origin.is_among(request.source.size, [])
 
-  (:segment(origin) | :corner(origin)) = piece.origin
+  origin = piece.origin.index()
   mark = marks.get(origin) else return []
   own = request.source[origin]
   var inside = covered_spans(piece, own, mark)
@@ -92,19 +91,12 @@ fn back_edges(index: Int, shift: F64, marks: Marks, request: Request) -> List<Cu
   segment = request.source[index]
   var edges = List<Curve?>()
   for span in (marks.get(index) else Mark {}).bare_back {
-    if span.from < 0.0 { edges.push(corner_edge(index, shift, marks, request)) }
+    if span.from < 0.0 { edges.push(bridge_at(index, shift, marks, request)) }
     bare = segment.between_positions(max(span.from, 0.0), min(span.to, segment.length))
     edges.push(bare.shifted(shift))
   }
 
   edges.filter_map(edge => edge)
-}
-
-fn corner_edge(index: Int, shift: F64, marks: Marks, request: Request) -> Curve? {
-  proved require request.has(index)
-
-  before = request.source[try request.segment_before(index)]
-  bridge(before, request.source[index], marks.get(index)?.inner_side, shift, request.slack)
 }
 
 // One of the path's two ends. What's beyond it counts as behind the path.
@@ -113,6 +105,8 @@ data End { at: Point, outward: Vector }
 // Returns those that are on one segment.
 fn ends_of(index: Int, request: Request) -> List<End> {
   proved require request.has(index)
+
+  if request.course_of(index).is_closed { return [] }
 
   segment = request.source[index]
   var ends = List<End>()

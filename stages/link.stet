@@ -110,11 +110,28 @@ fn Links.join_among(edit self, group: [Int], fit: Fit) {
   proved require @has_all(group)
   claim have_same_origins(@fragments, old @fragments)
 
-  for at in 1..group.size { @try_join(group[at - 1], group[at], fit) }
+  @join_in_order(group, fit)
 
   starts = @starts_among(group)
   for from in group.filter(index => @can_lead(index)) {
     for to in @candidates(from, starts, fit) { @try_join(from, to, fit) }
+  }
+}
+
+// On a closed outline, the last fragment is followed by the first.
+fn Links.join_in_order(edit self, group: [Int], fit: Fit) {
+  proved require @has_all(group)
+  claim have_same_origins(@fragments, old @fragments)
+
+  var first = 0
+  for at, from in group {
+    ring = @fragments[from].ring
+    if group.get(at + 1) is some(to) and @fragments[to].ring == ring {
+      @try_join(from, to, fit)
+    } else if ring is not none {
+      @try_join(from, group[first], fit)
+      first = at + 1
+    }
   }
 }
 

@@ -1,7 +1,7 @@
 import math { tau }
 import ../geometry/curve { Curve }
 import ../geometry/plane { point }
-import ./request { Path, Segment, Side }
+import ./request { Path, Precision, Segment, Side }
 import ./shift { Origin, shift }
 import ./trim { trim }
 
@@ -52,6 +52,25 @@ test "a passage that closes very gradually leaves one chain" {
   taper = 10.0.powi(-each(1..14))
   wedge = lines([(9, taper), (9, 2.0 - taper), (-3, 2.0 + taper)])
   expect chains_of([:line_to(point(1, 0))] + wedge, :left, 1).size == 1
+}
+
+fn chains_around(outlines: [List<Curve>], by: F64) -> List<Chain> {
+  request = Request.around(outlines, :right, by, Precision { tolerance: 1e-6, slack: 1e-12 })
+  link(trim(shift(request), request), request)
+}
+
+test "a closed outline's start is bridged like any corner" {
+  (west, east) = (point(0, 0), point(9, 0))
+  lens: List<Curve> = [Curve.between(west, east, 1), Curve.between(east, west, 1)]
+  [chain] = chains_around([lens], 1) else panic("one chain")
+  expect chain.is_closed and chain.origins() == [:corner(0), :segment(0), :corner(1), :segment(1)]
+}
+
+test "offsets that touch at their outlines' starts each keep to their own outline" {
+  circles = [-1.0, 1.0].map(x => List.filled(1, Curve.around(point(x, 0), point(3.0 * x, 0), tau)))
+  chains = chains_around(circles, 1)
+  expect chains.map(chain => chain.origins()) == [[:segment(0)], [:segment(1)]]
+  expect chains.all(chain => chain.is_closed)
 }
 
 // A stretch of the x axis.

@@ -5,6 +5,7 @@ import ../geometry/bounds { Bounds }
 import ../geometry/curve { Curve }
 import ../geometry/plane { Point }
 import ../geometry/tree { Tree }
+import ./course { Course }
 
 pub data Path { start: Point, segments: List<Segment> }
 
@@ -56,7 +57,12 @@ pub data Request {
   distance: F64,
   tolerance: F64,
   slack: F64,  // Differences smaller than this may be nothing but rounding.
-} where tree.item_count == source.size
+
+  // The closed outline that each segment is on. An open path has none.
+  rings: List<Course> = [],
+} where tree.item_count == source.size and every ring in rings { ring.to <= source.size }
+
+pub data Precision { tolerance: F64, slack: F64 }
 
 // Returns true if all of the path's numbers are in range. A NaN never is.
 pub spec fn is_sound(path: Path) -> Bool {
@@ -108,7 +114,10 @@ spec fn start_of(path: Path, index: Int) -> Point {
 
 pub fn Request.new(path: Path, side: Side, distance: F64, tolerance: F64?) -> Request
     fails Problem {
-  claim if succeeds { result.source.size == path.segments.size }
+  claim if succeeds {
+    result.source.size == path.segments.size and result.rings.is_empty()
+  }
+
   claim if succeeds { is_sound(path) and 0.0 <= distance <= 1e100 }
   claim if succeeds and tolerance is some(given) { result.tolerance == given and given > 0.0 }
   claim if is_sound(path) and 0.0 <= distance <= 1e100 and tolerance is none { succeeds }
@@ -120,17 +129,44 @@ pub fn Request.new(path: Path, side: Side, distance: F64, tolerance: F64?) -> Re
     }
   }
 
+  check_ranges(distance, tolerance)
+  curves = curves_of(path)
+  Precision { tolerance: chosen, slack } = Precision(curves, distance, tolerance)
+  source = welded(curves, chosen / 8.0)
+  Request { tree: Tree(source.map(Bounds.of)), source, side, distance, tolerance: chosen, slack }
+}
+
+// Each outline has to end at its start, and have no repeated points.
+pub fn Request.around(
+  outlines: [List<Curve>],
+  side: Side,
+  distance: F64,
+  precision: Precision,
+) -> Request {
+  var source = List<Curve>(), rings = List<Course>()
+  for curves in outlines {
+    from = source.size
+    source.extend(curves)
+    for _ in curves {
+      rings.push(Course { from, to: source.size, is_closed: true })
+    }
+  }
+
+  Precision { tolerance, slack } = precision
+  Request { tree: Tree(source.map(Bounds.of)), source, side, distance, tolerance, slack, rings }
+}
+
+pub fn check_ranges(distance: F64, tolerance: F64?) fails Problem {
   if not (0.0 <= distance <= largest) { fail :bad_distance }
   if tolerance is some(given) and not (0.0 < given <= largest) { fail :bad_tolerance }
+}
 
-  curves = curves_of(path)
+pub fn Precision.new(curves: [Curve], distance: F64, tolerance: F64?) -> Precision fails Problem {
   slack = slack_in_epsilons * F64.epsilon() * (size_of(curves) + distance)
   finest = finest_tolerance_in_slacks * slack
   if tolerance is some(given) and given < finest { fail :tolerance_too_fine(finest) }
 
-  chosen = tolerance else max(distance / 1e6, finest)
-  source = welded(curves, chosen / 8.0)
-  Request { tree: Tree(source.map(Bounds.of)), source, side, distance, tolerance: chosen, slack }
+  Precision { tolerance: tolerance else max(distance / 1e6, finest), slack }
 }
 
 // Returns how far the offset lies to the left of the source.
@@ -140,6 +176,13 @@ pub fn Request.shift(self) -> F64 {
 
 pub spec fn Request.has(self, index: Int) -> Bool { 0 <= index < @source.size }
 
+pub fn Request.course_of(self, index: Int) -> Course {
+  proved require @has(index)
+  claim result.to <= @source.size
+
+  @rings.get(index) else Course { from: 0, to: @source.size, is_closed: false }
+}
+
 // Returns the index of the segment that leads into the corner at the start of another, if there's a
 // corner there. A repeated point has none.
 pub fn Request.segment_before(self, index: Int) -> Int? {
@@ -147,6 +190,7 @@ pub fn Request.segment_before(self, index: Int) -> Int? {
   claim if result is some(before) { @has(before) }
 
   if @source[index].length == 0.0 { return none }
+  if @rings.get(index) is some(ring) and index == ring.from { return ring.to - 1 }
   @source[..index].find_last_where(curve => curve.length != 0.0)
 }
 

@@ -25,6 +25,11 @@ pub spec fn Origin.is_among(self, segment_count: Int, collapsed: [Int]) -> Bool 
   }
 }
 
+pub fn Origin.index(self) -> Int {
+  (:segment(index) | :corner(index)) = self
+  index
+}
+
 pub fn shift(request: Request) -> RawOffset {
   claim every piece in result.pieces {
     piece.origin.is_among(request.source.size, result.collapsed)
@@ -39,7 +44,6 @@ pub fn shift(request: Request) -> RawOffset {
 
   marks = marks_of(request)
   var pieces = List<RawPiece>(), collapsed = List<Int>()
-  var previous: Curve? = none
   for index, curve in request.source {
     invariant every piece in pieces { piece.origin.is_among(index, collapsed) }
 
@@ -47,25 +51,28 @@ pub fn shift(request: Request) -> RawOffset {
     if is_dropped { collapsed.push(index) }
     if curve.length == 0.0 { continue }
 
-    if previous is some(before)
-        and bridge(before, curve, marks.get(index)?.inner_side, request.shift(), request.slack)
-          is some(arc) {
+    if bridge_at(index, request.shift(), marks, request) is some(arc) {
       pieces.push(RawPiece { origin: :corner(index), curve: arc })
     }
 
     if not is_dropped and curve.shifted(request.shift()) is some(beside) {
       pieces.push(RawPiece { origin: :segment(index), curve: beside })
     }
-
-    previous = curve
   }
 
   RawOffset { pieces, collapsed, marks }
 }
 
-// Returns the arc that lies `shift` to the left of the corner between two segments, unless that's
+// Returns the arc that lies `shift` to the left of the corner at a segment's start, unless that's
 // an inner or a smooth one.
-pub fn bridge(before: Curve, after: Curve, inner_side: Side?, shift: F64, slack: F64) -> Curve? {
+pub fn bridge_at(index: Int, shift: F64, marks: Marks, request: Request) -> Curve? {
+  proved require request.has(index)
+
+  before = request.source[try request.segment_before(index)]
+  bridge(before, request.source[index], marks.get(index)?.inner_side, shift, request.slack)
+}
+
+fn bridge(before: Curve, after: Curve, inner_side: Side?, shift: F64, slack: F64) -> Curve? {
   side = if shift > 0.0 { Side.left } else { Side.right }
   length = outward_turn(before, after, inner_side, side, slack) * shift.abs()
   if length <= slack / 4.0 or shift.abs() <= slack { return none }

@@ -19,6 +19,7 @@ pub data Fragment {
   uncut: Curve,
   is_whisker: Bool,        // It's too near the source, but by less than the slack.
   is_spare: Bool = false,  // It bridges a thin tip's mouth, which the tip's other way may do too.
+  ring: Int? = none,       // If it's from a closed outline, this is that outline's first segment.
 }
 
 // Returns the fragments in the order of the path.
@@ -47,6 +48,7 @@ pub fn trim(raw: RawOffset, request: Request) -> List<Fragment> {
         uncut: piece.curve,
         is_whisker: is_whisker(curve, raw.marks, request),
         is_spare: is_spare(piece.origin, raw.marks),
+        ring: request.rings.get(piece.origin.index())?.from,
       })
     }
   }
