@@ -73,6 +73,15 @@ test "offsets that touch at their outlines' starts each keep to their own outlin
   expect chains.all(chain => chain.is_closed)
 }
 
+test "a thin tip is followed across an outline's start" {
+  spike = [(0.0, 9.0), (-1e-8, 5.0), (1e-8, 0.0), (-9.0, -9.0), (9.0, -9.0), (-1e-8, 0.0)]
+  start = each(0..6)
+  corners = List.filled_by(7, at => spike[(start + at) % 6]).map(((x, y)) => point(x, y))
+  outline = List.filled_by(6, at => Curve.between(corners[at], corners[at + 1], 0))
+  [chain] = chains_around([outline], 1) else panic("one chain")
+  expect chain.is_closed and chain.origins().has(:corner((6 - start) % 6))
+}
+
 // A stretch of the x axis.
 fn dash(from: F64, to: F64, is_whisker: Bool = false) -> Fragment {
   curve = Curve.between(point(from, 0), point(to, 0), 0)

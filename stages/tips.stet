@@ -6,11 +6,21 @@
 
 import ../geometry/curve { Curve }
 import ../geometry/plane { Point }
+import ../geometry/spans { Span }
 import ./request { Request, Side }
 import ./way { Exit, Place, Way }
 
 // This goes from a place on a tip's way in, through the tip, to a place on its way out.
 pub data Stretch { from: Place, to: Place }
+
+pub const everywhere = Span { from: -F64.infinity(), to: F64.infinity() }
+
+// Returns the part of one step's segment that's in the stretch.
+pub fn Stretch.span_at(self, step: Int) -> Span? {
+  from = if step == @from.step { @from.position } else { everywhere.from }
+  to = if step == @to.step { @to.position } else { everywhere.to }
+  if @from.step <= step <= @to.step and from < to { Span { from, to } } else { none }
+}
 
 pub data Tip {
   inner_side: Side,
@@ -48,9 +58,11 @@ fn is_plain(first: Curve, second: Curve, sliver: F64) -> Bool {
 fn parting_tip(before: Int, after: Int, request: Request) -> Tip? {
   proved require request.has(before), request.has(after)
 
-  var way_in = Way.at_end_of(before), way_out = Way.at_start_of(after)
+  course = request.course_of(after)
+  (step_in, step_out) = course.steps_at(before, after)
+  var way_in = Way.at_end_of(step_in, course), way_out = Way.at_start_of(step_out, course)
   loop {
-    decreases request.source.size - way_out.last
+    decreases 2 * course.end() - way_out.last
 
     reached = way_out.last
     exit_in = try way_in.follow_back(way_out, request)
@@ -112,9 +124,10 @@ fn twisted_tip(before: Int, after: Int, request: Request) -> Tip? {
   if not (0.0 < length < reach / 4.0 and width <= request.sliver()) { return none }
 
   // This is the loop, and as much again for good measure.
+  (step_in, step_out) = request.course_of(after).steps_at(before, after)
   thin = Stretch {
-    from: Place { index: before, position: first.length - 2.0 * length },
-    to: Place { index: after, position: 2.0 * length },
+    from: Place { step: step_in, position: first.length - 2.0 * length },
+    to: Place { step: step_out, position: 2.0 * length },
   }
 
   Tip { inner_side: if bend < 0.0 { :left } else { :right }, thin, paired: thin }

@@ -5,17 +5,18 @@ import ../geometry/clearance { Remains, is_within, spans_within }
 import ../geometry/curve { Curve }
 import ../geometry/plane { Point, distance }
 import ../geometry/spans { Span }
+import ./course { Course }
 import ./request { Request }
 
-// These are indexes of legs. Segment i has legs 2i and 2i + 1.
-pub data Way { first: Int, last: Int, longest: Int }
+// The numbers are those of legs. Step i of the course has legs 2i and 2i + 1.
+pub data Way { course: Course, first: Int, last: Int, longest: Int }
 
 // An arc of more than half a turn is followed in two halves, since its far end can come back to
 // where the ways part. Any other segment has a second leg of no length.
 data Leg { start: Place, curve: Curve }
 
-// A segment's index, and a position on that segment.
-pub data Place { index: Int, position: F64 }
+// A step of the course, and a position on its segment.
+pub data Place { step: Int, position: F64 }
 
 // Where one way gets a sliver away from the other.
 pub data Exit { place: Place, at: Point }
@@ -24,21 +25,23 @@ pub data Exit { place: Place, at: Point }
 pub data Foot { place: Place, leftness: F64 }
 
 pub spec fn Way.is_on(self, request: Request) -> Bool {
-  0 <= @first <= @longest <= @last < 2 * request.source.size
+  @course.to <= request.source.size
+    and 2 * @course.from <= @first <= @longest <= @last < 2 * @course.end()
 }
 
-pub fn Way.at_start_of(index: Size) -> Way { Way.of(2 * index) }
+pub fn Way.at_start_of(step: Int, course: Course) -> Way { Way.of(2 * step, course) }
 
-pub fn Way.at_end_of(index: Size) -> Way { Way.of(2 * index + 1) }
+pub fn Way.at_end_of(step: Int, course: Course) -> Way { Way.of(2 * step + 1, course) }
 
-fn Way.of(leg: Int) -> Way { Way { first: leg, last: leg, longest: leg } }
+fn Way.of(leg: Int, course: Course) -> Way { Way { course, first: leg, last: leg, longest: leg } }
 
-// Follows a way in backward, until it leaves the other way. Returns none if the path starts first.
+// Follows a way in backward, until it leaves the other way. Returns none if the path starts first,
+// or if it gets around an outline to the other way's far end.
 pub fn Way.follow_back(edit self, other: Way, request: Request) -> Exit? {
   proved require @is_on(request), other.is_on(request)
   claim @is_on(request)
 
-  for at in reverse 0..@first + 1 {
+  for at in reverse max(2 * @course.from, other.last + 1 - 2 * @course.size())..@first + 1 {
     leg = @add(at, request)
     if other.strays_of(leg.curve, request).last() is some(span) { return leg.exit(span.to) }
   }
@@ -51,7 +54,7 @@ pub fn Way.follow_on(edit self, other: Way, request: Request) -> Exit? {
   proved require @is_on(request), other.is_on(request)
   claim @is_on(request) and @last >= old @last
 
-  for at in @last..2 * request.source.size {
+  for at in @last..min(2 * @course.end(), other.first + 2 * @course.size()) {
     leg = @add(at, request)
     if other.strays_of(leg.curve, request).first() is some(span) { return leg.exit(span.from) }
   }
@@ -60,12 +63,12 @@ pub fn Way.follow_on(edit self, other: Way, request: Request) -> Exit? {
 }
 
 fn Way.add(edit self, at: Int, request: Request) -> Leg {
-  proved require @is_on(request), 0 <= at < 2 * request.source.size
+  proved require @is_on(request), 2 * @course.from <= at < 2 * @course.end()
 
-  leg = Leg(at, request)
+  leg = @leg(at, request)
   @first = min(@first, at)
   @last = max(@last, at)
-  if leg.curve.length > Leg(@longest, request).curve.length { @longest = at }
+  if leg.curve.length > @leg(@longest, request).curve.length { @longest = at }
   leg
 }
 
@@ -75,14 +78,19 @@ fn Way.strays_of(self, curve: Curve, request: Request) -> List<Span> {
 
   // Where the path goes over one stretch again and again, the search would visit every pass.
   sliver = request.sliver()
-  if curve.length == 0.0 or is_within(curve, Leg(@longest, request).curve, sliver) { return [] }
+  if curve.length == 0.0 or is_within(curve, @leg(@longest, request).curve, sliver) { return [] }
 
   var strays = Remains(curve, request.tree)
   while strays.next(request.tree, sliver) is some(index) {
     decreases request.tree.work_left(strays.search)
 
-    for at in max(2 * index, @first)..min(2 * index + 1, @last) + 1 {
-      strays.cut(spans_within(curve, Leg(at, request).curve, sliver))
+    if not @course.has(index) { continue }
+
+    for lap in 0..@course.laps() {
+      step = index + lap * @course.size()
+      for at in max(2 * step, @first)..min(2 * step + 1, @last) + 1 {
+        strays.cut(spans_within(curve, @leg(at, request).curve, sliver))
+      }
     }
   }
 
@@ -95,7 +103,7 @@ pub fn Way.feet(self, exit: Exit, request: Request) -> List<Foot> {
 
   var feet = List<Foot>()
   for at in @first..@last + 1 {
-    leg = Leg(at, request)
+    leg = @leg(at, request)
     position = leg.curve.nearest_position(exit.at)
     foot = leg.curve.point_at(position)
     if leg.curve.length != 0.0 and exit.is_beside(foot, request) {
@@ -117,7 +125,8 @@ pub fn Exit.is_beside(self, other: Point, request: Request) -> Bool {
 pub fn Way.folds(self, request: Request) -> Bool {
   proved require @is_on(request)
 
-  for index in @first / 2 + 1..@last / 2 + 1 {
+  for step in @first / 2 + 1..@last / 2 + 1 {
+    index = @course.index_of(step)
     before = request.source[request.segment_before(index) else continue]
     if before.heading_at(before.length).dot(request.source[index].heading) < -0.9 { return true }
   }
@@ -125,13 +134,13 @@ pub fn Way.folds(self, request: Request) -> Bool {
   false
 }
 
-fn Leg.new(at: Int, request: Request) -> Leg {
-  proved require 0 <= at < 2 * request.source.size
+fn Way.leg(self, at: Int, request: Request) -> Leg {
+  proved require @course.to <= request.source.size, 2 * @course.from <= at
 
-  segment = request.source[at / 2]
+  segment = request.source[@course.index_of(at / 2)]
   split = if segment.sweep().abs() > pi { segment.length / 2.0 } else { segment.length }
   (from, to) = if at % 2 == 0 { (0.0, split) } else { (split, segment.length) }
-  Leg { start: Place { index: at / 2, position: from }, curve: segment.between_positions(from, to) }
+  Leg { start: Place { step: at / 2, position: from }, curve: segment.between_positions(from, to) }
 }
 
 fn Leg.place(self, position: F64) -> Place {
