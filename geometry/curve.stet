@@ -76,6 +76,10 @@ pub fn Curve.between_positions(self, from: F64, to: F64) -> Curve {
   }
 }
 
+pub fn Curve.halves(self) -> (Curve, Curve) {
+  (@between_positions(0.0, @length / 2.0), @between_positions(@length / 2.0, @length))
+}
+
 // Returns the position of the curve's nearest point to `target`.
 pub fn Curve.nearest_position(self, target: Point) -> F64 {
   if @is_line() { return (target - @start).dot(@heading).clamp(0.0, @length) }

@@ -209,7 +209,7 @@ pub fn Request.graze(self) -> F64 { 8.0 * (@slack * @distance).sqrt() }
 // Two arcs of nearly the same radius stay together for longer.
 pub fn Request.longest_whisker(self) -> F64 { 64.0 * @graze() }
 
-fn curves_of(path: Path) -> List<Curve> fails Problem {
+pub fn curves_of(path: Path) -> List<Curve> fails Problem {
   claim if succeeds {
     result.size == path.segments.size and every index, curve in result {
       identical(curve.curvature, curvature_of(path.segments[index], start_of(path, index)))
@@ -254,7 +254,7 @@ fn is_in_range(point: Point) -> Bool { point.x.abs() <= largest and point.y.abs(
 // Takes the length from each segment that stays within `radius` of one point, and closes the gap.
 // Such a segment is a repeated point and its direction is noise, but the corners at its ends would
 // be bridged at full size, perhaps around to the wrong side of the path.
-fn welded(curves: [Curve], radius: F64) -> List<Curve> {
+pub fn welded(curves: [Curve], radius: F64) -> List<Curve> {
   claim result.size == curves.size
   claim every index, curve in curves {
     if curve.is_line() {
