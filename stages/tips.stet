@@ -24,6 +24,7 @@ pub fn Stretch.span_at(self, step: Int) -> Span? {
 
 pub data Tip {
   inner_side: Side,
+  do_ways_part: Bool = true,
   thin: Stretch,
 
   // Where the two ways have their inner sides against each other. That's all of the thin stretch,
@@ -130,5 +131,10 @@ fn twisted_tip(before: Int, after: Int, request: Request) -> Tip? {
     to: Place { step: step_out, position: 2.0 * length },
   }
 
-  Tip { inner_side: if bend < 0.0 { :left } else { :right }, thin, paired: thin }
+  Tip {
+    inner_side: if bend < 0.0 { :left } else { :right },
+    do_ways_part: false,
+    thin,
+    paired: thin,
+  }
 }

@@ -1,10 +1,21 @@
 // Short ways to write paths, and to read offsets.
 
+import math { tau }
 import parallels { Offset, Origin, Path, Piece, Point, Segment, point }
 
 pub fn polyline(corners: [(F64, F64)]) -> Path {
   points = corners.map(((x, y)) => point(x, y))
   Path { start: points[0], segments: points[1..].map(end => Segment.line_to(end)) }
+}
+
+pub fn rectangle(left: F64, bottom: F64, right: F64, top: F64) -> Path {
+  polyline([(left, bottom), (right, bottom), (right, top), (left, top)])
+}
+
+pub fn plate() -> Path { rectangle(0, 0, 100, 60) }
+
+pub fn circle(x: F64, y: F64, radius: F64, sweep: F64 = tau) -> Path {
+  Path { start: point(x + radius, y), segments: [:arc_around(point(x, y), sweep)] }
 }
 
 // Writes each run as a line, with each piece's origin, shape and end.

@@ -1,0 +1,100 @@
+// Finds where an outline crosses or touches itself or another.
+
+import ../geometry/bounds { Bounds }
+import ../geometry/clearance { spans_within }
+import ../geometry/curve { Curve }
+import ../geometry/plane { distance }
+import ../geometry/spans { Span }
+import ./outline { Edge }
+import ./request { Request }
+import ./thin { Thin }
+
+// Returns the indexes of two edges that meet where they shouldn't, with the lower one first.
+pub fn find_contact(edges: [Edge], thin: Thin, request: Request) -> (Int, Int)? {
+  proved require edges.size == request.source.size
+
+  // Welding can move each of two edges a sliver away from where they touched.
+  radius = 2.0 * request.sliver() + touch(request)
+  for one, curve in request.source {
+    for other in request.tree.near(Bounds.of(curve), radius) {
+      if one != other
+          and (meets(one, other, thin, request) or met_as_drawn(one, other, edges, thin, request)) {
+        return (min(one, other), max(one, other))
+      }
+    }
+  }
+
+  none
+}
+
+// Rounding can't tell a narrower miss than this from a touch.
+fn touch(request: Request) -> F64 { 2.0 * request.slack }
+
+fn meets(one: Int, other: Int, thin: Thin, request: Request) -> Bool {
+  proved require request.has(one), request.has(other)
+
+  curve = request.source[one]
+  touching_spans(curve, request.source[other], request).any(span => {
+    not is_at_corner(span, one, other, request)
+      and not is_in_tip(curve, span, one, other, thin, request)
+  })
+}
+
+// This leaves out neighbors, since a repeated point may wobble across them.
+fn met_as_drawn(one: Int, other: Int, edges: [Edge], thin: Thin, request: Request) -> Bool {
+  proved require request.has(one), request.has(other), edges.size == request.source.size
+
+  if request.segment_before(one) == other or request.segment_before(other) == one { return false }
+
+  others = edges[other].repeats + [edges[other].drawn]
+  for curve in edges[one].repeats + [edges[one].drawn] {
+    spans = others.flat_map(drawn => touching_spans(curve, drawn, request))
+    if not spans.all(span => is_in_tip(curve, span, one, other, thin, request)) { return true }
+  }
+
+  false
+}
+
+// Returns each whole stretch of a curve that touches another.
+fn touching_spans(curve: Curve, other: Curve, request: Request) -> List<Span> {
+  var spans = List<Span>()
+  for span in spans_within(curve, other, touch(request)) {
+    if spans.last() is some(last) and last.to == span.from {
+      spans[spans.size - 1] = Span { from: last.from, to: span.to }
+    } else {
+      spans.push(span)
+    }
+  }
+
+  spans
+}
+
+// Returns true if a stretch of one edge only leads to or from the corner that it shares with the
+// other.
+fn is_at_corner(span: Span, one: Int, other: Int, request: Request) -> Bool {
+  proved require request.has(one), request.has(other)
+
+  // Two full circles meet twice at that point, as in a figure of eight.
+  pair = [request.source[one], request.source[other]]
+  if pair.all(curve => distance(curve.start, curve.end) < touch(request)) { return false }
+
+  match (span.from == 0.0, span.to == request.source[one].length) {
+    (true, false) => request.segment_before(one) == other
+    (false, true) => request.segment_before(other) == one
+    else => false
+  }
+}
+
+// Returns true if a stretch of a curve, which lies along one edge, is in a thin tip with the part
+// of the other edge that it touches.
+fn is_in_tip(curve: Curve, span: Span, one: Int, other: Int, thin: Thin, request: Request) -> Bool {
+  proved require request.has(one), request.has(other)
+
+  [span.from, (span.from + span.to) / 2.0, span.to].all(position => {
+    at = curve.point_at(position)
+    thin.holds_both(
+      (one, request.source[one].nearest_position(at)),
+      (other, request.source[other].nearest_position(at)),
+    )
+  })
+}
