@@ -27,6 +27,10 @@ pub fn Bounds.of(curve: Curve) -> Bounds {
   }
 }
 
+pub fn Bounds.at(center: Point) -> Bounds {
+  Bounds { center, axis: point(1, 0), half: point(0, 0) }
+}
+
 // Returns a rectangle that holds all the parts, and lies the way that they're spread out.
 pub fn Bounds.around(parts: [Bounds]) -> Bounds {
   require not parts.is_empty()

@@ -104,6 +104,18 @@ pub fn Curve.stays_within(self, radius: F64, target: Point) -> Bool {
   farthest > @length or distance(target, @point_at(farthest)) <= radius
 }
 
+// Returns the point with the least x.
+pub fn Curve.leftmost(self) -> Point {
+  if not @is_line() {
+    // A circle heads straight up or down there.
+    upright = Vector { x: 0.0, y: -(1.0.copysign(@curvature)) }
+    position = @within_one_turn(@heading.cross(upright).atan2(@heading.dot(upright)) / @curvature)
+    if position <= @length { return @point_at(position) }
+  }
+
+  if @start.x <= @end.x { @start } else { @end }
+}
+
 // Returns the parallel curve that lies `shift` to the left, or to the right if that's negative.
 // Returns none for an arc that would be left with no radius.
 pub fn Curve.shifted(self, shift: F64) -> Curve? {

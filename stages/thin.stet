@@ -1,8 +1,9 @@
 // Records which parts of the outlines are within thin tips whose ways part.
 
-import ../geometry/spans { Span }
+import ../geometry/curve { Curve }
+import ../geometry/spans { Span, without }
 import ./request { Request }
-import ./tips { tip_at }
+import ./tips { everywhere, tip_at }
 
 // This has the parts of each segment that's in any such tip, by its index.
 pub type Thin { parts: Map<Int, List<Part>> }
@@ -31,6 +32,13 @@ pub fn Thin.holds_both(self, one: (Int, F64), other: (Int, F64)) -> Bool {
   ones = @parts.get(one.0) else return false
   others = @parts.get(other.0) else return false
   ones.any(a => a.holds(one.1) and others.any(b => b.tip == a.tip and b.holds(other.1)))
+}
+
+// Returns what's left of a segment's curve without the tips.
+pub fn Thin.thick_parts(self, index: Int, curve: Curve) -> List<Curve> {
+  var spans: List<Span> = [everywhere]
+  for part in @parts.get(index) else [] { spans = without(spans, part.span) }
+  spans.map(span => curve.between_positions(max(span.from, 0.0), min(span.to, curve.length)))
 }
 
 fn Part.holds(self, position: F64) -> Bool { @span.from <= position <= @span.to }
