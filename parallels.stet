@@ -1,5 +1,5 @@
-// Offsets an open path of lines and circular arcs to one side, and trims away the false loops that
-// appear in tight bends and narrow passages.
+// Offsets an open path of lines and circular arcs to one side, or grows or shrinks a region, and
+// trims away the false loops that appear in tight bends and narrow passages.
 
 pub module
 
@@ -8,7 +8,9 @@ must not panic
 must terminate
 
 import ./geometry/plane
+import ./stages/closed_runs { closed_run_of }
 import ./stages/link { link }
+import ./stages/region { Region }
 import ./stages/request { Request, is_sound, radius_left }
 import ./stages/runs { run_of }
 import ./stages/shift { shift }
@@ -24,11 +26,22 @@ pub type Piece = runs.Piece
 pub type Shape = runs.Shape
 pub type Arc = runs.Arc
 pub type Origin = shift.Origin
+pub type Resize = region.Resize
+pub type SegmentId = region.SegmentId
+pub type RegionProblem = region.RegionProblem
+pub type ClosedRun = closed_runs.ClosedRun
+pub type RegionPiece = closed_runs.RegionPiece
 
 pub data Offset {
   runs: List<Run>,       // Each goes in the path's direction.
   collapsed: List<Int>,  // The indexes of the arcs that were dropped for having no radius left.
   tolerance: F64,        // No point of a run is nearer the path than the distance less this.
+}
+
+pub data RegionOffset {
+  runs: List<ClosedRun>,  // Each has the grown or shrunk region on its left.
+  collapsed: List<SegmentId>,  // The arcs that were dropped for having no radius left.
+  tolerance: F64,  // No point of a run is nearer an outline than the distance less this.
 }
 
 pub fn point(x: F64, y: F64) -> Point { plane.point(x, y) }
@@ -105,5 +118,29 @@ pub fn offset(path: Path, side: Side, distance: F64, tolerance: F64? = none) -> 
     runs: chains.filter_map(chain => run_of(chain, asked)),
     collapsed: raw.collapsed,
     tolerance: asked.tolerance,
+  }
+}
+
+// Returns the curves that lie `distance` outside or inside a region, which is whatever is within an
+// odd number of the outlines. A line closes any outline that doesn't end at its start. Outlines
+// that cross or touch are refused. The tolerance is as for `offset`.
+pub fn offset_region(
+  outlines: [Path],
+  resize: Resize,
+  distance: F64,
+  tolerance: F64? = none,
+) -> RegionOffset fails RegionProblem {
+  asked = Region(outlines, resize, distance, tolerance)
+  var fragments = trim(shift(asked.request), asked.request)
+  fragments.retain(fragment => not asked.is_dropped(fragment.origin))
+  chains = link(fragments, asked.request)
+  if chains.first_where(chain => not chain.is_closed) is some(chain) {
+    fail :no_closed_run(chain.fragments[0].curve.start)
+  }
+
+  RegionOffset {
+    runs: chains.filter_map(chain => closed_run_of(chain, asked)),
+    collapsed: asked.collapsed.keys(),
+    tolerance: asked.request.tolerance,
   }
 }

@@ -76,6 +76,10 @@ pub fn Curve.between_positions(self, from: F64, to: F64) -> Curve {
   }
 }
 
+pub fn Curve.reversed(self) -> Curve {
+  Curve { ..self, start: @end, end: @start, heading: -@heading_at(@length), curvature: -@curvature }
+}
+
 pub fn Curve.halves(self) -> (Curve, Curve) {
   (@between_positions(0.0, @length / 2.0), @between_positions(@length / 2.0, @length))
 }

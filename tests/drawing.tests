@@ -1,7 +1,7 @@
 // Short ways to write paths, and to read offsets.
 
 import math { tau }
-import parallels { Offset, Origin, Path, Piece, Point, Segment, point }
+import parallels { Offset, Origin, Path, Piece, Point, RegionOffset, RegionPiece, Segment, point }
 
 pub fn polyline(corners: [(F64, F64)]) -> Path {
   points = corners.map(((x, y)) => point(x, y))
@@ -24,6 +24,18 @@ pub fn describe(offset: Offset) -> List<Text> {
     closing = if run.is_closed { ", closed" } else { "" }
     "{rounded(run.pieces[0].start)}: {run.pieces.map(describe_piece).join(", ")}{closing}"
   })
+}
+
+// Each origin comes after its outline's number.
+pub fn describe_region(offset: RegionOffset) -> List<Text> {
+  offset.runs.map(run => {
+    pieces = run.pieces.map(piece => "{piece.outline}{describe_piece(without_outline(piece))}")
+    "{rounded(run.pieces[0].start)}: {pieces.join(", ")}"
+  })
+}
+
+pub fn without_outline(piece: RegionPiece) -> Piece {
+  Piece { origin: piece.origin, start: piece.start, end: piece.end, shape: piece.shape }
 }
 
 fn describe_piece(piece: Piece) -> Text {

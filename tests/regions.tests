@@ -1,0 +1,156 @@
+// Grown and shrunk regions that were worked out by hand.
+
+import math { pi, tau }
+import parallels {
+  ClosedRun, Origin, Path, Point, RegionOffset, Resize, SegmentId, offset_region, point,
+}
+import ./drawing { circle, describe_region, plate, polyline, rectangle, without_outline }
+import ./paths { arc, from_origin, line }
+import ./strokes { stroke_of }
+
+// A clockwise run's is negative.
+fn signed_length(run: ClosedRun) -> F64 {
+  area = run.pieces.sum(piece => {
+    [0.0, 0.25, 0.5, 0.75].sum(part => piece.point_at(part).cross(piece.point_at(part + 0.25)))
+  })
+
+  if area < -1e-6 { -run.length() } else { run.length() }
+}
+
+fn lengths(outlines: [Path], resize: Resize, distance: F64, tolerance: F64? = none) -> List<F64> {
+  runs = offset_region(outlines, resize, distance, tolerance).runs
+  runs.map(run => signed_length(run).round_to(3)).sorted_by(length => -length.abs())
+}
+
+fn origin_at(offset: RegionOffset, at: Point) -> Origin? {
+  pieces = offset.runs.flat_map(run => run.pieces).map(without_outline)
+  pieces.first_where(piece => stroke_of(piece).gap_to(at) <= 0.01)?.origin
+}
+
+test "a plate is closed by a line, and its start is a corner" {
+  outline = each(plate(), polyline([(0, 0), (100, 0), (100, 60), (0, 60), (0, 0)]))
+  expect describe_region(offset_region([outline], :grow, 3)) == [
+    "(-3 0): 0c0 arc 90 around (0 0) to (0 -3), 0s0 line to (100 -3), "
+      + "0c1 arc 90 around (100 0) to (103 0), 0s1 line to (103 60), "
+      + "0c2 arc 90 around (100 60) to (100 63), 0s2 line to (0 63), "
+      + "0c3 arc 90 around (0 60) to (-3 60), 0s3 line to (-3 0)",
+  ]
+  expect lengths([outline], :grow, 3) == [338.85] and lengths([outline], :shrink, 3) == [296.0]
+}
+
+test "a plate that's drawn the other way keeps its curves, and the caller's numbering" {
+  outline = polyline([(0, 0), (0, 60), (100, 60), (100, 0)])
+  expect describe_region(offset_region([outline], :grow, 3)) == [
+    "(-3 0): 0c0 arc 90 around (0 0) to (0 -3), 0s3 line to (100 -3), "
+      + "0c3 arc 90 around (100 0) to (103 0), 0s2 line to (103 60), "
+      + "0c2 arc 90 around (100 60) to (100 63), 0s1 line to (0 63), "
+      + "0c1 arc 90 around (0 60) to (-3 60), 0s0 line to (-3 0)",
+  ]
+  expect lengths([outline], :shrink, 3) == [296.0]
+}
+
+test "a hole's run goes clockwise, until the hole closes" {
+  part: List<Path> = [plate(), circle(50, 30, 10, each(tau, -tau))]
+  expect lengths(part, :shrink, 3) == [296.0, -81.681]
+  expect lengths(part, :grow, 3) == [338.85, -43.982]
+  expect lengths(part, :grow, 10) == [382.832]
+  expect offset_region(part, :grow, 10).collapsed == [SegmentId { outline: 1, segment: 0 }]
+  expect offset_region(part, :shrink, 10).collapsed == []
+}
+
+test "an island by the wall pushes the wall's run around it" {
+  pocket: List<Path> = [plate(), circle(50, 14, 10)]
+  expect lengths(pocket, :shrink, 3) == [349.211]
+  expect describe_region(offset_region(pocket, :shrink, 3)) == [
+    "(3 3): 0s0 line to (43.072 3), 1s0 arc -238 around (50 14) to (63 14), "
+      + "1s0 arc -58 around (50 14) to (56.928 3), 0s0 line to (97 3), "
+      + "0s1 line to (97 57), 0s2 line to (3 57), 0s3 line to (3 3)",
+  ]
+}
+
+test "parts merge, or vanish" {
+  squares: List<Path> = [rectangle(0, 0, 10, 10), rectangle(14, 0, 24, 10)]
+  expect lengths(squares, :grow, 1) == [46.283, 46.283]
+  expect lengths(squares, :grow, 3) == [87.606]
+  expect lengths(squares, :shrink, 6) == []
+}
+
+test "an outline within a hole is solid again" {
+  squares = [10.0, 30.0, 20.0].map(half => rectangle(-half, -half, half, half))
+  expect lengths(squares, :grow, 2) == [252.566, -144.0, 92.566]
+  expect lengths(squares, :shrink, 2) == [224.0, -172.566, 64.0]
+}
+
+test "a spike at the start is gone around, though its ways cross" {
+  spiked = polyline([(0, 10), (-0.0001, 0), (10, 0), (10, -10), (-10, -10), (-10, 0), (0.0001, 0)])
+  expect lengths([spiked], :grow, 1, 0.01) == [85.425]
+  expect origin_at(offset_region([spiked], :grow, 1, 0.01), point(0, 11)) == :corner(0)
+  expect lengths([spiked], :shrink, 1, 0.01) == [52.0]
+}
+
+test "an outline with no segments is refused" {
+  expect offset_region([plate(), polyline([(5, 5)])], :grow, 3) fails :only_a_point(1)
+}
+
+test "a narrow mouth leaves a new hole behind it" {
+  jar = polyline([
+    (0, 0),
+    (20, 0),
+    (20, 20),
+    (11, 20),
+    (11, 15),
+    (15, 15),
+    (15, 5),
+    (5, 5),
+    (5, 15),
+    (9, 15),
+    (9, 20),
+    (0, 20),
+  ])
+
+  // Two arcs of 30 degrees dip into each end of the mouth.
+  expect lengths([jar], :grow, 2) == [92.661, -24.094]
+}
+
+test "a passage that's exactly wide enough is kept, as a line in and a line out" {
+  expect describe_region(offset_region([plate()], :shrink, 30))
+    == ["(30 30): 0s0 line to (70 30), 0s2 line to (30 30)"]
+  expect lengths([rectangle(0, 0, 10, 10), rectangle(14, 0, 24, 10)], :grow, 2) == [52.566, 52.566]
+  expect lengths([circle(0, 0, 4), circle(0, 0, 6)], :shrink, 1).sorted() == [-31.416, 31.416]
+}
+
+test "a distance of zero gives the outlines themselves, with the region on their left" {
+  part: List<Path> = [circle(2, 2, 1), polyline([(0, 0), (0, 9), (9, 0)])]
+  expect describe_region(offset_region(part, each(Resize.all), 0)) == [
+    "(3 2): 0s0 arc -360 around (2 2) to (3 2)",
+    "(0 0): 1s2 line to (9 0), 1s1 line to (0 9), 1s0 line to (0 0)",
+  ]
+}
+
+test "no outlines give no runs, and the tolerance is still stated" {
+  expect offset_region([], each(Resize.all), 2).runs.is_empty()
+  expect offset_region([], :grow, 2).tolerance == 2e-6
+  expect offset_region([plate()], :grow, 2, 0.01).tolerance == 0.01
+  expect offset_region([plate(), circle(1e9, 0, 1)], :grow, 2).tolerance.is_near(4.55e-4, 1e-6)
+}
+
+test "a repeated point's corner is named after the next segment, in either direction" {
+  y = each(9.0, -9.0)
+  grown = offset_region([polyline([(0, 0), (0, 0), (9, 0), (9, 0), (0, y), (0, 1e-9)])], :grow, 1)
+  expect origin_at(grown, point(-0.6, -0.8 * y.sign())) == :corner(1)
+  expect origin_at(grown, point(10, 0)) == :corner(3)
+}
+
+test "dropped arcs are reported in the caller's order" {
+  slot = from_origin([line(9, 0), arc(9, -2, -2), line(0, -2), arc(0, 0, -2)])
+  shrunk = offset_region([circle(0, 20, 9), slot, circle(20, 0, 1)], :shrink, 1)
+  expect shrunk.collapsed.map(id => (id.outline, id.segment)) == [(1, 1), (1, 3), (2, 0)]
+}
+
+test "a circle that doesn't quite close is still a circle" {
+  ring =
+    each(circle(0, 0, 3, 6.283), from_origin([arc(6, 0, 2), :arc_around(point(3.0004, 0), pi)]))
+  expect lengths([ring], :grow, 1, 0.01) is [grown] and grown.is_near(4.0 * tau, 0.01)
+  expect lengths([ring], :shrink, 1, 0.01) is [shrunk] and shrunk.is_near(2.0 * tau, 0.01)
+  expect offset_region([ring], :shrink, 3, 0.01).collapsed.size == ring.segments.size
+}
