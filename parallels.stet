@@ -13,6 +13,7 @@ import ./stages/link { link }
 import ./stages/region { Region }
 import ./stages/request { Request, is_sound, radius_left }
 import ./stages/runs { run_of }
+import ./stages/seal { seal }
 import ./stages/shift { shift }
 import ./stages/trim { trim }
 
@@ -133,9 +134,8 @@ pub fn offset_region(
   asked = Region(outlines, resize, distance, tolerance)
   var fragments = trim(shift(asked.request), asked.request)
   fragments.retain(fragment => not asked.is_dropped(fragment.origin))
-  chains = link(fragments, asked.request)
-  if chains.first_where(chain => not chain.is_closed) is some(chain) {
-    fail :no_closed_run(chain.fragments[0].curve.start)
+  chains = seal(link(fragments, asked.request), asked.request) catch end {
+    fail :no_closed_run(end.at)
   }
 
   RegionOffset {

@@ -1,0 +1,94 @@
+// Closes the gaps that rounding leaves in a region's chains.
+//
+// The true offset of a closed outline has no ends. So where a chain stops, it's either a speck, or
+// another starts close by.
+
+import ../geometry/bounds { Bounds }
+import ../geometry/curve { Curve }
+import ../geometry/plane { Point, distance }
+import ../geometry/tree { Tree }
+import ./link { Chain }
+import ./request { Request }
+import ./trim { Fragment }
+
+// A chain stops here, and none starts near enough.
+pub data LooseEnd { at: Point }
+
+data Strand { fragments: List<Fragment> } where not fragments.is_empty()
+
+// Returns only closed chains.
+pub fn seal(take chains: List<Chain>, request: Request) -> List<Chain> fails LooseEnd {
+  var closed = List<Chain>(), strands = List<Strand>()
+  for chain in take chains {
+    if chain.is_closed {
+      closed.push(chain)
+    } else if chain.fragments.sum(fragment => fragment.curve.length) > widest_gap(request) / 4.0 {
+      strands.push(Strand { fragments: chain.fragments })
+    }
+  }
+
+  next = followers(strands, request)
+  var is_taken = List.filled(strands.size, false)
+  for head in 0..strands.size {
+    var fragments = List<Fragment>(), at = head
+    while not is_taken[at] {
+      decreases is_taken.count(taken => not taken)
+
+      is_taken[at] = true
+      to = next[at] else fail LooseEnd { at: strands[at].end() }
+      fragments += strands[at].carried_to(strands[to].start(), request)
+      at = to
+    }
+
+    if not fragments.is_empty() { closed.push(Chain { fragments, is_closed: true }) }
+  }
+
+  closed
+}
+
+// A line this long, between two points of the offset, cuts in by no more than half the tolerance.
+fn widest_gap(request: Request) -> F64 {
+  max(
+    request.tolerance,
+    min(request.longest_whisker(), (request.distance * request.tolerance).sqrt()),
+  )
+}
+
+// Pairs ends with starts, taking the narrowest gaps first.
+fn followers(strands: [Strand], request: Request) -> List<Int?> {
+  starts = Tree(strands.map(strand => Bounds.at(strand.start())))
+  var gaps = List<(F64, Int, Int)>()
+  for from, strand in strands {
+    for to in starts.near(Bounds.at(strand.end()), widest_gap(request)) {
+      gaps.push((distance(strand.end(), strands[to].start()), from, to))
+    }
+  }
+
+  var next: List<Int?> = List.filled(strands.size, none)
+  var has_previous = List.filled(strands.size, false)
+  for (_, from, to) in gaps.sorted_by(gap => gap.0) {
+    if next[from] is none and not has_previous[to] {
+      next[from] = to
+      has_previous[to] = true
+    }
+  }
+
+  next
+}
+
+fn Strand.start(self) -> Point { @fragments[0].curve.start }
+
+fn Strand.end(self) -> Point { @fragments[@fragments.size - 1].curve.end }
+
+// The last fragment is lengthened or shortened if that gets it there. Otherwise a line is added.
+fn Strand.carried_to(self, target: Point, request: Request) -> List<Fragment> {
+  last = @fragments[@fragments.size - 1]
+  curve = last.curve
+  length = curve.length + curve.heading_at(curve.length).dot(target - curve.end)
+  if length > 0.0 and distance(curve.point_at(length), target) <= request.sliver() {
+    @fragments[..@fragments.size - 1]
+      + [Fragment { ..last, curve: curve.between_positions(0, length) }]
+  } else {
+    @fragments + [Fragment { ..last, curve: Curve.between(curve.end, target, 0.0) }]
+  }
+}
