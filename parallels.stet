@@ -8,12 +8,12 @@ must not panic
 must terminate
 
 import ./geometry/plane
+import ./stages/border { border_of }
 import ./stages/closed_runs { closed_run_of }
 import ./stages/link { link }
 import ./stages/region { Region }
 import ./stages/request { Request, is_sound, radius_left }
 import ./stages/runs { run_of }
-import ./stages/seal { seal }
 import ./stages/shift { shift }
 import ./stages/trim { trim }
 
@@ -132,11 +132,7 @@ pub fn offset_region(
   tolerance: F64? = none,
 ) -> RegionOffset fails RegionProblem {
   asked = Region(outlines, resize, distance, tolerance)
-  var fragments = trim(shift(asked.request), asked.request)
-  fragments.retain(fragment => not asked.is_dropped(fragment.origin))
-  chains = seal(link(fragments, asked.request), asked.request) catch end {
-    fail :no_closed_run(end.at)
-  }
+  chains = border_of(asked) catch end { fail :no_closed_run(end.at) }
 
   RegionOffset {
     runs: chains.filter_map(chain => closed_run_of(chain, asked)),

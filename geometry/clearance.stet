@@ -55,6 +55,20 @@ pub fn spans_within(piece: Curve, segment: Curve, margin: F64) -> List<Span> {
   spans_where(piece, cuts, at => segment.distance_to(at) < margin)
 }
 
+// Returns the same, with those that meet made into one.
+pub fn whole_spans_within(piece: Curve, segment: Curve, margin: F64) -> List<Span> {
+  var spans = List<Span>()
+  for span in spans_within(piece, segment, margin) {
+    if spans.last() is some(last) and last.to == span.from {
+      spans[spans.size - 1] = Span { from: last.from, to: span.to }
+    } else {
+      spans.push(span)
+    }
+  }
+
+  spans
+}
+
 // Returns true if all of a piece is less than `margin` from one segment.
 pub fn is_within(piece: Curve, segment: Curve, margin: F64) -> Bool {
   if not [piece.start, piece.end].all(end => segment.distance_to(end) < margin) { return false }

@@ -1,7 +1,7 @@
 // Finds where an outline crosses or touches itself or another.
 
 import ../geometry/bounds { Bounds }
-import ../geometry/clearance { spans_within }
+import ../geometry/clearance { whole_spans_within }
 import ../geometry/curve { Curve }
 import ../geometry/plane { distance }
 import ../geometry/spans { Span }
@@ -34,7 +34,7 @@ fn meets(one: Int, other: Int, thin: Thin, request: Request) -> Bool {
   proved require request.has(one), request.has(other)
 
   curve = request.source[one]
-  touching_spans(curve, request.source[other], request).any(span => {
+  whole_spans_within(curve, request.source[other], touch(request)).any(span => {
     not is_at_corner(span, one, other, request)
       and not is_in_tip(curve, span, one, other, thin, request)
   })
@@ -48,25 +48,11 @@ fn met_as_drawn(one: Int, other: Int, edges: [Edge], thin: Thin, request: Reques
 
   others = edges[other].repeats + [edges[other].drawn]
   for curve in edges[one].repeats + [edges[one].drawn] {
-    spans = others.flat_map(drawn => touching_spans(curve, drawn, request))
+    spans = others.flat_map(drawn => whole_spans_within(curve, drawn, touch(request)))
     if not spans.all(span => is_in_tip(curve, span, one, other, thin, request)) { return true }
   }
 
   false
-}
-
-// Returns each whole stretch of a curve that touches another.
-fn touching_spans(curve: Curve, other: Curve, request: Request) -> List<Span> {
-  var spans = List<Span>()
-  for span in spans_within(curve, other, touch(request)) {
-    if spans.last() is some(last) and last.to == span.from {
-      spans[spans.size - 1] = Span { from: last.from, to: span.to }
-    } else {
-      spans.push(span)
-    }
-  }
-
-  spans
 }
 
 // Returns true if a stretch of one edge only leads to or from the corner that it shares with the

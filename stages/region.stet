@@ -6,7 +6,7 @@ import ./contact { find_contact }
 import ./outline { Edge, closed_curves_of, edges_of }
 import ./request { Path, Precision, Problem, Request, Side, check_ranges }
 import ./shift { Origin }
-import ./sides { region_sides }
+import ./sides { has_sure_sides, region_sides }
 import ./thin { Thin }
 
 pub type Resize = grow | shrink
@@ -42,6 +42,7 @@ pub data Region {
   request: Request,     // Its outlines are turned so that the region is on their left.
   labels: List<Label>,  // There's one for each of the request's segments.
   collapsed: Set<SegmentId>,
+  has_sure_sides: Bool,
 } where labels.size == request.source.size
 
 // The caller's names for a segment, and for the corner that's now at its start.
@@ -67,6 +68,7 @@ pub fn Region.new(outlines: [Path], resize: Resize, distance: F64, tolerance: F6
   }
 
   sides = region_sides(thin, request)
+  is_sure = has_sure_sides(thin, request)
   layout = Layout(rings, sides)
   turned = if sides.has(:right) {
     Request.around(layout.curves, side, distance, precision)
@@ -74,7 +76,12 @@ pub fn Region.new(outlines: [Path], resize: Resize, distance: F64, tolerance: F6
     request
   }
 
-  Region { collapsed: collapsed_arcs(drawn, sides, turned), request: turned, labels: layout.labels }
+  Region {
+    collapsed: collapsed_arcs(drawn, sides, turned),
+    request: turned,
+    labels: layout.labels,
+    has_sure_sides: is_sure,
+  }
 }
 
 // Returns the outline that one of the request's origins is on, and what the caller calls it there.

@@ -18,6 +18,10 @@ pub type Segment =
 // As seen by someone who walks along the path, with the y axis pointing up.
 pub type Side = left | right
 
+pub fn Side.opposite(self) -> Side {
+  if self is :left { :right } else { :left }
+}
+
 pub type Problem =
   | bad_start
   | bad_point(Int)  // This holds the segment's index, and so does the next.

@@ -30,7 +30,10 @@ pub fn Origin.index(self) -> Int {
   index
 }
 
-pub fn shift(request: Request) -> RawOffset {
+pub fn shift(request: Request) -> RawOffset { shift_with(marks_of(request), request) }
+
+// Without marks, every tip is taken as it's drawn.
+pub fn shift_with(take marks: Marks, request: Request) -> RawOffset {
   claim every piece in result.pieces {
     piece.origin.is_among(request.source.size, result.collapsed)
   }
@@ -42,7 +45,6 @@ pub fn shift(request: Request) -> RawOffset {
 
   claim every at in 1..result.collapsed.size { result.collapsed[at - 1] < result.collapsed[at] }
 
-  marks = marks_of(request)
   var pieces = List<RawPiece>(), collapsed = List<Int>()
   for index, curve in request.source {
     invariant every piece in pieces { piece.origin.is_among(index, collapsed) }

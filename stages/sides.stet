@@ -11,48 +11,63 @@ import ./thin { Thin }
 
 // Returns a side for each of the request's outlines.
 pub fn region_sides(thin: Thin, request: Request) -> List<Side> {
-  var rings = copy request.rings
-  rings.dedup()
-
-  is_hole = are_in_region(rings.map(ring => just_outside(ring, request)), request)
+  rings = rings_of(request)
+  is_hole = are_in_region(
+    rings.map(ring => just_outside(request.source[ring.from..ring.to], request)),
+    request,
+  )
   List.filled_by(rings.size, at => {
-    if is_counterclockwise(rings[at], thin, request) != is_hole[at] {
-      Side.left
-    } else {
-      Side.right
-    }
+    area =
+      sure_area(rings[at], thin, request) else area_of(request.source[rings[at].from..rings[at].to])
+    if (area > 0.0) != is_hole[at] { Side.left } else { Side.right }
   })
 }
 
-fn is_counterclockwise(ring: Course, thin: Thin, request: Request) -> Bool {
+// Returns false if an outline is thin all over, so that its side is little more than a guess.
+pub fn has_sure_sides(thin: Thin, request: Request) -> Bool {
+  rings_of(request).all(ring => sure_area(ring, thin, request) is not none)
+}
+
+fn rings_of(request: Request) -> List<Course> {
+  var rings = copy request.rings
+  rings.dedup()
+  rings
+}
+
+// Returns an area whose sign tells which way an outline goes.
+fn sure_area(ring: Course, thin: Thin, request: Request) -> F64? {
   proved require ring.to <= request.source.size
 
-  curves = request.source[ring.from..ring.to]
-  whole = area_of(curves)
-  if whole.abs() > curves.sum(curve => curve.length) * request.sliver() { return whole > 0.0 }
+  if thick_area(request.source[ring.from..ring.to], request) is some(area) { return area }
 
   // Where a long tip's ways cross, the area between them can outweigh that of a small body.
   var body = List<Curve>()
   for index in ring.from..ring.to { body += thin.thick_parts(index, request.source[index]) }
-  area = area_of(body)
-  area > 0.0 or (area == 0.0 and whole > 0.0)
+  thick_area(body, request)
+}
+
+// Returns none unless the curves enclose more than thin tips of their length could.
+fn thick_area(curves: [Curve], request: Request) -> F64? {
+  area = area_of(curves)
+  if area.abs() > curves.sum(curve => curve.length) * request.sliver() / 2.0 { area } else { none }
 }
 
 // Returns a point that's outside an outline, but too near it for another to pass between them.
-fn just_outside(ring: Course, request: Request) -> Point {
-  proved require ring.to <= request.source.size
+fn just_outside(curves: [Curve], request: Request) -> Point {
+  proved require not curves.is_empty()
 
-  extremes = request.source[ring.from..ring.to].map(curve => curve.leftmost())
+  extremes = curves.map(curve => curve.leftmost())
   (extremes.min_by(at => at.x) else never) - point(request.slack, 0)
 }
 
-// The leftmost point is outside every outline. From there this hops to each point in turn, and
-// counts the crossings. A ray from each would pass through a whole row of holes.
-fn are_in_region(points: [Point], request: Request) -> List<Bool> {
+// From outside every outline, this hops to each point in turn, and counts the crossings. A ray from
+// each would pass through a whole row of holes.
+pub fn are_in_region(points: [Point], request: Request) -> List<Bool> {
   claim result.size == points.size
 
-  var pen = points.min_by(at => at.x) else return []
   var answers = List.filled(points.size, false), is_inside = false
+  if request.source.is_empty() { return answers }
+  var pen = just_outside(request.source, request)
 
   // A tree lists its items so that most are near the one before.
   for next in Tree(points.map(Bounds.at)).near(Bounds.at(pen), F64.infinity()) {

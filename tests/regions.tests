@@ -154,3 +154,41 @@ test "a circle that doesn't quite close is still a circle" {
   expect lengths([ring], :shrink, 1, 0.01) is [shrunk] and shrunk.is_near(2.0 * tau, 0.01)
   expect offset_region([ring], :shrink, 3, 0.01).collapsed.size == ring.segments.size
 }
+
+test "a way may step backward within a thin tip, and its run still goes around once" {
+  (x, y) = (each(-0.0001, 0.0, 0.0001), each(-0.0002, 0.0, 0.0002))
+  spiked =
+    polyline([(0, 10), (x, 4), (y, 7), (x, 0), (10, 0), (10, -10), (-10, -10), (-10, 0), (0, 0)])
+  expect lengths([spiked], :grow, 1, 0.01) is [grown] and grown.is_near(85.425, 0.01)
+  expect lengths([spiked], :shrink, 1, 0.01) == [52.0]
+}
+
+test "an outline that's thin all over can grow, and shrinks to nothing" {
+  (outline, length) = each(
+    (polyline([(0, 0), (10, 0), (4, 1e-11)]), 20.0 + tau),
+    (polyline([(0, 0), (5, 0), (0, 0), (0, 5), (0, -5)]), 26.0 + 3.0 * pi),
+    (polyline([(0, 0), (5, 0), (0, 0), (0, -5), (0, 5)]), 26.0 + 3.0 * pi),
+  )
+
+  expect lengths([outline], :grow, 1) == [length.round_to(3)]
+  expect lengths([outline], :shrink, 1) == []
+}
+
+test "a dropped arc gives no piece, though it sticks out through a thin tip's other way" {
+  hook = from_origin([
+    line(0, 5),
+    arc(1, 5, -2),
+    arc(0, 5, 2.0 + each(-0.001, 0.001)),
+    line(0, 2),
+    line(0, 3),
+    line(0, 0),
+    line(9, 0),
+    line(0, -9),
+    line(-9, 0),
+  ])
+
+  grown = offset_region([hook], :grow, 1, 0.01)
+  expect grown.collapsed == [SegmentId { outline: 0, segment: 2 }]
+  expect grown.runs is [run] and run.pieces.all(piece => piece.origin != :segment(2))
+  expect origin_at(grown, point(0.5, 6.5)) == :segment(1)
+}
