@@ -7,9 +7,9 @@ import ./paths { moved }
 import ./strokes { Stroke, bearing, gap, step, stroke_of, strokes_of }
 
 // The inner ones are at odd places, so that they miss points where a grid's shapes merely touch.
-const inner_parts = [0.0013, 0.0871, 0.2113, 0.3571, 0.4903, 0.6311, 0.7687, 0.9041, 0.9983]
+pub const inner_parts = [0.0013, 0.0871, 0.2113, 0.3571, 0.4903, 0.6311, 0.7687, 0.9041, 0.9983]
 
-const parts: List<F64> = [0.0] + inner_parts[..] + [1.0]
+pub const parts: List<F64> = [0.0] + inner_parts[..] + [1.0]
 
 // The strokes and the pieces are measured from the path's start, which keeps the model precise in
 // map coordinates.
@@ -40,7 +40,7 @@ pub fn broken_rule(
 ) -> Text? {
   source = strokes_of(moved(path, at => at - path.start))
   rounding = F64.epsilon() * path.start.length()
-  promised = tolerance else max(distance / 1e6, finest_tolerance(strokes_of(path), distance))
+  promised = promised_tolerance(strokes_of(path), distance, tolerance)
   kept = without_repeats(source, promised / 8.0)
   case = Case {
     source,
@@ -69,12 +69,16 @@ pub fn broken_rule(
   none
 }
 
+pub fn promised_tolerance(source: [Stroke], distance: F64, given: F64?) -> F64 {
+  given else max(distance / 1e6, finest_tolerance(source, distance))
+}
+
 fn finest_tolerance(source: [Stroke], distance: F64) -> F64 {
   extents = source.map(stroke => max(stroke.start.x.abs(), stroke.start.y.abs()) + stroke.length())
   2048.0 * F64.epsilon() * ((extents.max() else 0.0) + distance)
 }
 
-fn slid(piece: Piece, by: Point) -> Piece {
+pub fn slid(piece: Piece, by: Point) -> Piece {
   shape = match piece.shape {
     :line => Shape.line
     :arc(arc) => Shape.arc(Arc { ..arc, center: arc.center + by })
@@ -308,7 +312,7 @@ fn Case.has_a_crossing(self) -> Bool {
   strokes.any(a => strokes.any(b => crosses(a, b, @tolerance, @blur)))
 }
 
-fn crosses(a: Stroke, b: Stroke, tolerance: F64, blur: F64) -> Bool {
+pub fn crosses(a: Stroke, b: Stroke, tolerance: F64, blur: F64) -> Bool {
   for index in 1..parts.size {
     var low = parts[index - 1], high = parts[index]
     (before, after) = (b.leftness(a.at(low)), b.leftness(a.at(high)))

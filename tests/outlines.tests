@@ -1,0 +1,117 @@
+// Families of generated outlines. Some cross or touch themselves.
+
+import math { pi, tau }
+import parallels { Path, Point, Segment, point }
+import random { Rng }
+import ./drawing { circle, rectangle }
+import ./paths { between, grid_curls, grid_walk, moved }
+import ./region_model { closed_strokes_of }
+import ./strokes { Stroke, step }
+
+fn sign(edit rng: Rng) -> F64 {
+  if rng.chance(0.5) { 1.0 } else { -1.0 }
+}
+
+// A circle, or lines and arcs that go around a center at any distance from it.
+pub fn blob(edit rng: Rng) -> Path {
+  size = 12.0 * 0.1.pow(rng.float())
+  center = point(rng.normal(), rng.normal()) * (13.0 - size) / 3.0
+  if rng.chance(0.2) {
+    return circle(center.x, center.y, size, tau * sign(edit rng))
+  }
+
+  (count, turn) = (rng.between(2, 9), tau * sign(edit rng))
+  corners = List.filled_by(count, at => {
+    step(
+      center,
+      turn * (F64(at) + 0.9 * rng.float()) / F64(count),
+      size * between(edit rng, 0.3, 1),
+    )
+  })
+
+  segments = corners.map(end => {
+    if rng.chance(0.5) {
+      Segment.line_to(end)
+    } else {
+      :arc_to(end, between(edit rng, 0.1, 3) * sign(edit rng))
+    }
+  })
+
+  Path { start: corners[count - 1], segments }
+}
+
+// Shapes on a small grid, which are full of exact ties.
+pub fn tile(edit rng: Rng) -> Path {
+  (width, height) = (F64(rng.between(1, 7)), F64(rng.between(1, 7)))
+  shape = match rng.below(6) {
+    0 => rectangle(-width, -height, width, height)
+    1 => circle(0, 0, min(width, height), tau * sign(edit rng))
+    2 => grid_curls(edit rng)
+    else => grid_walk(edit rng, 0)
+  }
+
+  place = point(F64(rng.between(-4, 4)), F64(rng.between(-4, 4)))
+  moved(shape, at => at + place)
+}
+
+pub fn jittered(edit rng: Rng, path: Path, jitter: F64) -> Path {
+  moved(path, at => step(at, tau * rng.float(), jitter * rng.float()))
+}
+
+// The same outline from another corner, and perhaps the other way around.
+pub fn redrawn(edit rng: Rng, path: Path) -> Path {
+  var strokes = closed_strokes_of(path)
+  if rng.chance(0.5) {
+    strokes = strokes.reversed().map(stroke => stroke.backward())
+  }
+
+  first = rng.below(strokes.size)
+  Path {
+    start: strokes[first].start,
+    segments: (strokes[first..] + strokes[..first]).map(segment_of),
+  }
+}
+
+fn segment_of(stroke: Stroke) -> Segment {
+  if stroke.sweep == 0.0 { return :line_to(stroke.end) }
+  if stroke.sweep.abs() < 5.0 {
+    :arc_to(stroke.end, stroke.sweep)
+  } else {
+    :arc_around(stroke.center, stroke.sweep)
+  }
+}
+
+// Gives some of an outline's corners a spike or a slit, whose way out goes exactly back along its
+// way in. With that chance, a way steps backward for a stretch.
+pub fn with_spikes(edit rng: Rng, path: Path, fold_chance: F64) -> Path {
+  var segments = List<Segment>()
+  for stroke in closed_strokes_of(path).filter(stroke => stroke.length() > 1e-6) {
+    segments.push(segment_of(stroke))
+    if rng.chance(0.6) { continue }
+
+    var spine = List<Stroke>(), pen = stroke.end, angle = tau * rng.float()
+    for _ in 0..rng.between(1, 3) {
+      sweep = if rng.chance(0.6) { 0.0 } else { between(edit rng, 0.1, 2) * sign(edit rng) }
+      end = step(pen, angle + sweep / 2.0, between(edit rng, 0.3, 2))
+      spine.push(closed_strokes_of(Path { start: pen, segments: [:arc_to(end, sweep)] })[0])
+      pen = end
+      angle += sweep + if rng.chance(0.4) { 0.0 } else { between(edit rng, -2, 2) }
+    }
+
+    for leg in spine + spine.reversed().map(leg => leg.backward()) {
+      stops: List<F64> = if rng.chance(fold_chance) {
+        [between(edit rng, 0.6, 0.9), between(edit rng, 0.1, 0.4), 1.0]
+      } else {
+        count = [1, 1, 2, 5][rng.below(4)]
+        List.filled_by(count, at => F64(at + 1) / F64(count))
+      }
+
+      for at, stop in stops {
+        sweep = leg.sweep * (stop - (stops.get(at - 1) else 0.0))
+        segments.push(segment_of(Stroke { ..leg, end: leg.at(stop), sweep }))
+      }
+    }
+  }
+
+  Path { ..path, segments }
+}
