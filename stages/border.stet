@@ -19,14 +19,11 @@ import ./sides { are_in_region }
 import ./trim { Fragment, trim }
 
 pub fn border_of(region: Region) -> List<Chain> fails LooseEnd {
-  request = region.request
-  if region.has_sure_sides or request.distance <= request.sliver() {
-    return chains_of(trim(shift(request), request), region) catch _ {
-      chains_of(fragments_as_drawn(region), region)
-    }
-  }
+  if not region.has_sure_sides { return chains_of(fragments_as_drawn(region), region) }
 
-  chains_of(fragments_as_drawn(region), region)
+  chains_of(trim(shift(region.request), region.request), region) catch _ {
+    chains_of(fragments_as_drawn(region), region)
+  }
 }
 
 fn chains_of(take fragments: List<Fragment>, region: Region) -> List<Chain> fails LooseEnd {

@@ -23,9 +23,17 @@ pub fn region_sides(thin: Thin, request: Request) -> List<Side> {
   })
 }
 
-// Returns false if an outline is thin all over, so that its side is little more than a guess.
+// Returns false if going by those sides could give runs that are closed, but wrong.
 pub fn has_sure_sides(thin: Thin, request: Request) -> Bool {
-  rings_of(request).all(ring => sure_area(ring, thin, request) is not none)
+  // Such an offset is the outlines themselves, and lies on neither side.
+  if request.distance <= 2.0 * request.slack { return true }
+
+  // Ways that cross by more than the distance would cut each other's offsets.
+  if not thin.is_empty() and request.sliver() / 2.0 <= request.distance <= request.sliver() {
+    return false
+  }
+
+  not thin.has_loop and rings_of(request).all(ring => sure_area(ring, thin, request) is not none)
 }
 
 fn rings_of(request: Request) -> List<Course> {

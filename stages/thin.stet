@@ -1,22 +1,26 @@
 // Records which parts of the outlines are within thin tips whose ways part.
 
 import ../geometry/curve { Curve }
+import ../geometry/plane { distance }
 import ../geometry/spans { Span, without }
 import ./request { Request }
-import ./tips { everywhere, tip_at }
+import ./tips { Tip, everywhere, tip_at }
 
-// This has the parts of each segment that's in any such tip, by its index.
-pub type Thin { parts: Map<Int, List<Part>> }
+pub type Thin {
+  parts: Map<Int, List<Part>>,  // These are by the index of each segment that has any.
+  pub readonly has_loop: Bool,  // A way comes back to its own tip, so either side may seem inner.
+}
 
 // A tip goes by its corner's index.
 data Part { tip: Int, span: Span }
 
 pub fn Thin.new(request: Request) -> Thin {
-  var parts = Map<Int, List<Part>>()
+  var parts = Map<Int, List<Part>>(), has_loop = false
   for corner in 0..request.source.size {
     tip = tip_at(corner, request) else continue
     if not tip.do_ways_part { continue }
 
+    if comes_back(corner, tip, request) { has_loop = true }
     course = request.course_of(corner)
     for step in tip.thin.from.step..=tip.thin.to.step {
       span = tip.thin.span_at(step) else continue
@@ -24,8 +28,24 @@ pub fn Thin.new(request: Request) -> Thin {
     }
   }
 
-  Thin { parts }
+  Thin { parts, has_loop }
 }
+
+fn comes_back(corner: Int, tip: Tip, request: Request) -> Bool {
+  proved require request.has(corner)
+
+  (course, point) = (request.course_of(corner), request.source[corner].start)
+  var has_left = false
+  for step in corner + course.size()..tip.thin.to.step {
+    curve = request.source[course.index_of(step)]
+    if not curve.stays_within(request.tolerance, point) { has_left = true }
+    if has_left and distance(curve.end, point) <= request.sliver() { return true }
+  }
+
+  false
+}
+
+pub fn Thin.is_empty(self) -> Bool { @parts.is_empty() }
 
 // Returns true if one tip holds both places. Each is a segment's index and a position on it.
 pub fn Thin.holds_both(self, one: (Int, F64), other: (Int, F64)) -> Bool {

@@ -192,3 +192,38 @@ test "a dropped arc gives no piece, though it sticks out through a thin tip's ot
   expect grown.runs is [run] and run.pieces.all(piece => piece.origin != :segment(2))
   expect origin_at(grown, point(0.5, 6.5)) == :segment(1)
 }
+
+test "a thin tip is gone around whole, though its ways cross by more than the distance" {
+  spiked = polyline([(0, 10), (-0.0005, 0), (10, 0), (10, -10), (-10, -10), (-10, 0), (0.0005, 0)])
+  expect lengths([spiked], :grow, 0.0007, 0.01) is [grown] and grown.is_near(80, 0.01)
+}
+
+test "at under a sixteenth of the tolerance, such a tip's offset is cut where its ways cross" {
+  spiked = polyline([
+    (0, 10),
+    (-0.0005, 5),
+    (0.0005, 0),
+    (10, 0),
+    (0, -10),
+    (-10, 0),
+    (-0.0005, 0),
+    (0.0005, 5),
+  ])
+
+  expect offset_region([spiked], :grow, 0.0001, 0.01).runs.size > 1
+}
+
+// This was found by a long run of generated outlines. The larger circle is gone around and back.
+test "a thin tip that ends where it starts keeps its runs on the side that was asked for" {
+  rings = Path {
+    start: point(3.999999999999995, 2.000000000000002),
+    segments: [
+      :arc_around(point(6.000000000000002, -3.2852300567432666e-15), -tau),
+      :arc_around(point(5.999999999999995, 1.2812305563474084e-15), tau),
+      :arc_around(point(5.0000000000000036, 0.9999999999999948), tau),
+    ],
+  }
+
+  expect lengths([rings], :shrink, 2, 0.00062) == []
+  expect lengths([rings], :grow, 2, 0.00062) == [30.338]
+}
