@@ -1,7 +1,7 @@
-// Times the offsets of some long paths. Its argument is the number of segments in each.
+// Times the offsets of some long paths and regions. Its argument is the number of segments in each.
 
 import math { pi, tau }
-import parallels { Path, Point, Segment, Side, offset, point }
+import parallels { Path, Point, Resize, Segment, Side, offset, offset_region, point }
 import random
 
 fn traced(count: Int, place: fn(F64) -> Point) -> Path {
@@ -34,6 +34,27 @@ fn time(name: Str, path: Path, distance: F64) {
   }
 }
 
+fn time_region(name: Str, outlines: [Path], distance: F64) {
+  for resize in Resize.all {
+    began = Clock.monotonic()
+    result = offset_region(outlines, resize, distance)
+    took = (Clock.monotonic() - began).ms()
+    pieces = result.runs.sum(run => run.pieces.size)
+    Console.print("{name}, {resize}: {result.runs.size} runs, {pieces} pieces, {took} ms")
+    _ = Stdout.flush()
+  }
+}
+
+fn sheet(holes: Int, columns: Int) -> List<Path> {
+  far = point(F64(columns), F64(holes.ceil_div(columns))) * 10.0
+  corners = [point(far.x, 0), far, point(0, far.y)]
+  edge = Path { start: point(0, 0), segments: corners.map(end => Segment.line_to(end)) }
+  [edge] + List.filled_by(holes, at => {
+    center = point(F64(at % columns), F64(at / columns)) * 10.0 + point(5, 5)
+    Path { start: center + point(3, 0), segments: [:arc_around(center, tau)] }
+  })
+}
+
 fn main() -> u8 {
   count = Env.args().first()?.to_int() else 0
   if count < 1 {
@@ -57,5 +78,12 @@ fn main() -> u8 {
   )
   time("wandering arcs", wander(count), 0.3)
   time("half circle, near its center", traced(count, i => polar(10, i / n * pi)), 9.99)
+  time_region(
+    "gear",
+    [traced(count, i => polar(n / 6.0 + 40.0 * (i / 50.0).sin(), -i / (n + 1.0) * tau))],
+    3.5,
+  )
+  time_region("square sheet of holes", sheet(count, count.isqrt()), 1)
+  time_region("one row of holes", sheet(count, count), 1)
   0
 }

@@ -35,7 +35,15 @@ pub fn Remains.next(edit self, tree: Tree, radius: F64) -> Int? {
 pub fn Remains.cut(edit self, holes: [Span]) {
   if holes.is_empty() { return }
 
-  for hole in holes { @spans = without(@spans, hole) }
+  // A long edge can be cut by thousands of holes, so each goes only to the spans that it meets.
+  for hole in holes {
+    from = @spans.partition_point(span => span.to <= hole.from)
+    to = from + @spans[from..].partition_point(span => span.from < hole.to)
+    left = without(@spans[from..to], hole)
+    @spans.remove_range(from, to)
+    for span in reverse left { @spans.insert(from, span) }
+  }
+
   if @spans.is_empty() { return }
   @bounds = Bounds.of(@piece.between_positions(@spans[0].from, @spans[@spans.size - 1].to))
 }

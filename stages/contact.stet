@@ -46,8 +46,13 @@ fn met_as_drawn(one: Int, other: Int, edges: [Edge], thin: Thin, request: Reques
 
   if request.segment_before(one) == other or request.segment_before(other) == one { return false }
 
-  others = edges[other].repeats + [edges[other].drawn]
-  for curve in edges[one].repeats + [edges[one].drawn] {
+  // A finely drawn edge has many repeats, so those that are clear of the other's aren't paired.
+  ones = edges[one].repeats + [edges[one].drawn]
+  bounds = Bounds.around(ones.map(Bounds.of))
+  others = (edges[other].repeats + [edges[other].drawn]).filter(
+    drawn => bounds.gap_squared(Bounds.of(drawn)) <= touch(request).powi(2)
+  )
+  for curve in ones {
     spans = others.flat_map(drawn => whole_spans_within(curve, drawn, touch(request)))
     if not spans.all(span => is_in_tip(curve, span, one, other, thin, request)) { return true }
   }
