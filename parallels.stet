@@ -14,7 +14,7 @@ import ./stages/link { link }
 import ./stages/region { Region }
 import ./stages/request { Request, is_sound, radius_left }
 import ./stages/runs { run_of }
-import ./stages/shift { shift }
+import ./stages/shift { shift, index_in }
 import ./stages/trim { trim }
 
 pub type Point = plane.Point
@@ -131,6 +131,29 @@ pub fn offset_region(
   distance: F64,
   tolerance: F64? = none,
 ) -> RegionOffset fails RegionProblem {
+  spec is_in_range = 0.0 <= distance <= 1e100 and every path in outlines { is_sound(path) }
+
+  claim if succeeds { is_in_range }
+  claim if fails :bad_outline(outline, _) {
+    outlines.get(outline) is some(path) and not is_sound(path)
+  }
+
+  claim if is_in_range and tolerance is none { never fails :bad_number(_) }
+  claim if succeeds and tolerance is some(given) {
+    result.tolerance == given and 0.0 < given <= 1e100
+  }
+
+  // Each piece names something that the caller drew, and never an arc that was dropped.
+  claim if succeeds {
+    every run in result.runs {
+      every piece in run.pieces {
+        SegmentId { outline: piece.outline, segment: index_in(piece.origin) }.is_in(outlines)
+          and not (piece.origin is :segment(segment)
+            and result.collapsed.has(SegmentId { outline: piece.outline, segment }))
+      }
+    }
+  }
+
   asked = Region(outlines, resize, distance, tolerance)
   chains = border_of(asked) catch end { fail :no_closed_run(end.at) }
 

@@ -12,13 +12,25 @@ import ../geometry/spans { Span }
 import ../geometry/tree { Tree }
 import ./link { Chain, link }
 import ./region { Region }
-import ./request { Request }
+import ./request { Request, opposite_of }
 import ./seal { LooseEnd, seal }
 import ./shift { RawOffset, RawPiece, shift, shift_with }
 import ./sides { are_in_region }
 import ./trim { Fragment, trim }
 
+spec fn are_sound(chains: [Chain], region: Region) -> Bool {
+  every chain in chains {
+    chain.is_closed and every fragment in chain.fragments { region.allows(fragment.origin) }
+  }
+}
+
+spec fn are_below(fragments: [Fragment], count: Int) -> Bool {
+  every fragment in fragments { fragment.origin.is_below(count) }
+}
+
 pub fn border_of(region: Region) -> List<Chain> fails LooseEnd {
+  claim if succeeds { are_sound(result, region) }
+
   if not region.has_sure_sides { return chains_of(fragments_as_drawn(region), region) }
 
   chains_of(trim(shift(region.request), region.request), region) catch _ {
@@ -27,15 +39,26 @@ pub fn border_of(region: Region) -> List<Chain> fails LooseEnd {
 }
 
 fn chains_of(take fragments: List<Fragment>, region: Region) -> List<Chain> fails LooseEnd {
+  proved require are_below(fragments, region.labels.size)
+  claim if succeeds { are_sound(result, region) }
+
   fragments.retain(fragment => not region.is_dropped(fragment.origin))
-  seal(link(fragments, region.request), region.request)
+  prove every fragment in fragments { region.allows(fragment.origin) }
+  chains = link(fragments, region.request)
+  prove every chain in chains {
+    every fragment in chain.fragments { region.allows(fragment.origin) }
+  }
+
+  seal(chains, region.request)
 }
 
 fn fragments_as_drawn(region: Region) -> List<Fragment> {
+  claim are_below(result, region.labels.size)
+
   // A passage that's too narrow by just the slack can lose one of its lines, so this has another.
   request = Request { ..region.request, slack: 0.75 * region.request.slack }
   front = shift_with(Map(), request)
-  behind = shift_with(Map(), Request { ..request, side: request.side.opposite() })
+  behind = shift_with(Map(), Request { ..request, side: opposite_of(request.side) })
   back = RawOffset {
     ..behind,
     pieces: behind.pieces.reversed()
@@ -55,6 +78,10 @@ fn fragments_as_drawn(region: Region) -> List<Fragment> {
 // The back of a dropped arc can stick out through a thin tip's other way. Its offset is then named
 // after the pieces of that way, starting with those that bend most like it.
 fn renamed(fragments: [Fragment], pieces: [RawPiece], region: Region) -> List<Fragment> {
+  proved require are_below(fragments, region.labels.size)
+  proved require every piece in pieces { piece.origin.is_below(region.labels.size) }
+  claim are_below(result, region.labels.size)
+
   (tree, sliver) = (Tree(pieces.map(piece => Bounds.of(piece.curve))), region.request.sliver())
   var named = fragments.filter(fragment => not region.is_dropped(fragment.origin))
   for fragment in fragments.filter(fragment => region.is_dropped(fragment.origin)) {
@@ -77,6 +104,10 @@ fn straightened(fragment: Fragment) -> Fragment {
 
 // Cuts from each fragment what an earlier one covers, unless they only overlap where they meet.
 fn without_doubles(fragments: [Fragment], request: Request) -> List<Fragment> {
+  claim every part in result {
+    any fragment in fragments { fragment.origin == part.origin }
+  }
+
   (tree, reach) = (Tree(fragments.map(fragment => Bounds.of(fragment.curve))), 2.0 * request.slack)
   var kept = List<Fragment>()
   for at, fragment in fragments {

@@ -29,6 +29,14 @@ fn RegionPiece.plain(self) -> Piece {
 // Returns none if the run would be no longer than half the tolerance.
 pub fn closed_run_of(chain: Chain, region: Region) -> ClosedRun? {
   proved require chain.is_closed
+  proved require every fragment in chain.fragments { fragment.origin.is_below(region.labels.size) }
+  claim if result is some(run) {
+    every piece in run.pieces {
+      any fragment in chain.fragments {
+        region.name_of(fragment.origin) == (piece.outline, piece.origin)
+      }
+    }
+  }
 
   run = try run_of(chain, region.request)
   pieces = run.pieces.map(piece => {

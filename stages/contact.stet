@@ -12,6 +12,7 @@ import ./thin { Thin }
 // Returns the indexes of two edges that meet where they shouldn't, with the lower one first.
 pub fn find_contact(edges: [Edge], thin: Thin, request: Request) -> (Int, Int)? {
   proved require edges.size == request.source.size
+  claim if result is some((one, other)) { request.has(one) and request.has(other) }
 
   // Welding can move each of two edges a sliver away from where they touched.
   radius = 2.0 * request.sliver() + touch(request)

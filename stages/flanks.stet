@@ -10,7 +10,7 @@ import ../geometry/plane { Point, Vector, distance, left_of }
 import ../geometry/spans { Span, without }
 import ./marks { Mark, Marks }
 import ./request { Request }
-import ./shift { RawPiece, bridge_at }
+import ./shift { RawPiece, bridge_at, index_in }
 
 // Returns the stretches of a piece that are too near a marked segment. A back that lies against the
 // other way has a sliver less of margin, so that it never cuts that way's offset.
@@ -38,9 +38,9 @@ pub fn spans_within_marked(
 // Returns the stretches of a piece that come from inside a thin stretch, but lie outside it, behind
 // the path. Not all of the inside can go, since its mouth may be an outer corner.
 pub fn leaks(piece: RawPiece, marks: Marks, request: Request) -> List<Span> {
-  proved require piece.origin.is_among(request.source.size, [])
+  proved require piece.origin.is_below(request.source.size)
 
-  origin = piece.origin.index()
+  origin = index_in(piece.origin)
   mark = marks.get(origin) else return []
   own = request.source[origin]
   var inside = covered_spans(piece, own, mark)

@@ -3,7 +3,7 @@
 import math { pi }
 import ../geometry/curve { Curve }
 import ../geometry/plane { Point, distance }
-import ./request { Path, Precision, Problem, curves_of, welded }
+import ./request { Path, Precision, Problem, curves_of, is_sound, welded }
 
 // A segment that's more than a repeated point, or half of one.
 pub data Edge {
@@ -15,6 +15,9 @@ pub data Edge {
 
 // Returns a curve for each segment, and then the line that closes the path if it needs one.
 pub fn closed_curves_of(path: Path) -> List<Curve> fails Problem {
+  claim succeeds == is_sound(path)
+  claim if succeeds { result.size <= path.segments.size + 1 }
+
   var curves = curves_of(path)
   end = curves.last()?.end else path.start
   if end != path.start { curves.push(Curve.between(end, path.start, 0.0)) }
@@ -23,6 +26,8 @@ pub fn closed_curves_of(path: Path) -> List<Curve> fails Problem {
 
 // Returns the edges in the order of their segments. There are none if the outline is only a point.
 pub fn edges_of(curves: [Curve], precision: Precision) -> List<Edge> {
+  claim every edge in result { 0 <= edge.segment < curves.size }
+
   // Welding leaves a gap, which a long line takes up best. Going around from its end also makes the
   // outline's own start count for no more than any other corner.
   sliver = precision.tolerance / 8.0
@@ -33,6 +38,8 @@ pub fn edges_of(curves: [Curve], precision: Precision) -> List<Edge> {
 
   var edges = List<Edge>(), repeats = List<Curve>()
   for at, curve in welded(curves[last + 1..] + curves[..last + 1], sliver) {
+    invariant every edge in edges { 0 <= edge.segment < curves.size }
+
     segment = (last + 1 + at) % curves.size
     if curve.length != 0.0 {
       edges.push(Edge {
@@ -46,20 +53,34 @@ pub fn edges_of(curves: [Curve], precision: Precision) -> List<Edge> {
     }
   }
 
+  closed_at(curves[last].end, edges, repeats, precision).sorted_by(edge => edge.segment)
+}
+
+// Makes the edges end at their start. The repeats are those that came after the last of them.
+fn closed_at(
+  start: Point,
+  take edges: List<Edge>,
+  take repeats: List<Curve>,
+  precision: Precision,
+) -> List<Edge> {
+  claim every edge in result {
+    any given in old edges { given.segment == edge.segment }
+  }
+
   // If every segment is short, even the last few may only repeat the point where the welding began.
-  start = curves[last].end
+  sliver = precision.tolerance / 8.0
   kept = edges.find_last_where(edge => not edge.curve.stays_within(sliver, start)) else return []
   for edge in edges.split_off(kept + 1) { repeats += edge.repeats + [edge.drawn] }
   edges[0].repeats += repeats
 
   closing = edges.remove(kept)
-  edges += closing.stretched_to(start, precision.slack)
-  edges.sort_by_int(edge => edge.segment)
-  edges
+  edges + closing.stretched_to(start, precision.slack)
 }
 
 // Moves an edge's end, and no other point of it any further than that.
 fn Edge.stretched_to(self, end: Point, slack: F64) -> List<Edge> {
+  claim every edge in result { edge.segment == @segment }
+
   if distance(@curve.end, end) <= slack / 8.0 {
     return [Edge { ..self, curve: Curve { ..@curve, end } }]
   }

@@ -4,8 +4,8 @@ import ../geometry/curve { Curve }
 import ../geometry/plane { Point }
 import ./contact { find_contact }
 import ./outline { Edge, closed_curves_of, edges_of }
-import ./request { Path, Precision, Problem, Request, Side, check_ranges }
-import ./shift { Origin }
+import ./request { Path, Precision, Problem, Request, Side, check_ranges, is_sound }
+import ./shift { Origin, index_in }
 import ./sides { has_sure_sides, region_sides }
 import ./thin { Thin }
 
@@ -13,6 +13,10 @@ pub type Resize = grow | shrink
 
 // Both count from 0. The line that closes an outline comes after its other segments.
 pub data SegmentId { outline: Int, segment: Int }
+
+pub spec fn SegmentId.is_in(self, outlines: [Path]) -> Bool {
+  0 <= @outline < outlines.size and 0 <= @segment <= outlines[@outline].segments.size
+}
 
 pub SegmentId is Shown {
   fn text(self) -> Text { "segment {@segment} of outline {@outline}" }
@@ -50,6 +54,25 @@ pub data Label { outline: Int, segment: Int, corner: Origin }
 
 pub fn Region.new(outlines: [Path], resize: Resize, distance: F64, tolerance: F64?) -> Region
     fails RegionProblem {
+  spec is_in_range = 0.0 <= distance <= 1e100 and every path in outlines { is_sound(path) }
+
+  claim if succeeds { is_in_range }
+  claim if fails :bad_outline(outline, _) {
+    outlines.get(outline) is some(path) and not is_sound(path)
+  }
+
+  claim if is_in_range and tolerance is none { never fails :bad_number(_) }
+  claim if succeeds and tolerance is some(given) {
+    result.request.tolerance == given and 0.0 < given <= 1e100
+  }
+
+  claim if succeeds {
+    every label in result.labels {
+      label.id().is_in(outlines)
+        and SegmentId { outline: label.outline, segment: index_in(label.corner) }.is_in(outlines)
+    }
+  }
+
   check_ranges(distance, tolerance) catch problem { fail :bad_number(problem) }
   drawn = curves_by_outline(outlines)
   precision = Precision(drawn.flat_map(curves => curves), distance, tolerance) catch problem {
@@ -57,48 +80,67 @@ pub fn Region.new(outlines: [Path], resize: Resize, distance: F64, tolerance: F6
   }
 
   rings = drawn.map(curves => edges_of(curves, precision))
+  prove every outline, ring in rings {
+    every edge in ring { SegmentId { outline, segment: edge.segment }.is_in(outlines) }
+  }
+
   if rings.find_where(ring => ring.is_empty()) is some(outline) { fail :only_a_point(outline) }
 
   side = if resize is :grow { Side.right } else { Side.left }
-  as_drawn = Layout(rings, List.filled(rings.size, Side.left))
-  request = Request.around(as_drawn.curves, side, distance, precision)
-  thin = Thin(request)
-  if find_contact(rings.flat_map(ring => ring), thin, request) is some((one, other)) {
-    fail :contact(as_drawn.labels[one].id(), as_drawn.labels[other].id())
-  }
+  as_drawn = Layout(rings, List.filled(rings.size, Side.left), side, distance, precision)
+  thin = Thin(as_drawn.request)
+  if as_drawn.contact(rings, thin) is some((one, other)) { fail :contact(one, other) }
 
-  sides = region_sides(thin, request)
-  is_sure = has_sure_sides(thin, request)
-  layout = Layout(rings, sides)
+  (sides, is_sure) = (region_sides(thin, as_drawn.request), has_sure_sides(thin, as_drawn.request))
   turned = if sides.has(:right) {
-    Request.around(layout.curves, side, distance, precision)
+    Layout(rings, sides, side, distance, precision)
   } else {
-    request
+    as_drawn
   }
 
+  Layout { request, labels } = take turned
   Region {
-    collapsed: collapsed_arcs(drawn, sides, turned),
-    request: turned,
-    labels: layout.labels,
+    collapsed: collapsed_arcs(drawn, sides, request),
+    request,
+    labels,
     has_sure_sides: is_sure,
   }
 }
 
 // Returns the outline that one of the request's origins is on, and what the caller calls it there.
 pub fn Region.name_of(self, origin: Origin) -> (Int, Origin) {
-  label = @labels[origin.index()]
+  proved require origin.is_below(@labels.size)
+
+  label = @labels[index_in(origin)]
   (label.outline, if origin is :corner(_) { label.corner } else { :segment(label.segment) })
 }
 
 // Closing an outline can stretch an arc, and so leave a sliver of one that has no radius left.
 pub fn Region.is_dropped(self, origin: Origin) -> Bool {
+  proved require origin.is_below(@labels.size)
+
   @name_of(origin) is (outline, :segment(segment))
     and @collapsed.has(SegmentId { outline, segment })
+}
+
+// Returns true if a piece may have this origin.
+pub spec fn Region.allows(self, origin: Origin) -> Bool {
+  origin.is_below(@labels.size) and not @is_dropped(origin)
 }
 
 fn Label.id(self) -> SegmentId { SegmentId { outline: @outline, segment: @segment } }
 
 fn curves_by_outline(outlines: [Path]) -> List<List<Curve>> fails RegionProblem {
+  claim if fails {
+    fails :bad_outline(outline, _) and outlines.get(outline) is some(path) and not is_sound(path)
+  }
+
+  claim if succeeds {
+    result.size == outlines.size and every at, path in outlines {
+      is_sound(path) and result[at].size <= path.segments.size + 1
+    }
+  }
+
   var drawn = List<List<Curve>>()
   for outline, path in outlines {
     drawn.push(closed_curves_of(path) catch problem { fail :bad_outline(outline, problem) })
@@ -107,39 +149,79 @@ fn curves_by_outline(outlines: [Path]) -> List<List<Curve>> fails RegionProblem 
   drawn
 }
 
-data Layout { curves: List<List<Curve>>, labels: List<Label> }
+data Layout { request: Request, labels: List<Label> } where labels.size == request.source.size
+
+spec fn Label.is_from(self, ring: [Edge]) -> Bool {
+  ring.any(edge => edge.segment == @segment) and ring.any(edge => edge.segment == index_in(@corner))
+}
 
 // Turns each outline around if the region is on its right.
-fn Layout.new(rings: [List<Edge>], sides: [Side]) -> Layout {
-  proved require sides.size == rings.size
+fn Layout.new(
+  rings: [List<Edge>],
+  sides: [Side],
+  side: Side,
+  distance: F64,
+  precision: Precision,
+) -> Layout {
+  proved require sides.size == rings.size, every ring in rings { not ring.is_empty() }
+  claim result.labels.size == rings.sum(ring => ring.size)
+  claim identical(result.request.tolerance, precision.tolerance)
+  claim result.request.outlines.size == rings.size
+  claim every label in result.labels {
+    0 <= label.outline < rings.size and label.is_from(rings[label.outline])
+  }
 
   var curves = List<List<Curve>>(), labels = List<Label>()
   for outline, ring in rings {
+    invariant labels.size == rings[..outline].sum(done => done.size)
+    invariant labels.size == curves.sum(done => done.size)
+
     is_turned = sides[outline] is :right
-    var segments = ring.map(edge => edge.segment)
-    var course = ring.map(edge => if is_turned { edge.curve.reversed() } else { edge.curve })
-    if is_turned {
-      segments.reverse()
-      course.reverse()
-    }
-
-    for at, segment in segments {
-      before = segments[(at + segments.size - 1) % segments.size]
-
-      // There's no corner between the two halves of an arc.
-      corner = if at > 0 and before == segment {
-        Origin.segment(segment)
+    curves.push(
+      if is_turned {
+        ring.map(edge => edge.curve.reversed()).reversed()
       } else {
-        Origin.corner(if is_turned { before } else { segment })
+        ring.map(edge => edge.curve)
       }
+    )
 
-      labels.push(Label { outline, segment, corner })
-    }
-
-    curves.push(course)
+    for at in 0..ring.size { labels.push(Label(outline, ring, at, is_turned)) }
   }
 
-  Layout { curves, labels }
+  Layout { request: Request.around(curves, side, distance, precision), labels }
+}
+
+fn Layout.contact(self, rings: [List<Edge>], thin: Thin) -> (SegmentId, SegmentId)? {
+  proved require @labels.size == rings.sum(ring => ring.size)
+
+  var edges = List<Edge>()
+  for outline, ring in rings {
+    invariant edges.size == rings[..outline].sum(done => done.size)
+
+    edges.extend(ring)
+  }
+
+  (one, other) = try find_contact(edges, thin, @request)
+  (@labels[one].id(), @labels[other].id())
+}
+
+// Returns the label of the edge that's at one place in an outline, once that's been turned.
+fn Label.new(outline: Int, ring: [Edge], at: Int, is_turned: Bool) -> Label {
+  proved require 0 <= at < ring.size
+  claim result.outline == outline and result.is_from(ring)
+
+  // A corner is named after the edge that was drawn from it.
+  own = if is_turned { ring.size - 1 - at } else { at }
+  from_corner = if is_turned and at > 0 { own + 1 } else { at }
+  name = ring[from_corner].segment
+
+  // There's no corner between the two halves of an arc.
+  is_seam = from_corner > 0 and ring[from_corner - 1].segment == name
+  Label {
+    outline,
+    segment: ring[own].segment,
+    corner: if is_seam { :segment(name) } else { :corner(name) },
+  }
 }
 
 fn collapsed_arcs(drawn: [List<Curve>], sides: [Side], request: Request) -> Set<SegmentId> {

@@ -18,8 +18,8 @@ pub type Segment =
 // As seen by someone who walks along the path, with the y axis pointing up.
 pub type Side = left | right
 
-pub fn Side.opposite(self) -> Side {
-  if self is :left { :right } else { :left }
+pub fn opposite_of(side: Side) -> Side {
+  if side is :left { :right } else { :left }
 }
 
 pub type Problem =
@@ -62,9 +62,15 @@ pub data Request {
   tolerance: F64,
   slack: F64,  // Differences smaller than this may be nothing but rounding.
 
-  // The closed outline that each segment is on. An open path has none.
+  // These are the closed outlines, and then the one that each segment is on. A path has none.
+  outlines: List<Course> = [],
   rings: List<Course> = [],
-} where tree.item_count == source.size and every ring in rings { ring.to <= source.size }
+}
+  where tree.item_count == source.size
+    and outlines.all(ring => ring.to <= source.size)
+    and every index, ring in rings {
+      ring.is_closed and ring.from <= index < ring.to <= source.size
+    }
 
 pub data Precision { tolerance: F64, slack: F64 }
 
@@ -147,17 +153,36 @@ pub fn Request.around(
   distance: F64,
   precision: Precision,
 ) -> Request {
-  var source = List<Curve>(), rings = List<Course>()
-  for curves in outlines {
+  proved require every curves in outlines { not curves.is_empty() }
+  claim result.outlines.size == outlines.size
+  claim result.source.size == outlines.sum(curves => curves.size)
+  claim identical(result.tolerance, precision.tolerance)
+
+  var source = List<Curve>(), courses = List<Course>(), rings = List<Course>()
+  for at, curves in outlines {
+    invariant rings.size == source.size and source.size == outlines[..at].sum(done => done.size)
+    invariant every index, ring in rings {
+      ring.is_closed and ring.from <= index < ring.to <= source.size
+    }
+
     from = source.size
     source.extend(curves)
-    for _ in curves {
-      rings.push(Course { from, to: source.size, is_closed: true })
-    }
+    course = Course { from, to: source.size, is_closed: true }
+    courses.push(course)
+    rings.grow_by(curves.size, course)
   }
 
   Precision { tolerance, slack } = precision
-  Request { tree: Tree(source.map(Bounds.of)), source, side, distance, tolerance, slack, rings }
+  Request {
+    tree: Tree(source.map(Bounds.of)),
+    source,
+    side,
+    distance,
+    tolerance,
+    slack,
+    outlines: courses,
+    rings,
+  }
 }
 
 pub fn check_ranges(distance: F64, tolerance: F64?) fails Problem {
@@ -182,7 +207,7 @@ pub spec fn Request.has(self, index: Int) -> Bool { 0 <= index < @source.size }
 
 pub fn Request.course_of(self, index: Int) -> Course {
   proved require @has(index)
-  claim result.to <= @source.size
+  claim result.from <= index < result.to <= @source.size
 
   @rings.get(index) else Course { from: 0, to: @source.size, is_closed: false }
 }
@@ -191,7 +216,7 @@ pub fn Request.course_of(self, index: Int) -> Course {
 // corner there. A repeated point has none.
 pub fn Request.segment_before(self, index: Int) -> Int? {
   proved require @has(index)
-  claim if result is some(before) { @has(before) }
+  claim if result is some(before) { @has(before) and (before < index or index < @rings.size) }
 
   if @source[index].length == 0.0 { return none }
   if @rings.get(index) is some(ring) and index == ring.from { return ring.to - 1 }

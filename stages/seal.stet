@@ -9,6 +9,7 @@ import ../geometry/plane { Point, distance }
 import ../geometry/tree { Tree }
 import ./link { Chain }
 import ./request { Request }
+import ./shift { Origin }
 import ./trim { Fragment }
 
 // A chain stops here, and none starts near enough.
@@ -16,13 +17,30 @@ pub data LooseEnd { at: Point }
 
 data Strand { fragments: List<Fragment> } where not fragments.is_empty()
 
-// Returns only closed chains.
-pub fn seal(take chains: List<Chain>, request: Request) -> List<Chain> fails LooseEnd {
+spec fn has_origin(chains: [Chain], origin: Origin) -> Bool {
+  any chain in chains {
+    any fragment in chain.fragments { fragment.origin == origin }
+  }
+}
+
+spec fn are_from(fragments: [Fragment], chains: [Chain]) -> Bool {
+  every fragment in fragments { has_origin(chains, fragment.origin) }
+}
+
+pub fn seal(chains: [Chain], request: Request) -> List<Chain> fails LooseEnd {
+  claim if succeeds {
+    every chain in result { chain.is_closed and are_from(chain.fragments, chains) }
+  }
+
   var closed = List<Chain>(), strands = List<Strand>()
-  for chain in take chains {
+  for chain in chains {
+    invariant every done in closed { done.is_closed and are_from(done.fragments, chains) }
+    invariant every strand in strands { are_from(strand.fragments, chains) }
+
     if chain.is_closed {
       closed.push(chain)
-    } else if chain.fragments.sum(fragment => fragment.curve.length) > widest_gap(request) / 4.0 {
+    } else if not chain.fragments.is_empty()
+        and chain.fragments.sum(fragment => fragment.curve.length) > widest_gap(request) / 4.0 {
       strands.push(Strand { fragments: chain.fragments })
     }
   }
@@ -30,8 +48,11 @@ pub fn seal(take chains: List<Chain>, request: Request) -> List<Chain> fails Loo
   next = followers(strands, request)
   var is_taken = List.filled(strands.size, false)
   for head in 0..strands.size {
+    invariant every done in closed { done.is_closed and are_from(done.fragments, chains) }
+
     var fragments = List<Fragment>(), at = head
     while not is_taken[at] {
+      invariant are_from(fragments, chains)
       decreases is_taken.count(taken => not taken)
 
       is_taken[at] = true
@@ -56,9 +77,14 @@ fn widest_gap(request: Request) -> F64 {
 
 // Pairs ends with starts, taking the narrowest gaps first.
 fn followers(strands: [Strand], request: Request) -> List<Int?> {
+  claim result.size == strands.size
+  claim every next in result { next is not some(to) or 0 <= to < strands.size }
+
   starts = Tree(strands.map(strand => Bounds.at(strand.start())))
   var gaps = List<(F64, Int, Int)>()
   for from, strand in strands {
+    invariant every gap in gaps { 0 <= gap.1 < strands.size and 0 <= gap.2 < strands.size }
+
     for to in starts.near(Bounds.at(strand.end()), widest_gap(request)) {
       gaps.push((distance(strand.end(), strands[to].start()), from, to))
     }
@@ -82,6 +108,10 @@ fn Strand.end(self) -> Point { @fragments[@fragments.size - 1].curve.end }
 
 // The last fragment is lengthened or shortened if that gets it there. Otherwise a line is added.
 fn Strand.carried_to(self, target: Point, request: Request) -> List<Fragment> {
+  claim every part in result {
+    any fragment in @fragments { fragment.origin == part.origin }
+  }
+
   last = @fragments[@fragments.size - 1]
   curve = last.curve
   length = curve.length + curve.heading_at(curve.length).dot(target - curve.end)

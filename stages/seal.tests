@@ -14,7 +14,7 @@ fn bow(from: F64, to: F64) -> Chain {
 }
 
 // Here a gap may be up to 0.01 wide.
-fn lengths(take chains: List<Chain>) -> List<List<F64>> {
+fn lengths(chains: [Chain]) -> List<List<F64>> {
   request = Request.around([], :left, 1, Precision { tolerance: 1e-4, slack: 1e-6 })
   seal(chains, request).map(chain => chain.fragments.map(part => part.curve.length.round_to(6)))
 }

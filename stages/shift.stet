@@ -25,8 +25,20 @@ pub spec fn Origin.is_among(self, segment_count: Int, collapsed: [Int]) -> Bool 
   }
 }
 
-pub fn Origin.index(self) -> Int {
-  (:segment(index) | :corner(index)) = self
+// The same, except that a closed outline's start is a corner too.
+pub spec fn is_on(origin: Origin, request: Request, segment_count: Int, collapsed: [Int]) -> Bool {
+  origin.is_among(segment_count, collapsed)
+    or (origin == :corner(0) and segment_count > 0 and not request.rings.is_empty())
+}
+
+pub spec fn Origin.is_below(self, segment_count: Int) -> Bool {
+  match self {
+    :segment(index) | :corner(index) => 0 <= index < segment_count
+  }
+}
+
+pub fn index_in(origin: Origin) -> Int {
+  (:segment(index) | :corner(index)) = origin
   index
 }
 
@@ -35,7 +47,7 @@ pub fn shift(request: Request) -> RawOffset { shift_with(marks_of(request), requ
 // Without marks, every tip is taken as it's drawn.
 pub fn shift_with(take marks: Marks, request: Request) -> RawOffset {
   claim every piece in result.pieces {
-    piece.origin.is_among(request.source.size, result.collapsed)
+    is_on(piece.origin, request, request.source.size, result.collapsed)
   }
 
   claim every index in result.collapsed { 0 <= index < request.source.size }
@@ -47,7 +59,7 @@ pub fn shift_with(take marks: Marks, request: Request) -> RawOffset {
 
   var pieces = List<RawPiece>(), collapsed = List<Int>()
   for index, curve in request.source {
-    invariant every piece in pieces { piece.origin.is_among(index, collapsed) }
+    invariant every piece in pieces { is_on(piece.origin, request, index, collapsed) }
 
     is_dropped = request.collapses(curve)
     if is_dropped { collapsed.push(index) }

@@ -11,7 +11,9 @@ import ./thin { Thin }
 
 // Returns a side for each of the request's outlines.
 pub fn region_sides(thin: Thin, request: Request) -> List<Side> {
-  rings = rings_of(request)
+  claim result.size == request.outlines.size
+
+  rings = request.outlines
   is_hole = are_in_region(
     rings.map(ring => just_outside(request.source[ring.from..ring.to], request)),
     request,
@@ -33,13 +35,7 @@ pub fn has_sure_sides(thin: Thin, request: Request) -> Bool {
     return false
   }
 
-  not thin.has_loop and rings_of(request).all(ring => sure_area(ring, thin, request) is not none)
-}
-
-fn rings_of(request: Request) -> List<Course> {
-  var rings = copy request.rings
-  rings.dedup()
-  rings
+  not thin.has_loop and request.outlines.all(ring => sure_area(ring, thin, request) is not none)
 }
 
 // Returns an area whose sign tells which way an outline goes.

@@ -35,6 +35,7 @@ pub data Tip {
 // Returns the thin tip at the start of a segment, unless that corner can be taken as it's drawn.
 pub fn tip_at(after: Int, request: Request) -> Tip? {
   proved require request.has(after)
+  claim if result is some(tip) { request.course_of(after).from <= tip.thin.from.step }
 
   before = try request.segment_before(after)
   if is_plain(request.source[before], request.source[after], request.sliver()) { return none }
@@ -58,6 +59,7 @@ fn is_plain(first: Curve, second: Curve, sliver: F64) -> Bool {
 // none if the path starts or ends before they part.
 fn parting_tip(before: Int, after: Int, request: Request) -> Tip? {
   proved require request.has(before), request.has(after)
+  claim if result is some(tip) { request.course_of(after).from <= tip.thin.from.step }
 
   course = request.course_of(after)
   (step_in, step_out) = course.steps_at(before, after)
@@ -84,6 +86,7 @@ fn parted(
   request: Request,
 ) -> Tip? {
   proved require way_in.is_on(request), way_out.is_on(request)
+  claim if result is some(found) { found.thin.from.step == exit_in.place.step }
 
   (feet_in, feet_out) = (way_in.feet(exit_out, request), way_out.feet(exit_in, request))
   is_folded = way_in.folds(request) or way_out.folds(request)

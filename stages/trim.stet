@@ -10,7 +10,7 @@ import ../geometry/spans { Span, without }
 import ./flanks { leaks, spans_within_marked }
 import ./marks { Marks }
 import ./request { Request }
-import ./shift { Origin, RawOffset }
+import ./shift { Origin, RawOffset, index_in }
 
 // A stretch of a raw piece that survived.
 pub data Fragment {
@@ -24,7 +24,7 @@ pub data Fragment {
 
 // Returns the fragments in the order of the path.
 pub fn trim(raw: RawOffset, request: Request) -> List<Fragment> {
-  proved require every piece in raw.pieces { piece.origin.is_among(request.source.size, []) }
+  proved require every piece in raw.pieces { piece.origin.is_below(request.source.size) }
   claim every fragment in result {
     any piece in raw.pieces { piece.origin == fragment.origin }
   }
@@ -48,7 +48,7 @@ pub fn trim(raw: RawOffset, request: Request) -> List<Fragment> {
         uncut: piece.curve,
         is_whisker: is_whisker(curve, raw.marks, request),
         is_spare: is_spare(piece.origin, raw.marks),
-        ring: request.rings.get(piece.origin.index())?.from,
+        ring: request.rings.get(index_in(piece.origin))?.from,
       })
     }
   }

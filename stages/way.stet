@@ -29,9 +29,9 @@ pub spec fn Way.is_on(self, request: Request) -> Bool {
     and 2 * @course.from <= @first <= @longest <= @last < 2 * @course.end()
 }
 
-pub fn Way.at_start_of(step: Int, course: Course) -> Way { Way.of(2 * step, course) }
+pub fn Way.at_start_of(step: Size, course: Course) -> Way { Way.of(2 * step, course) }
 
-pub fn Way.at_end_of(step: Int, course: Course) -> Way { Way.of(2 * step + 1, course) }
+pub fn Way.at_end_of(step: Size, course: Course) -> Way { Way.of(2 * step + 1, course) }
 
 fn Way.of(leg: Int, course: Course) -> Way { Way { course, first: leg, last: leg, longest: leg } }
 
@@ -39,7 +39,8 @@ fn Way.of(leg: Int, course: Course) -> Way { Way { course, first: leg, last: leg
 // or if it gets around an outline to the other way's far end.
 pub fn Way.follow_back(edit self, other: Way, request: Request) -> Exit? {
   proved require @is_on(request), other.is_on(request)
-  claim @is_on(request)
+  claim @is_on(request) and @course == old @course
+  claim if result is some(exit) { @course.from <= exit.place.step }
 
   for at in reverse max(2 * @course.from, other.last + 1 - 2 * @course.size())..@first + 1 {
     leg = @add(at, request)
@@ -52,7 +53,7 @@ pub fn Way.follow_back(edit self, other: Way, request: Request) -> Exit? {
 // Does the same for a way out, going forward.
 pub fn Way.follow_on(edit self, other: Way, request: Request) -> Exit? {
   proved require @is_on(request), other.is_on(request)
-  claim @is_on(request) and @last >= old @last
+  claim @is_on(request) and @course == old @course and @last >= old @last
 
   for at in @last..min(2 * @course.end(), other.first + 2 * @course.size()) {
     leg = @add(at, request)
