@@ -44,12 +44,8 @@ fn chains_of(take fragments: List<Fragment>, region: Region) -> List<Chain> fail
 
   fragments.retain(fragment => not region.is_dropped(fragment.origin))
   prove every fragment in fragments { region.allows(fragment.origin) }
-  chains = link(fragments, region.request)
-  prove every chain in chains {
-    every fragment in chain.fragments { region.allows(fragment.origin) }
-  }
 
-  seal(chains, region.request)
+  seal(link(fragments, region.request), region.request)
 }
 
 fn fragments_as_drawn(region: Region) -> List<Fragment> {

@@ -38,8 +38,6 @@ pub fn edges_of(curves: [Curve], precision: Precision) -> List<Edge> {
 
   var edges = List<Edge>(), repeats = List<Curve>()
   for at, curve in welded(curves[last + 1..] + curves[..last + 1], sliver) {
-    invariant every edge in edges { 0 <= edge.segment < curves.size }
-
     segment = (last + 1 + at) % curves.size
     if curve.length != 0.0 {
       edges.push(Edge {

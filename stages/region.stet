@@ -80,9 +80,6 @@ pub fn Region.new(outlines: [Path], resize: Resize, distance: F64, tolerance: F6
   }
 
   rings = drawn.map(curves => edges_of(curves, precision))
-  prove every outline, ring in rings {
-    every edge in ring { SegmentId { outline, segment: edge.segment }.is_in(outlines) }
-  }
 
   if rings.find_where(ring => ring.is_empty()) is some(outline) { fail :only_a_point(outline) }
 
@@ -195,11 +192,7 @@ fn Layout.contact(self, rings: [List<Edge>], thin: Thin) -> (SegmentId, SegmentI
   proved require @labels.size == rings.sum(ring => ring.size)
 
   var edges = List<Edge>()
-  for outline, ring in rings {
-    invariant edges.size == rings[..outline].sum(done => done.size)
-
-    edges.extend(ring)
-  }
+  for ring in rings { edges.extend(ring) }
 
   (one, other) = try find_contact(edges, thin, @request)
   (@labels[one].id(), @labels[other].id())

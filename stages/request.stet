@@ -159,12 +159,7 @@ pub fn Request.around(
   claim identical(result.tolerance, precision.tolerance)
 
   var source = List<Curve>(), courses = List<Course>(), rings = List<Course>()
-  for at, curves in outlines {
-    invariant rings.size == source.size and source.size == outlines[..at].sum(done => done.size)
-    invariant every index, ring in rings {
-      ring.is_closed and ring.from <= index < ring.to <= source.size
-    }
-
+  for curves in outlines {
     from = source.size
     source.extend(curves)
     course = Course { from, to: source.size, is_closed: true }

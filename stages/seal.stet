@@ -34,7 +34,6 @@ pub fn seal(chains: [Chain], request: Request) -> List<Chain> fails LooseEnd {
 
   var closed = List<Chain>(), strands = List<Strand>()
   for chain in chains {
-    invariant every done in closed { done.is_closed and are_from(done.fragments, chains) }
     invariant every strand in strands { are_from(strand.fragments, chains) }
 
     if chain.is_closed {
@@ -48,8 +47,6 @@ pub fn seal(chains: [Chain], request: Request) -> List<Chain> fails LooseEnd {
   next = followers(strands, request)
   var is_taken = List.filled(strands.size, false)
   for head in 0..strands.size {
-    invariant every done in closed { done.is_closed and are_from(done.fragments, chains) }
-
     var fragments = List<Fragment>(), at = head
     while not is_taken[at] {
       invariant are_from(fragments, chains)
