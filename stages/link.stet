@@ -113,7 +113,8 @@ fn Links.join_among(edit self, group: [Int], fit: Fit) {
   @join_in_order(group, fit)
 
   starts = @starts_among(group)
-  for from in group.filter(index => @can_lead(index)) {
+  for from in group {
+    if not @can_lead(from) { continue }
     for to in @candidates(from, starts, fit) { @try_join(from, to, fit) }
   }
 }

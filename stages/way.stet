@@ -26,7 +26,14 @@ pub data Foot { place: Place, leftness: F64 }
 
 pub spec fn Way.is_on(self, request: Request) -> Bool {
   @course.to <= request.source.size
-    and 2 * @course.from <= @first <= @longest <= @last < 2 * @course.end()
+    and 2 * @course.from <= @first <= @longest <= @last
+    and has_leg(@course, @last)
+}
+
+// A caller's proofs can only use a `proved require` that calls nothing but specs.
+spec fn has_leg(course: Course, at: Int) -> Bool {
+  extra = if course.is_closed { 2 * (course.to - course.from) } else { 0 }
+  2 * course.from <= at < 2 * (course.to + extra)
 }
 
 pub fn Way.at_start_of(step: Size, course: Course) -> Way { Way.of(2 * step, course) }
@@ -64,7 +71,7 @@ pub fn Way.follow_on(edit self, other: Way, request: Request) -> Exit? {
 }
 
 fn Way.add(edit self, at: Int, request: Request) -> Leg {
-  proved require @is_on(request), 2 * @course.from <= at < 2 * @course.end()
+  proved require @is_on(request), has_leg(@course, at)
 
   leg = @leg(at, request)
   @first = min(@first, at)
