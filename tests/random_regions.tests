@@ -3,6 +3,7 @@
 import math { tau }
 import parallels { Path, RegionOffset, Resize, Segment, offset_region, point }
 import random { Rng }
+import ./drawing { polyline }
 import ./needles { needle }
 import ./outlines { blob, jittered, redrawn, tile, with_spikes }
 import ./paths { between, line, moved, on_a_map, rough_line, with_decimals }
@@ -28,8 +29,9 @@ fn fault(paths: [Path], distance: F64, tolerance: F64? = none) -> Text? {
   none
 }
 
-// Keeps each outline that's accepted along with the ones before it.
-fn accepted(paths: [Path], tolerance: F64 = 1e-6) -> List<Path> {
+// Keeps each outline that's accepted along with the ones before it, by default at the finest
+// tolerance.
+fn accepted(paths: [Path], tolerance: F64? = none) -> List<Path> {
   var kept = List<Path>()
   for path in paths {
     _ = offset_region(kept + [path], :grow, 0, tolerance) catch _ { continue }
@@ -100,7 +102,7 @@ test "shapes that only just miss their ties" {
   for _ in 0..cases {
     jitter = 0.1.powi(rng.between(3, 15))
     tiles = accepted(List.filled_by(8, _ => tile(edit rng)))
-    paths = accepted(tiles.map(path => jittered(edit rng, path, jitter)))
+    paths = accepted(tiles.map(path => jittered(edit rng, path, jitter)), 1e-6)
     expect fault(paths, F64(rng.between(1, 4)) / 2.0, 1e-6) == none
   }
 }
@@ -172,6 +174,19 @@ test "a thin tip is accepted, and has the offset of one whose ways don't quite t
       meant = offset_region([paths.meant], resize, distance, 1e-9) catch :contact(_, _) { break }
       expect are_alike(meant, offset_region([drawn], resize, distance, tolerance), 10.0 * tolerance)
     }
+  }
+}
+
+test "a finely drawn taper is accepted at 3 decimals, at any angle and from any start" {
+  var rng = random.new(12)
+  angles = List.filled_by(315, index => F64(index) / 314.0 * tau / 4.0)
+  taper = polyline([(-10.0, 0.0)] + angles.map(a => (-10.0 * a.sin(), 10.0 - 10.0 * a.cos())))
+  for _ in 0..cases / 3 {
+    turn = step(point(0, 0), tau * rng.float(), 1)
+    rounded = redrawn(edit rng, with_decimals(moved(taper, at => at.rotate(turn)), 3))
+    expect Resize.all.all(resize => {
+      are_alike(offset_region([taper], resize, 1), offset_region([rounded], resize, 1, 0.012), 0.1)
+    })
   }
 }
 
