@@ -45,7 +45,25 @@ fn chains_of(take fragments: List<Fragment>, region: Region) -> List<Chain> fail
   fragments.retain(fragment => not region.is_dropped(fragment.origin))
   prove every fragment in fragments { region.allows(fragment.origin) }
 
-  seal(link(fragments, region.request), region.request)
+  seal(without_strays(link(fragments, region.request), region.request), region.request)
+}
+
+// A stray chain on the wrong side could be short enough to be closed on itself.
+fn without_strays(take chains: List<Chain>, request: Request) -> List<Chain> {
+  claim every chain in result {
+    any given in old chains { identical(given, chain) }
+  }
+
+  if request.distance <= request.sliver() or chains.all(chain => chain.is_closed) { return chains }
+
+  chains.retain(chain => not chain.fragments.is_empty())
+  is_inside = are_in_region(chains.map(chain => chain.fragments[0].curve.middle()), request)
+  var kept = List<Chain>()
+  for at, chain in chains {
+    if chain.is_closed or is_inside[at] == (request.side is :left) { kept.push(chain) }
+  }
+
+  kept
 }
 
 fn fragments_as_drawn(region: Region) -> List<Fragment> {

@@ -227,3 +227,8 @@ test "a thin tip that ends where it starts keeps its runs on the side that was a
   expect lengths([rings], :shrink, 2, 0.00062) == []
   expect lengths([rings], :grow, 2, 0.00062) == [30.338]
 }
+
+test "a short stray piece on the wrong side isn't closed into a run" {
+  nicked = Path { start: point(-4, -2), segments: [:arc_around(point(-2, -1), -tau), line(-4, 0)] }
+  expect lengths([nicked], :shrink, 2.7765, 5.11) == []
+}
