@@ -3,7 +3,7 @@
 import ../geometry/bounds { Bounds }
 import ../geometry/clearance { whole_spans_within }
 import ../geometry/curve { Curve }
-import ../geometry/plane { distance }
+import ../geometry/plane { Point, distance }
 import ../geometry/spans { Span }
 import ./outline { Edge }
 import ./request { Request }
@@ -84,9 +84,14 @@ fn is_in_tip(curve: Curve, span: Span, one: Int, other: Int, thin: Thin, request
 
   [span.from, (span.from + span.to) / 2.0, span.to].all(position => {
     at = curve.point_at(position)
-    thin.holds_both(
-      (one, request.source[one].nearest_position(at)),
-      (other, request.source[other].nearest_position(at)),
-    )
+    others = positions_of(at, request.source[other], request)
+    positions_of(at, request.source[one], request)
+      .all(a => others.all(b => thin.holds_both((one, a), (other, b))))
   })
+}
+
+// A full circle is at its start twice.
+fn positions_of(at: Point, curve: Curve, request: Request) -> List<F64> {
+  is_at_seam = [curve.start, curve.end].all(end => distance(at, end) < touch(request))
+  if is_at_seam { [0.0, curve.length] } else { [curve.nearest_position(at)] }
 }

@@ -65,12 +65,18 @@ test "neighbors that meet anywhere else are refused" {
   ])
 }
 
+test "two circles that meet in a pair of cusps are refused, wherever they lie" {
+  center = point(F64(each(-3..=3)), F64(each(1..=3)))
+  expect is_in_contact([from_origin([:arc_around(center, tau), :arc_around(-center, tau)])])
+}
+
 fn spiked(x: F64) -> Path {
   polyline([(0, 10), (-x, 0), (10, 0), (10, -10), (-10, -10), (-10, 0), (x, 0)])
 }
 
 test "a thin tip's ways may touch or cross, and a wider one's may not" {
   expect refusal([spiked(each(-0.0001, 0.0, 0.0004))]) == none
+  expect refusal([from_origin([:arc_around(point(1, 3), tau), line(0, -9)])]) == none
   expect is_in_contact([spiked(0.0006)])
 }
 
