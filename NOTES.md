@@ -1,7 +1,8 @@
 # Notes
 
 ## Open questions
-None.
+- **May a region be refused when rounding leaves a run that can't be closed safely?** For now it is, as `:no_closed_run`, since closing it anyhow would break rule 1 and dropping it rule 2. That's been seen only with a tolerance near the size of an outline, and with an outline as thin as the rounding of floats beside a passage of exactly twice the distance.
+- **Should an open path's thin tip be mended at a distance of a sixteenth to an eighth of the tolerance?** If its ways cross by more than the distance, the outer side loses a stretch, against rule 2. That's left, since open paths are to keep their answers. A region keeps that stretch.
 
 ## Rules that must always hold
 1. No kept point is nearer the source than the distance, beyond the tolerance, which is the caller's if they gave one.
@@ -54,3 +55,10 @@ The rules above hold for outlines too, across their starts, apart from those abo
 - A distance of 0 gives the outlines themselves, with the region on their left. No outlines give no runs.
 - A refusal for crossing or touching names one such pair of segments. Neighbors that only meet at their corner don't count, and nor do two places within one thin tip whose ways part. A miss by less than an eighth of the tolerance may be refused too.
 - An outline that counts as a point is refused and named, and so is one with a bad number.
+- Two places that touch but aren't in the same thin tip are refused, as where an outline steps straight back and carries on, or two spikes share their base. So is an outline that only goes out and back, since its ways never part.
+- A touch counts both as it's drawn and once repeated points are merged. A repeated point's touch is named after the next segment. Merging on both sides of a gap can close one of up to a quarter of the tolerance.
+- Which of several nearly repeated points is kept goes by the direction. So that can decide whether an outline of about an eighth of the tolerance is a point, or whether passes that lie within it touch.
+- An outline that ends within an eighth of the tolerance of its start is stretched to close, and its closing line gives no piece. An arc that's stretched may come as two pieces, and so may a circle's offset, split at the circle's start.
+- Two parts that are exactly twice the distance apart keep a run each.
+- Where three passes lie together, an outline is thin all over, or a thin tip ends where it starts, the rule for thin tips may give no sound answer. Every tip of that call is then offset as it's drawn, so a piece beside one may be named after either of its ways. So it is at a distance of a sixteenth to an eighth of the tolerance.
+- Where rounding would split a run, it's joined, by stretching a piece or adding a short line with that piece's origin. A stray speck that isn't closed is dropped.

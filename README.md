@@ -1,5 +1,5 @@
 # parallels
-Parallel curves without loops, for lane markings, seam allowances and tool paths. Give it an open path of lines and circular arcs, a side and a distance. It shifts each segment, bridges the outer corners with arcs, cuts away whatever comes too near the path, and returns what's left as runs of true lines and arcs.
+Parallel curves without loops, for lane markings, seam allowances and tool paths. Give it an open path of lines and circular arcs, a side and a distance. It shifts each segment, bridges the outer corners with arcs, cuts away whatever comes too near the path, and returns what's left as runs of true lines and arcs. It also [grows and shrinks whole parts](#whole-parts), with their holes and islands.
 
 Add it to a Stet program with `stet add DIR shapes/parallels`, where DIR is this folder.
 
@@ -71,7 +71,52 @@ A path of 100,000 segments typically takes from a third of a second to a second,
 | A finely drawn half circle, offset to its center | 16,000 | 4.5 s |
 | One long segment whose offset is cut by a tooth at every other point | 100,000 | 5 s |
 
+## Whole parts
+`offset_region(outlines, resize, distance, tolerance)` takes closed outlines, and `:grow` or `:shrink`. The region is whatever lies inside an odd number of them, so their direction and order don't matter. Each is written as a path is. If it doesn't end at its start, a line closes it, as one more segment. Its start is corner 0.
+
+```stet
+import math { tau }
+import shapes/parallels { Path, offset_region, point }
+
+fn main() {
+  plate = Path {
+    start: point(0, 0),
+    segments: [:line_to(point(100, 0)), :line_to(point(100, 60)), :line_to(point(0, 60))],
+  }
+
+  hole = Path { start: point(60, 30), segments: [:arc_around(point(50, 30), tau)] }
+
+  // A cutter of radius 3 goes counterclockwise around the plate, and clockwise inside the hole.
+  for run in offset_region([plate, hole], :grow, 3).runs {
+    Console.print("outline {run.pieces[0].outline}: {run.length().to_fixed(3)} long")
+  }
+}
+```
+```
+outline 0: 338.850 long
+outline 1: 43.982 long
+```
+
+| Field | What it holds |
+|-|-|
+| `runs` | Closed runs, each with `pieces` and `length()`, and with the grown or shrunk region on its left. They come in any order, and start anywhere. Parts may merge, split or vanish, and holes may close or appear. |
+| `collapsed` | A `SegmentId { outline, segment }` for each arc that was dropped, once and in that order. |
+| `tolerance` | The one that was used for the whole call. It's chosen and checked as for a path, and the advice on rounded coordinates holds too. |
+
+A piece is like a path's, and has an `outline` too. Its origin goes by your own numbering, even where it runs against the way that you drew.
+
+| `RegionProblem` | What's wrong |
+|-|-|
+| `:contact(one, other)` | These two segments cross or touch. Neighbors may meet at their corner, and so may the two ways of a thin tip, if they part. A miss by less than an eighth of the tolerance may be refused too. |
+| `:only_a_point(outline)` | That outline is no larger than an eighth of the tolerance. |
+| `:bad_outline(outline, problem)` | One of its numbers is out of range. |
+| `:bad_number(problem)` | The distance or the tolerance is at fault. |
+| `:no_closed_run(near)` | Very rarely, rounding leaves a gap that can't be closed safely. Change the distance or the tolerance a little. |
+
+An outline typically takes up to twice as long as an open path with as many segments, and a sheet with 10,000 round holes a tenth of a second, or half a second if their offsets all overlap. A thin tip that folds back on itself can make the whole call take about six times as long as the path. What's quadratic for a path is for outlines too, such as thousands of circles around one center.
+
 ## What's proved, and what's tested
+### Paths
 Proved, for every input, given that the standard library works as it says:
 - No call panics, short of running out of memory, and every call ends. How long it takes isn't proved.
 - A coordinate, sweep, distance or tolerance that's out of range is always refused. With the default tolerance, nothing else is. A tolerance in range is only ever refused as too fine, with a coarser one named. Where that limit lies is only tested, and so is which `Problem` a number that's out of range gets.
@@ -83,7 +128,7 @@ Proved, for every input, given that the standard library works as it says:
 
 None of that says where a run lies, or that there are any.
 
-`stet add` says that 8 loops may not terminate, because it doesn't run their proofs. `stet prove deps` does, and you can call `offset` under `must not panic` and `must terminate`.
+`stet add` says that 10 loops may not terminate, because it doesn't run their proofs. `stet prove deps` does, and you can call `offset` and `offset_region` under `must not panic` and `must terminate`.
 
 The geometry is only tested:
 - No kept point is too near the path, or too far from it, beyond the tolerance that was asked for.
@@ -95,3 +140,19 @@ The geometry is only tested:
 - The units don't matter, and units that differ by a power of two give exactly the same offset.
 
 Those tests are hand-worked examples, and some 14,000 generated paths that a separate plain model judges at sample points. They include full circles, exact ties, map coordinates, nearly repeated points, sharp and thin tips, rough lines, tiny runs, tolerances from the finest to far above the distance, and paths of up to 300 segments. Another 1,000 thin tips are compared with careful drawings of them, by their runs' number and length. Two paths of 100,000 segments are checked just by their length and their number of runs or pieces. NOTES.md has the cases that rounding decides.
+
+### Regions
+Proved, in the same way:
+- No call panics, and every call ends.
+- A coordinate, sweep, distance or tolerance that's out of range is always refused. An outline that's blamed for a bad number has one. If all are in range, the distance and the default tolerance are never blamed.
+- If you give a tolerance, the result states that one.
+- A run is never empty, each piece starts exactly where the one before it ends, and the last ends exactly where the first starts.
+- Each piece names an outline that exists, and a segment or corner that's no further along than its closing line would be. It never names an arc that was reported as dropped.
+
+None of that says where a run lies, that there are any, or that a sound drawing is accepted. These are only tested:
+- Outlines that cross or touch are refused, and the segments that are named do so.
+- The runs lie at the distance, on the side that was asked for. They go once around each point of the new region and around no other, nothing that's far enough is lost, and no two pieces cross.
+- Each piece lies beside its origin and has its shape, and the right arcs are reported, in order.
+- The outlines' direction, order and starting corners don't change the number of runs, or their length.
+
+Those tests are hand-worked examples, and some 1,700 generated drawings that a second plain model judges, with exact and near ties, map coordinates, spikes and slits, and tolerances up to the outlines' own size. Another 1,500 test the refusals, and over 1,000 are drawn in two ways and compared. Outlines of 100,000 segments and sheets of 10,000 holes are checked just by their runs' number and length.

@@ -80,7 +80,6 @@ pub fn Region.new(outlines: [Path], resize: Resize, distance: F64, tolerance: F6
   }
 
   rings = drawn.map(curves => edges_of(curves, precision))
-
   if rings.find_where(ring => ring.is_empty()) is some(outline) { fail :only_a_point(outline) }
 
   side = if resize is :grow { Side.right } else { Side.left }
