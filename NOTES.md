@@ -1,13 +1,12 @@
 # Notes
 
 ## Open questions
-- **May a region be refused when rounding leaves a run that can't be closed safely?** For now it is, as `:no_closed_run`, since closing it anyhow would break rule 1 and dropping it rule 2. That's been seen only with a tolerance near the size of an outline, and with an outline as thin as the rounding of floats beside a passage of exactly twice the distance.
-- **Should an open path's thin tip be mended at a distance of a sixteenth to an eighth of the tolerance?** If its ways cross by more than the distance, the outer side loses a stretch, against rule 2. That's left, since open paths are to keep their answers. A region keeps that stretch.
+- **When two corners' points would cross each other, may one of them still be pointed?** For now both keep their arcs. Rule 6 forbids both points, and taking the first would let the order of the outlines choose, against rule 11.
 
 ## Rules that must always hold
 1. No kept point is nearer the source than the distance, beyond the tolerance, which is the caller's if they gave one.
-2. Only what's too near is thrown away: the rest of each shifted segment and each bridge is kept, apart from the details below that are finer than the tolerance.
-3. Every piece names the one segment or corner that it came from, and lies beside it, at the distance and on the side that were asked for.
+2. Only what's too near is thrown away: the rest of each shifted segment and each bridge is kept, apart from the details below that are finer than the tolerance. A bridge may give way to a point, if that's asked for.
+3. Every piece names the one segment or corner that it came from, and lies beside it, at the distance and on the side that were asked for. The two lines of a point go further, but never more than four times the distance from their corner.
 4. An arc whose radius would shrink past zero gives no piece and is reported, and no other segment is reported.
 5. A run has no gaps: each piece starts exactly where the one before it ends.
 6. No run crosses itself or another.
@@ -17,6 +16,12 @@
 10. Every run of a grown or shrunk region is closed, and lies on the side of the region that was asked for. Rules 1, 2 and 6 hold across all of its outlines.
 11. The outlines' direction, order and starting corners don't change the curves, beyond the tolerance and the limits on rounding below.
 12. Outlines that cross or touch are refused, and never become a tool path.
+13. A region is refused, as `:no_closed_run`, if rounding leaves a run that can't be closed safely.
+14. Corners are round unless the caller asks for pointed ones, and a call that doesn't ask pays nothing for them.
+15. Asking for pointed corners changes only the corners' arcs. There are as many runs, each as open or closed as it was, and the other pieces, the dropped arcs, the tolerance and the refusals are the same.
+
+## Known faults
+- At a distance of a sixteenth to an eighth of the tolerance, an open path's thin tip loses a stretch of its outer side if its ways cross by more than the distance, against rule 2. One is (-10,0) (0.0005,0) (0,10) (-0.0005,0) (10,0), left by 0.0007 at a tolerance of 0.01. The owner has chosen to leave it for now. A region keeps that stretch.
 
 ## Other rules
 - The caller may state the tolerance. Otherwise the package chooses one, and the result always says which was used.
@@ -62,3 +67,13 @@ The rules above hold for outlines too, across their starts, apart from those abo
 - Two parts that are exactly twice the distance apart keep a run each.
 - Where three passes lie together, an outline is thin all over, or a thin tip ends where it starts, the rule for thin tips may give no sound answer. Every tip of that call is then offset as it's drawn, so a piece beside one may be named after either of its ways. So it is at a distance of a sixteenth to an eighth of the tolerance.
 - Where rounding would split a run, it's joined, by stretching a piece or adding a short line with that piece's origin. A stray speck that isn't closed is dropped.
+
+## Other rules for pointed corners
+- An outer corner's arc gives way to two straight lines, even beside a curved segment. They leave its start and reach its end in the directions that it did, and both are named after that corner.
+- A corner that can't take a point keeps its arc, and that's no failure. So it is if the point would be more than four times the distance away, if either line would come nearer than the distance to any of the source, or if the arc was trimmed.
+- Two corners that could each take a point, but whose lines would cross, both keep their arcs. A corner that keeps its arc for another reason is in no point's way.
+- A point may touch a run or another point, as in a passage that's exactly twice the distance wide, and may be exactly four times the distance away. A miss by no more than the rounding of floats may go either way. Too near by any more is too near, whatever the tolerance, because runs mustn't cross.
+- An arc that's lost no more than an eighth of the tolerance counts as whole.
+- A corner whose arc is within the tolerance of its point may come either way. Today it stays round up to three quarters of the tolerance.
+- Where a region's thin tips are offset as they're drawn, a bend within one may stay round.
+- Pointed corners take at most about twice as long as round ones.
