@@ -11,6 +11,7 @@ import ./geometry/plane
 import ./stages/border { border_of }
 import ./stages/closed_runs { closed_run_of }
 import ./stages/link { link }
+import ./stages/miters { mitered }
 import ./stages/region { Region }
 import ./stages/request { Request, is_sound, radius_left }
 import ./stages/runs { run_of }
@@ -21,6 +22,7 @@ pub type Point = plane.Point
 pub type Path = request.Path
 pub type Segment = request.Segment
 pub type Side = request.Side
+pub type Corners = miters.Corners
 pub type Problem = request.Problem
 pub type Run = runs.Run
 pub type Piece = runs.Piece
@@ -52,8 +54,16 @@ pub fn point(x: F64, y: F64) -> Point { plane.point(x, y) }
 //
 // The default tolerance is a millionth of the distance, or the finest that floats can keep at the
 // path's size if that's coarser.
-pub fn offset(path: Path, side: Side, distance: F64, tolerance: F64? = none) -> Offset
-    fails Problem {
+//
+// With pointed corners, each outer corner's arc gives way to two lines that meet at a point. It
+// stays if it was trimmed, if there's no room, or if the point would be over four distances away.
+pub fn offset(
+  path: Path,
+  side: Side,
+  distance: F64,
+  tolerance: F64? = none,
+  corners: Corners = :round,
+) -> Offset fails Problem {
   spec is_in_range = is_sound(path) and 0.0 <= distance <= 1e100
 
   claim if succeeds { is_in_range }
@@ -113,7 +123,8 @@ pub fn offset(path: Path, side: Side, distance: F64, tolerance: F64? = none) -> 
 
   asked = Request(path, side, distance, tolerance)
   raw = shift(asked)
-  chains = link(trim(raw, asked), asked)
+  var chains = link(trim(raw, asked), asked)
+  if corners is :pointed { chains = mitered(chains, raw.marks, asked) }
 
   Offset {
     runs: chains.filter_map(chain => run_of(chain, asked)),

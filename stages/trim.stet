@@ -70,7 +70,7 @@ fn is_spare(origin: Origin, marks: Marks) -> Bool {
 }
 
 // Returns the stretches of a piece that are at least `margin` from all of the source.
-fn far_spans(piece: Curve, margin: F64, marks: Marks, request: Request) -> List<Span> {
+pub fn far_spans(piece: Curve, margin: F64, marks: Marks, request: Request) -> List<Span> {
   var clear = Remains(piece, request.tree)
   while clear.next(request.tree, margin) is some(index) {
     decreases request.tree.work_left(clear.search)

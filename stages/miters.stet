@@ -1,0 +1,70 @@
+// Brings outer corners to a point, by putting two lines in the place of each one's bridge.
+//
+// This comes after trimming and linking, so that a point can't cut or reroute anything else.
+
+import math { pi }
+import ../geometry/curve { Curve }
+import ../geometry/plane { distance }
+import ./link { Chain }
+import ./marks { Marks }
+import ./request { Request }
+import ./shift { index_in }
+import ./trim { Fragment, far_spans }
+
+pub type Corners = round | pointed
+
+// A point is never more than this many times the distance from its corner.
+const miter_limit = 4.0
+
+// The two lines that meet at a corner's point.
+data Miter { first: Curve, second: Curve }
+
+pub fn mitered(chains: [Chain], marks: Marks, request: Request) -> List<Chain> {
+  chains.map(chain => {
+    var fragments = List<Fragment>()
+    for fragment in chain.fragments {
+      if miter_of(fragment, marks, request) is some(miter) {
+        fragments.push(Fragment { ..fragment, curve: miter.first })
+        fragments.push(Fragment { ..fragment, curve: miter.second })
+      } else {
+        fragments.push(fragment)
+      }
+    }
+
+    Chain { fragments, is_closed: chain.is_closed }
+  })
+}
+
+// Returns none unless the fragment is a whole bridge, and the source leaves room for its point.
+fn miter_of(fragment: Fragment, marks: Marks, request: Request) -> Miter? {
+  if not is_whole_bridge(fragment, request) { return none }
+
+  miter = try Miter.around(fragment.curve)
+  reach = distance(request.source[index_in(fragment.origin)].start, miter.first.end)
+  if not (reach <= miter_limit * request.distance + request.slack) { return none }
+
+  // A slighter corner's bridge can be too short for a run to keep, and its lines might add one.
+  if reach - request.distance <= 0.75 * request.tolerance { return none }
+
+  // A bridge may itself end a slack too near, where it was cut.
+  margin = request.distance - 2.0 * request.slack
+  is_clear = [miter.first, miter.second].all(line => {
+    far_spans(line, margin, marks, request) is [span] and span.to - span.from == line.length
+  })
+
+  if is_clear { miter } else { none }
+}
+
+fn is_whole_bridge(fragment: Fragment, request: Request) -> Bool {
+  fragment.origin is :corner(_)
+    and fragment.uncut.length - fragment.curve.length <= request.sliver()
+}
+
+// Returns the tangents at an arc's ends, up to where they meet. They don't for half a turn or more.
+fn Miter.around(arc: Curve) -> Miter? {
+  sweep = arc.sweep()
+  if not (0.0 < sweep.abs() < pi) { return none }
+
+  first = Curve(arc.start, arc.heading, 0, (sweep / 2.0).tan() / arc.curvature)
+  Miter { first, second: Curve.between(first.end, arc.end, 0) }
+}

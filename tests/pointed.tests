@@ -1,0 +1,139 @@
+// Pointed corners that were worked out by hand.
+
+import math { pi, tau }
+import parallels { Corners, Offset, Path, Side, offset, point }
+import ./drawing { describe, polyline }
+import ./paths { from_origin, line, moved }
+import ./strokes { gap }
+
+fn pointed(path: Path, side: Side, distance: F64, tolerance: F64? = none) -> Offset {
+  offset(path, side, distance, tolerance, :pointed)
+}
+
+fn stays_round(path: Path, side: Side, distance: F64, tolerance: F64? = none) -> Bool {
+  pointed(path, side, distance, tolerance) == offset(path, side, distance, tolerance)
+}
+
+fn lengths(result: Offset) -> List<F64> { result.runs.map(run => run.length().round_to(3)) }
+
+fn elbow() -> Path { polyline([(0, 0), (10, 0), (10, 10)]) }
+
+test "an outer corner comes to a point, if that's asked for" {
+  expect describe(pointed(elbow(), :right, 2))
+    == ["(0 -2): s0 line to (10 -2), c1 line to (12 -2), c1 line to (12 0), s1 line to (12 10)"]
+  expect lengths(pointed(elbow(), :right, 2)) == [24.0]
+
+  round = offset(elbow(), :right, 2, corners: :round)
+  expect round == offset(elbow(), :right, 2)
+  expect round.runs[0].pieces.size == 3 and lengths(round) == [23.142]
+}
+
+test "an inner corner is cut either way" {
+  inner = offset(elbow(), :left, 2, corners: each(Corners.all))
+  expect describe(inner) == ["(0 2): s0 line to (8 2), s1 line to (8 10)"]
+  expect lengths(inner) == [16.0]
+}
+
+test "a point's lines are straight beside a curved segment" {
+  result = pointed(from_origin([line(10, 0), :arc_around(point(0, 0), pi / 2.0)]), :right, 1)
+  expect describe(result) == [
+    "(0 -1): s0 line to (10 -1), c1 line to (11 -1), c1 line to (11 0), "
+      + "s1 arc 90 around (0 0) to (0 11)",
+  ]
+  expect lengths(result) == [29.279]
+}
+
+test "a sharp tip takes a point, and a sharper one stays round" {
+  sharp = pointed(polyline([(0, 0), (10, 0), (0, 6)]), :right, 1)
+  expect lengths(sharp) == [28.883]
+  expect gap(sharp.runs[0].pieces[1].end, point(13.610, -1)) < 0.001
+
+  sharper = polyline([(0, 0), (10, 0), (0, 3)])
+  expect stays_round(sharper, :right, 1)
+  result = pointed(sharper, :right, 1)
+  expect result.runs[0].pieces.size == 3 and lengths(result) == [23.29]
+}
+
+test "a point may be exactly four times the distance away, and no more" {
+  angle = F64(each(0..24)) * tau / 24.0
+  [tie, beyond] = [0.0, 1e-9].map(extra => {
+    tip = polyline([(0, 0), (10, 0), (3, 15.0.sqrt() - extra)])
+    moved(tip, at => at.rotate(point(angle.cos(), angle.sin())))
+  }) else panic("there are two")
+
+  expect pointed(tie, :right, 1).runs[0].pieces.size == 4
+  expect stays_round(beyond, :right, 1)
+}
+
+test "a tip that goes straight back, or crosses itself thinly, stays round" {
+  side = each(Side.all)
+  expect stays_round(polyline([(0, 0), (10, 0), (0, 0)]), side, 1)
+  expect stays_round(
+    polyline([(-10, 0), (0.0005, 0), (0, 10), (-0.0005, 0), (10, 0)]),
+    side,
+    1,
+    0.01,
+  )
+}
+
+fn step_of(height: F64) -> Path { polyline([(0, 0), (10, 0), (10, height), (20, height)]) }
+
+test "a step takes a point, unless it's so low that its arc is trimmed" {
+  high = pointed(step_of(5), :left, 2)
+  expect describe(high) == [
+    "(0 2): s0 line to (8 2), s1 line to (8 5), c2 line to (8 7), c2 line to (10 7), "
+      + "s2 line to (20 7)",
+  ]
+  expect lengths(high) == [25.0]
+
+  low = pointed(step_of(1), :left, 2)
+  expect describe(low)
+    == ["(0 2): s0 line to (8.268 2), c2 arc -60 around (10 1) to (10 3), s2 line to (20 3)"]
+  expect lengths(low) == [20.362]
+}
+
+test "a step that's as high as the distance has a whole arc, give or take a sliver" {
+  expect describe(pointed(step_of(2), :left, 2))
+    == ["(0 2): s0 line to (8 2), c2 line to (8 4), c2 line to (10 4), s2 line to (20 4)"]
+  expect pointed(step_of(1.999), :left, 2, 0.01).runs[0].pieces.size == 4
+  expect stays_round(step_of(1.998), :left, 2, 0.01)
+}
+
+// The path comes back as a wall that's `room` from where corner 1's point would be, at (11, -1).
+fn walled(room: F64) -> Path {
+  (across, up) = (room * 2.0.sqrt() + 12.0, 20.0)
+  polyline([(0, 0), (10, 0), (10, up), (across + up, up), (across - 10.0, -10)])
+}
+
+test "a corner keeps its arc if its point would be too near the path, whatever the tolerance" {
+  tolerance = each(1e-6, 0.1)
+  expect stays_round(walled(each(0.7, 0.9999)), :right, 1, tolerance)
+  roomy = pointed(walled(each(1.0, 1.0001)), :right, 1, tolerance)
+  expect gap(roomy.runs[0].pieces[1].end, point(11, -1)) < 1e-9
+}
+
+test "so it does if only the middle of a line would be too near the path's end" {
+  path = polyline([(0, 0), (10, 0), (0, 6), (0, 20), (30, 20), (30, -9), (12, -9), (12, -1.9)])
+  result = pointed(path, :right, 1)
+  expect describe(result)[0].contains("s0 line to (10 -1), c1 arc 149 around (10 0)")
+}
+
+test "a bend in a thin tip takes its point, though the two ways cross there" {
+  cross = each(-0.0005, 0.0, 0.0005)
+  hook = polyline([(-9, 0), (0, 0), (0, 10), (5, 10), (-cross, 10.0 + cross), (0, 0), (9, 0)])
+  pieces = pointed(hook, :left, 1, 0.01).runs[0].pieces
+  expect pieces.any(piece => piece.origin == :corner(2) and gap(piece.end, point(-1, 11)) < 0.01)
+}
+
+test "a slight corner takes a point once its arc is beyond the tolerance of it" {
+  kink = polyline([(0, 0), (10, 0), (20, 1)])
+  expect pointed(kink, :right, 1, 0.0012).runs[0].pieces.size == 4
+  expect stays_round(kink, :right, 1, 0.002)
+}
+
+test "smooth joins, dropped arcs and a distance of 0 are as before" {
+  bend = from_origin([line(9, 0), :arc_to(point(10, 1), pi / 2.0), line(10, 10)])
+  expect stays_round(bend, each(Side.all), each(0.25, 3.0))
+  expect pointed(bend, :left, 3).collapsed == [1]
+  expect stays_round(elbow(), each(Side.all), 0)
+}
