@@ -3,8 +3,10 @@
 // This comes after trimming and linking, so that a point can't cut or reroute anything else.
 
 import math { pi }
+import ../geometry/bounds { Bounds }
 import ../geometry/curve { Curve }
 import ../geometry/plane { distance }
+import ../geometry/tree { Tree }
 import ./link { Chain }
 import ./marks { Marks }
 import ./request { Request }
@@ -20,19 +22,27 @@ const miter_limit = 4.0
 data Miter { first: Curve, second: Curve }
 
 pub fn mitered(chains: [Chain], marks: Marks, request: Request) -> List<Chain> {
-  chains.map(chain => {
-    var fragments = List<Fragment>()
-    for fragment in chain.fragments {
-      if miter_of(fragment, marks, request) is some(miter) {
-        fragments.push(Fragment { ..fragment, curve: miter.first })
-        fragments.push(Fragment { ..fragment, curve: miter.second })
-      } else {
-        fragments.push(fragment)
-      }
-    }
+  offered = chains.map(chain => chain.fragments.map(part => miter_of(part, marks, request)))
 
-    Chain { fragments, is_closed: chain.is_closed }
-  })
+  // Runs lie along the source's margin, so a line that's clear of that can only cross another
+  // miter. Then both go, or else the order of the outlines would decide which one stays.
+  rivals = Rivals(offered.flat_map(miters => miters.filter_map(miter => miter)), request.slack)
+  List.filled_by(chains.size, at => chain_with(chains[at], offered[at], rivals))
+}
+
+// There's an item in `miters` for each of the chain's fragments.
+fn chain_with(chain: Chain, miters: [Miter?], rivals: Rivals) -> Chain {
+  var fragments = List<Fragment>()
+  for at, fragment in chain.fragments {
+    if miters[at] is some(miter) and not rivals.cross(miter) {
+      fragments.push(Fragment { ..fragment, curve: miter.first })
+      fragments.push(Fragment { ..fragment, curve: miter.second })
+    } else {
+      fragments.push(fragment)
+    }
+  }
+
+  Chain { fragments, is_closed: chain.is_closed }
 }
 
 // Returns none unless the fragment is a whole bridge, and the source leaves room for its point.
@@ -48,7 +58,7 @@ fn miter_of(fragment: Fragment, marks: Marks, request: Request) -> Miter? {
 
   // A bridge may itself end a slack too near, where it was cut.
   margin = request.distance - 2.0 * request.slack
-  is_clear = [miter.first, miter.second].all(line => {
+  is_clear = miter.lines().all(line => {
     far_spans(line, margin, marks, request) is [span] and span.to - span.from == line.length
   })
 
@@ -67,4 +77,34 @@ fn Miter.around(arc: Curve) -> Miter? {
 
   first = Curve(arc.start, arc.heading, 0, (sweep / 2.0).tan() / arc.curvature)
   Miter { first, second: Curve.between(first.end, arc.end, 0) }
+}
+
+fn Miter.lines(self) -> [Curve; 2] { [@first, @second] }
+
+fn Miter.bounds(self) -> Bounds { Bounds.around([Bounds.of(@first), Bounds.of(@second)]) }
+
+// All of the miters that the source leaves room for, arranged for searching.
+type Rivals { miters: List<Miter>, tree: Tree, slack: F64 }
+  claim @tree.item_count == @miters.size
+
+fn Rivals.new(take miters: List<Miter>, slack: F64) -> Rivals {
+  Rivals { tree: Tree(miters.map(Miter.bounds)), miters, slack }
+}
+
+// Lines that only touch, or lie along each other, don't cross. So no miter crosses itself, or its
+// double where the path retraces a corner.
+fn Rivals.cross(self, miter: Miter) -> Bool {
+  @tree.near(miter.bounds(), @slack).any(at => {
+    miter.lines().any(one => {
+      @miters[at].lines()
+        .any(other => straddles(one, other, @slack) and straddles(other, one, @slack))
+    })
+  })
+}
+
+// Returns true if a line's ends are on opposite sides of another line, each by more than the slack.
+fn straddles(line: Curve, other: Curve, slack: F64) -> Bool {
+  (start, end) =
+    (other.heading.cross(line.start - other.start), other.heading.cross(line.end - other.start))
+  min(start, end) < -slack and max(start, end) > slack
 }

@@ -118,6 +118,39 @@ test "so it does if only the middle of a line would be too near the path's end" 
   expect describe(result)[0].contains("s0 line to (10 -1), c1 arc 149 around (10 0)")
 }
 
+// Corner 1 would have its point at (11, -1), and corner 5 faces it from (x, y).
+fn facing(x: F64, y: F64) -> Path {
+  polyline([(0, 0), (10, 0), (10, 10), (30, 10), (30, y), (x, y), (x, -20)])
+}
+
+// Returns how many pieces each of those two corners has.
+fn facing_pieces(path: Path) -> List<Int> {
+  pieces = pointed(path, :right, 1).runs.flat_map(run => run.pieces)
+  [1, 5].map(index => pieces.count(piece => piece.origin == :corner(index)))
+}
+
+test "two points that would cross both stay round, though each is far enough from the path" {
+  expect facing_pieces(facing(11.8, -1.8)) == [1, 1]
+  expect facing_pieces(facing(11.999999, -1.8)) == [1, 1]
+}
+
+test "two points may touch, at their tips or along their lines" {
+  expect facing_pieces(facing(12, each(-2.0, -1.5, -1.0, 0.0))) == [2, 2]
+}
+
+test "a corner that stays round anyway is in no point's way" {
+  // Corner 5 is too sharp, and its point would be far inside corner 1's.
+  path = polyline([(0, 0), (10, 0), (10, 10), (30, 10), (30, -18), (11.8, -1.8), (28, -20)])
+  expect facing_pieces(path) == [2, 1]
+}
+
+test "a corner that's gone around twice has its point both times" {
+  lap = [line(10, 0), line(10, 10), line(0, 10), line(0, 0)]
+  runs = pointed(from_origin(lap[..] + lap), :right, 1).runs
+  expect runs.all(run => run.pieces.all(piece => piece.shape is :line))
+  expect runs.sum(run => run.length()).is_near(94, 1e-9)
+}
+
 test "a bend in a thin tip takes its point, though the two ways cross there" {
   cross = each(-0.0005, 0.0, 0.0005)
   hook = polyline([(-9, 0), (0, 0), (0, 10), (5, 10), (-cross, 10.0 + cross), (0, 0), (9, 0)])
