@@ -124,7 +124,7 @@ pub fn offset(
   asked = Request(path, side, distance, tolerance)
   raw = shift(asked)
   var chains = link(trim(raw, asked), asked)
-  if corners is :pointed { chains = mitered(chains, raw.marks, asked) }
+  if corners is :pointed { chains = mitered(chains, Set(), raw.marks, asked) }
 
   Offset {
     runs: chains.filter_map(chain => run_of(chain, asked)),
@@ -135,12 +135,13 @@ pub fn offset(
 
 // Returns the curves that lie `distance` outside or inside a region, which is whatever is within an
 // odd number of the outlines. A line closes any outline that doesn't end at its start. Outlines
-// that cross or touch are refused. The tolerance is as for `offset`.
+// that cross or touch are refused. The tolerance and the corners are as for `offset`.
 pub fn offset_region(
   outlines: [Path],
   resize: Resize,
   distance: F64,
   tolerance: F64? = none,
+  corners: Corners = :round,
 ) -> RegionOffset fails RegionProblem {
   spec is_in_range = 0.0 <= distance <= 1e100 and every path in outlines { is_sound(path) }
 
@@ -166,7 +167,7 @@ pub fn offset_region(
   }
 
   asked = Region(outlines, resize, distance, tolerance)
-  chains = border_of(asked) catch end { fail :no_closed_run(end.at) }
+  chains = border_of(asked, corners) catch end { fail :no_closed_run(end.at) }
 
   RegionOffset {
     runs: chains.filter_map(chain => closed_run_of(chain, asked)),

@@ -11,6 +11,8 @@ import ../geometry/curve { Curve }
 import ../geometry/spans { Span }
 import ../geometry/tree { Tree }
 import ./link { Chain, link }
+import ./marks { Marks }
+import ./miters { Corners, mitered }
 import ./region { Region }
 import ./request { Request, opposite_of }
 import ./seal { LooseEnd, seal }
@@ -28,13 +30,24 @@ spec fn are_below(fragments: [Fragment], count: Int) -> Bool {
   every fragment in fragments { fragment.origin.is_below(count) }
 }
 
-pub fn border_of(region: Region) -> List<Chain> fails LooseEnd {
+pub fn border_of(region: Region, corners: Corners) -> List<Chain> fails LooseEnd {
   claim if succeeds { are_sound(result, region) }
 
-  if not region.has_sure_sides { return chains_of(fragments_as_drawn(region), region) }
+  (chains, marks) = round_border_of(region)
+  if corners is :round { chains } else { mitered(chains, region.seams(), marks, region.request) }
+}
 
-  chains_of(trim(shift(region.request), region.request), region) catch _ {
-    chains_of(fragments_as_drawn(region), region)
+// Returns the marks that the chains were trimmed by, too.
+fn round_border_of(region: Region) -> (List<Chain>, Marks) fails LooseEnd {
+  claim if succeeds { are_sound(result.0, region) }
+
+  if not region.has_sure_sides {
+    return (chains_of(fragments_as_drawn(region), region), Map())
+  }
+
+  raw = shift(region.request)
+  (chains_of(trim(raw, region.request), region), raw.marks) catch _ {
+    (chains_of(fragments_as_drawn(region), region), Map())
   }
 }
 

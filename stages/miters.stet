@@ -10,7 +10,6 @@ import ../geometry/tree { Tree }
 import ./link { Chain }
 import ./marks { Marks }
 import ./request { Request }
-import ./shift { index_in }
 import ./trim { Fragment, far_spans }
 
 pub type Corners = round | pointed
@@ -21,8 +20,10 @@ const miter_limit = 4.0
 // The two lines that meet at a corner's point.
 data Miter { first: Curve, second: Curve }
 
-pub fn mitered(chains: [Chain], marks: Marks, request: Request) -> List<Chain> {
-  offered = chains.map(chain => chain.fragments.map(part => miter_of(part, marks, request)))
+// The marks are those that the chains were trimmed by. A seam is the index of a corner that the
+// caller didn't draw, whose bridge is left alone.
+pub fn mitered(chains: [Chain], seams: Set<Int>, marks: Marks, request: Request) -> List<Chain> {
+  offered = chains.map(chain => chain.fragments.map(part => miter_of(part, seams, marks, request)))
 
   // Runs lie along the source's margin, so a line that's clear of that can only cross another
   // miter. Then both go, or else the order of the outlines would decide which one stays.
@@ -46,11 +47,13 @@ fn chain_with(chain: Chain, miters: [Miter?], rivals: Rivals) -> Chain {
 }
 
 // Returns none unless the fragment is a whole bridge, and the source leaves room for its point.
-fn miter_of(fragment: Fragment, marks: Marks, request: Request) -> Miter? {
-  if not is_whole_bridge(fragment, request) { return none }
+fn miter_of(fragment: Fragment, seams: Set<Int>, marks: Marks, request: Request) -> Miter? {
+  :corner(index) = fragment.origin else return none
+  is_trimmed = fragment.uncut.length - fragment.curve.length > request.sliver()
+  if is_trimmed or seams.has(index) { return none }
 
   miter = try Miter.around(fragment.curve)
-  reach = distance(request.source[index_in(fragment.origin)].start, miter.first.end)
+  reach = distance(request.source[index].start, miter.first.end)
   if not (reach <= miter_limit * request.distance + request.slack) { return none }
 
   // A slighter corner's bridge can be too short for a run to keep, and its lines might add one.
@@ -63,11 +66,6 @@ fn miter_of(fragment: Fragment, marks: Marks, request: Request) -> Miter? {
   })
 
   if is_clear { miter } else { none }
-}
-
-fn is_whole_bridge(fragment: Fragment, request: Request) -> Bool {
-  fragment.origin is :corner(_)
-    and fragment.uncut.length - fragment.curve.length <= request.sliver()
 }
 
 // Returns the tangents at an arc's ends, up to where they meet. They don't for half a turn or more.

@@ -111,6 +111,16 @@ pub fn Region.name_of(self, origin: Origin) -> (Int, Origin) {
   (label.outline, if origin is :corner(_) { label.corner } else { :segment(label.segment) })
 }
 
+// Returns the index of each segment that starts between the two halves of a stretched arc.
+pub fn Region.seams(self) -> Set<Int> {
+  var seams = Set<Int>()
+  for index, label in @labels {
+    if label.corner is :segment(_) { seams.add(index) }
+  }
+
+  seams
+}
+
 // Closing an outline can stretch an arc, and so leave a sliver of one that has no radius left.
 pub fn Region.is_dropped(self, origin: Origin) -> Bool {
   proved require origin.is_below(@labels.size)

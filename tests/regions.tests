@@ -2,11 +2,11 @@
 
 import math { pi, tau }
 import parallels {
-  ClosedRun, Origin, Path, Point, RegionOffset, Resize, SegmentId, offset_region, point,
+  ClosedRun, Corners, Origin, Path, Point, RegionOffset, Resize, SegmentId, offset_region, point,
 }
 import ./drawing { circle, describe_region, plate, polyline, rectangle, without_outline }
 import ./paths { arc, from_origin, line }
-import ./strokes { stroke_of }
+import ./strokes { gap, stroke_of }
 
 // A clockwise run's is negative.
 fn signed_length(run: ClosedRun) -> F64 {
@@ -17,8 +17,14 @@ fn signed_length(run: ClosedRun) -> F64 {
   if area < -1e-6 { -run.length() } else { run.length() }
 }
 
-fn lengths(outlines: [Path], resize: Resize, distance: F64, tolerance: F64? = none) -> List<F64> {
-  runs = offset_region(outlines, resize, distance, tolerance).runs
+fn lengths(
+  outlines: [Path],
+  resize: Resize,
+  distance: F64,
+  tolerance: F64? = none,
+  corners: Corners = :round,
+) -> List<F64> {
+  runs = offset_region(outlines, resize, distance, tolerance, corners).runs
   runs.map(run => signed_length(run).round_to(3)).sorted_by(length => -length.abs())
 }
 
@@ -231,4 +237,67 @@ test "a thin tip that ends where it starts keeps its runs on the side that was a
 test "a short stray piece on the wrong side isn't closed into a run" {
   nicked = Path { start: point(-4, -2), segments: [:arc_around(point(-2, -1), -tau), line(-4, 0)] }
   expect lengths([nicked], :shrink, 2.7765, 5.11) == []
+}
+
+// Returns the outline and the origin of each piece that starts or ends at a place.
+fn meeting_at(offset: RegionOffset, at: Point) -> List<(Int, Origin)> {
+  offset.runs
+    .flat_map(run => run.pieces)
+    .filter(piece => gap(piece.start, at) <= 0.01 or gap(piece.end, at) <= 0.01)
+    .map(piece => (piece.outline, piece.origin))
+}
+
+test "a plate's corners come to points, whichever way it's drawn" {
+  expect describe_region(offset_region([plate()], :grow, 3, corners: :pointed)) == [
+    "(-3 0): 0c0 line to (-3 -3), 0c0 line to (0 -3), 0s0 line to (100 -3), "
+      + "0c1 line to (103 -3), 0c1 line to (103 0), 0s1 line to (103 60), "
+      + "0c2 line to (103 63), 0c2 line to (100 63), 0s2 line to (0 63), "
+      + "0c3 line to (-3 63), 0c3 line to (-3 60), 0s3 line to (-3 0)",
+  ]
+
+  turned = polyline([(0, 0), (0, 60), (100, 60), (100, 0)])
+  expect describe_region(offset_region([turned], :grow, 3, corners: :pointed)) == [
+    "(-3 0): 0c0 line to (-3 -3), 0c0 line to (0 -3), 0s3 line to (100 -3), "
+      + "0c3 line to (103 -3), 0c3 line to (103 0), 0s2 line to (103 60), "
+      + "0c2 line to (103 63), 0c2 line to (100 63), 0s1 line to (0 63), "
+      + "0c1 line to (-3 63), 0c1 line to (-3 60), 0s0 line to (-3 0)",
+  ]
+  expect lengths([each(plate(), turned)], :grow, 3, corners: :pointed) == [344.0]
+}
+
+test "a hole's corners come to points as the region shrinks" {
+  part: List<Path> = [plate(), rectangle(40, 20, 60, 40)]
+  expect lengths(part, :shrink, 3, corners: :pointed) == [296.0, -104.0]
+  expect meeting_at(offset_region(part, :shrink, 3, corners: :pointed), point(37, 17))
+    == [(1, :corner(0)), (1, :corner(0))]
+  expect lengths(part, :grow, 3, corners: :pointed) == [344.0, -56.0]
+}
+
+test "a corner stays round where its point would be too near another outline" {
+  part: List<Path> = [rectangle(0, 0, 10, 10), circle(13, 13, 2)]
+  expect lengths(part, :grow, 1, corners: :pointed) == [47.571, 18.85]
+}
+
+test "two parts' points both stay round if they would cross, and may touch" {
+  [crossing, touching] = [11.8, 12.0].map(from => {
+    squares: List<Path> = [rectangle(0, 0, 10, 10), rectangle(from, from, from + 10.0, from + 10.0)]
+    lengths(
+      if each(false, true) { squares.reversed() } else { squares },
+      :grow,
+      1,
+      corners: :pointed,
+    )
+  }) else panic("there are two")
+
+  expect crossing == [47.571, 47.571] and touching == [48.0, 48.0]
+}
+
+test "the two halves of a stretched arc have no corner between them to take a point" {
+  ring = [Path { start: point(1, 0), segments: [:arc_around(point(0, 0), tau - 0.1)] }]
+  [round, pointed] = [Corners.round, Corners.pointed].map(corners => {
+    pieces = offset_region(ring, :grow, 1e5, 1, corners).runs[0].pieces
+    pieces.filter(piece => piece.origin == :segment(0))
+  }) else panic("there are two")
+
+  expect round.size == 3 and pointed == round
 }
