@@ -75,5 +75,6 @@ The rules above hold for outlines too, across their starts, apart from those abo
 - A point may touch a run or another point, as in a passage that's exactly twice the distance wide, and may be exactly four times the distance away. A miss by no more than the rounding of floats may go either way. Too near by any more is too near, whatever the tolerance, because runs mustn't cross.
 - An arc that's lost no more than an eighth of the tolerance counts as whole.
 - A corner whose arc is within the tolerance of its point may come either way. Today it stays round up to three quarters of the tolerance.
+- A point goes by its arc's directions, so rounded coordinates can move it by more than the tolerance, or decide whether it's taken. That holds in a thin tip too.
 - Where a region's thin tips are offset as they're drawn, a bend within one may stay round.
 - Pointed corners take at most about twice as long as round ones.

@@ -1,7 +1,7 @@
 // Families of generated outlines. Some cross or touch themselves.
 
 import math { pi, tau }
-import parallels { Path, Point, Segment, point }
+import parallels { Path, Point, Segment, offset_region, point }
 import random { Rng }
 import ./drawing { circle, rectangle }
 import ./paths { between, grid_curls, grid_walk, moved }
@@ -52,6 +52,31 @@ pub fn tile(edit rng: Rng) -> Path {
 
   place = point(F64(rng.between(-4, 4)), F64(rng.between(-4, 4)))
   moved(shape, at => at + place)
+}
+
+// Keeps each outline that's accepted along with the ones before it, by default at the finest
+// tolerance.
+pub fn accepted(paths: [Path], tolerance: F64? = none) -> List<Path> {
+  var kept = List<Path>()
+  for path in paths {
+    _ = offset_region(kept + [path], :grow, 0, tolerance) catch _ { continue }
+    kept.push(path)
+  }
+
+  kept
+}
+
+// Triangles around the origin, each with a corner that points roughly at it from nearby.
+pub fn facing_tips(edit rng: Rng) -> List<Path> {
+  count = rng.between(2, 4)
+  List.filled_by(count, at => {
+    outward = tau * (F64(at) + 0.4 * rng.float()) / F64(count)
+    tip = step(point(0, 0), outward, between(edit rng, 0.8, 3))
+    Path {
+      start: step(tip, outward + between(edit rng, 0.1, 0.8), 9),
+      segments: [:line_to(tip), :line_to(step(tip, outward - between(edit rng, 0.1, 0.8), 9))],
+    }
+  })
 }
 
 pub fn jittered(edit rng: Rng, path: Path, jitter: F64) -> Path {

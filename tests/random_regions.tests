@@ -5,7 +5,7 @@ import parallels { Path, RegionOffset, Resize, Segment, offset_region, point }
 import random { Rng }
 import ./drawing { polyline }
 import ./needles { needle }
-import ./outlines { blob, jittered, redrawn, tile, with_spikes }
+import ./outlines { accepted, blob, jittered, redrawn, tile, with_spikes }
 import ./paths { between, line, moved, on_a_map, rough_line, with_decimals }
 import ./region_model { approaches, broken_region_rule, closed_strokes_of, surely_touch }
 import ./strokes { step }
@@ -27,18 +27,6 @@ fn fault(paths: [Path], distance: F64, tolerance: F64? = none) -> Text? {
   }
 
   none
-}
-
-// Keeps each outline that's accepted along with the ones before it, by default at the finest
-// tolerance.
-fn accepted(paths: [Path], tolerance: F64? = none) -> List<Path> {
-  var kept = List<Path>()
-  for path in paths {
-    _ = offset_region(kept + [path], :grow, 0, tolerance) catch _ { continue }
-    kept.push(path)
-  }
-
-  kept
 }
 
 fn any_outlines(edit rng: Rng, count: Int) -> List<Path> {
