@@ -1,7 +1,7 @@
 // Times the offsets of some long paths and regions. Its argument is the number of segments in each.
 
 import math { pi, tau }
-import parallels { Path, Point, Resize, Segment, Side, offset, offset_region, point }
+import parallels { Corners, Path, Point, Resize, Segment, Side, offset, offset_region, point }
 import random
 
 fn traced(count: Int, place: fn(F64) -> Point) -> Path {
@@ -25,24 +25,39 @@ fn wander(count: Int) -> Path {
 
 fn time(name: Str, path: Path, distance: F64) {
   for side in Side.all {
-    began = Clock.monotonic()
-    result = offset(path, side, distance)
-    took = (Clock.monotonic() - began).ms()
-    pieces = result.runs.sum(run => run.pieces.size)
-    Console.print("{name}, {side}: {result.runs.size} runs, {pieces} pieces, {took} ms")
-    _ = Stdout.flush()
+    for corners in Corners.all {
+      began = Clock.monotonic()
+      result = offset(path, side, distance, corners: corners)
+      took = Clock.monotonic() - began
+      report("{name}, {side}, {corners}", result.runs.map(run => run.pieces.size), took)
+    }
   }
 }
 
 fn time_region(name: Str, outlines: [Path], distance: F64) {
   for resize in Resize.all {
-    began = Clock.monotonic()
-    result = offset_region(outlines, resize, distance)
-    took = (Clock.monotonic() - began).ms()
-    pieces = result.runs.sum(run => run.pieces.size)
-    Console.print("{name}, {resize}: {result.runs.size} runs, {pieces} pieces, {took} ms")
-    _ = Stdout.flush()
+    for corners in Corners.all {
+      began = Clock.monotonic()
+      result = offset_region(outlines, resize, distance, corners: corners)
+      took = Clock.monotonic() - began
+      report("{name}, {resize}, {corners}", result.runs.map(run => run.pieces.size), took)
+    }
   }
+}
+
+fn report(name: Str, run_sizes: [Int], took: Duration) {
+  Console.print("{name}: {run_sizes.size} runs, {run_sizes.sum()} pieces, {took.ms()} ms")
+  _ = Stdout.flush()
+}
+
+// Squares on every other cell of a board, with each corner's point crossing a neighbor's.
+fn checkers(count: Int) -> List<Path> {
+  columns = count.isqrt()
+  List.filled_by(count, at => {
+    low = point(F64(at % columns * 2 + at / columns % 2), F64(at / columns)) * 11.8
+    corners = [point(10, 0), point(10, 10), point(0, 10)]
+    Path { start: low, segments: corners.map(end => Segment.line_to(low + end)) }
+  })
 }
 
 fn sheet(holes: Int, columns: Int) -> List<Path> {
@@ -76,6 +91,7 @@ fn main() -> u8 {
     traced(count, i => point(i, 0) + point(500, 500) * (i / 2.0).floor().floor_mod(2)),
     0.2,
   )
+  time("zigzag", traced(count, i => point(i, i.floor_mod(2)) * 10.0), 1)
   time("wandering arcs", wander(count), 0.3)
   time("half circle, near its center", traced(count, i => polar(10, i / n * pi)), 9.99)
   time_region(
@@ -85,5 +101,6 @@ fn main() -> u8 {
   )
   time_region("square sheet of holes", sheet(count, count.isqrt()), 1)
   time_region("one row of holes", sheet(count, count), 1)
+  time_region("checkers", checkers(count.ceil_div(4)), 1)
   0
 }
