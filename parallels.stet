@@ -10,12 +10,12 @@ must terminate
 import ./geometry/plane
 import ./stages/border { border_of }
 import ./stages/closed_runs { closed_run_of }
-import ./stages/link { link }
+import ./stages/link { Chain, link }
 import ./stages/miters { mitered }
 import ./stages/region { Region }
 import ./stages/request { Request, is_sound, radius_left }
 import ./stages/runs { run_of }
-import ./stages/shift { shift, index_in }
+import ./stages/shift { RawOffset, shift, index_in }
 import ./stages/trim { trim }
 
 pub type Point = plane.Point
@@ -123,14 +123,28 @@ pub fn offset(
 
   asked = Request(path, side, distance, tolerance)
   raw = shift(asked)
-  var chains = link(trim(raw, asked), asked)
-  if corners is :pointed { chains = mitered(chains, Set(), raw.marks, asked) }
+  prove every index in raw.collapsed { asked.has(index) and asked.collapses(asked.source[index]) }
+  prove every index in raw.collapsed {
+    radius_left(path, index, side, distance) is some(left) and left <= asked.slack
+  }
 
   Offset {
-    runs: chains.filter_map(chain => run_of(chain, asked)),
+    runs: chains_of(raw, corners, asked).filter_map(chain => run_of(chain, asked)),
     collapsed: raw.collapsed,
     tolerance: asked.tolerance,
   }
+}
+
+fn chains_of(raw: RawOffset, corners: Corners, request: Request) -> List<Chain> {
+  proved require every piece in raw.pieces { piece.origin.is_below(request.source.size) }
+  claim every chain in result {
+    every fragment in chain.fragments {
+      any piece in raw.pieces { piece.origin == fragment.origin }
+    }
+  }
+
+  chains = link(trim(raw, request), request)
+  if corners is :round { chains } else { mitered(chains, Set(), raw.marks, request) }
 }
 
 // Returns the curves that lie `distance` outside or inside a region, which is whatever is within an

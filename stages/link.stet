@@ -10,7 +10,7 @@ import ./trim { Fragment }
 pub data Chain { fragments: List<Fragment>, is_closed: Bool }
 
 // Returns true if each of `parts` has the origin of one of `fragments`.
-spec fn are_from(parts: [Fragment], fragments: [Fragment]) -> Bool {
+pub spec fn are_from(parts: [Fragment], fragments: [Fragment]) -> Bool {
   every part in parts {
     any fragment in fragments { fragment.origin == part.origin }
   }

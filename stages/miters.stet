@@ -7,7 +7,7 @@ import ../geometry/bounds { Bounds }
 import ../geometry/curve { Curve }
 import ../geometry/plane { distance }
 import ../geometry/tree { Tree }
-import ./link { Chain }
+import ./link { Chain, are_from }
 import ./marks { Marks }
 import ./request { Request }
 import ./trim { Fragment, far_spans }
@@ -20,9 +20,27 @@ const miter_limit = 4.0
 // The two lines that meet at a corner's point.
 data Miter { first: Curve, second: Curve }
 
+// Returns true if two chains differ only in what their corners have.
+spec fn differs_only_at_corners(after: Chain, before: Chain) -> Bool {
+  after.is_closed == before.is_closed
+    and are_from(after.fragments, before.fragments)
+    and identical(from_segments(after.fragments), from_segments(before.fragments))
+}
+
+spec fn from_segments(fragments: [Fragment]) -> List<Fragment> {
+  fragments.filter(fragment => fragment.origin is :segment(_))
+}
+
 // The marks are those that the chains were trimmed by. A seam is the index of a corner that the
 // caller didn't draw, whose bridge is left alone.
 pub fn mitered(chains: [Chain], seams: Set<Int>, marks: Marks, request: Request) -> List<Chain> {
+  proved require every chain in chains {
+    every fragment in chain.fragments { fragment.origin.is_below(request.source.size) }
+  }
+
+  claim result.size == chains.size
+  claim every at, chain in result { differs_only_at_corners(chain, chains[at]) }
+
   offered = chains.map(chain => chain.fragments.map(part => miter_of(part, seams, marks, request)))
 
   // Runs lie along the source's margin, so a line that's clear of that can only cross another
@@ -31,8 +49,14 @@ pub fn mitered(chains: [Chain], seams: Set<Int>, marks: Marks, request: Request)
   List.filled_by(chains.size, at => chain_with(chains[at], offered[at], rivals))
 }
 
-// There's an item in `miters` for each of the chain's fragments.
 fn chain_with(chain: Chain, miters: [Miter?], rivals: Rivals) -> Chain {
+  proved require miters.size == chain.fragments.size
+  proved require every at, miter in miters {
+    miter is none or chain.fragments[at].origin is :corner(_)
+  }
+
+  claim differs_only_at_corners(result, chain)
+
   var fragments = List<Fragment>()
   for at, fragment in chain.fragments {
     if miters[at] is some(miter) and not rivals.cross(miter) {
@@ -48,6 +72,9 @@ fn chain_with(chain: Chain, miters: [Miter?], rivals: Rivals) -> Chain {
 
 // Returns none unless the fragment is a whole bridge, and the source leaves room for its point.
 fn miter_of(fragment: Fragment, seams: Set<Int>, marks: Marks, request: Request) -> Miter? {
+  proved require fragment.origin.is_below(request.source.size)
+  claim result is none or fragment.origin is :corner(_)
+
   :corner(index) = fragment.origin else return none
   is_trimmed = fragment.uncut.length - fragment.curve.length > request.sliver()
   if is_trimmed or seams.has(index) { return none }
