@@ -59,6 +59,7 @@ pub fn shift_with(take marks: Marks, request: Request) -> RawOffset {
 
   var pieces = List<RawPiece>(), collapsed = List<Int>()
   for index, curve in request.source {
+    // No piece so far names a later segment, so dropping one can't make its origin wrong.
     invariant every piece in pieces { is_on(piece.origin, request, index, collapsed) }
 
     is_dropped = request.collapses(curve)
