@@ -1,5 +1,5 @@
 # parallels
-Parallel curves without loops, for lane markings, seam allowances and tool paths. Give it an open path of lines and circular arcs, a side and a distance. It shifts each segment, bridges the outer corners with arcs, cuts away whatever comes too near the path, and returns what's left as runs of true lines and arcs. It also [grows and shrinks whole parts](#whole-parts), with their holes and islands.
+Parallel curves without loops, for lane markings, seam allowances and tool paths. Give it an open path of lines and circular arcs, a side and a distance. It shifts each segment, bridges the outer corners with arcs, cuts away whatever comes too near the path, and returns what's left as runs of true lines and arcs. It also [grows and shrinks whole parts](#whole-parts), with their holes and islands, and can bring [corners to a point](#pointed-corners).
 
 Add it to a Stet program with `stet add DIR shapes/parallels`, where DIR is this folder.
 
@@ -32,7 +32,7 @@ segment(2) ends at 7.0, 10.0
 `stet run demo/main.stet > demo.svg` draws some larger examples.
 
 ## What goes in
-`offset(path, side, distance, tolerance)`. The y axis points up, `:left` and `:right` are as seen by someone who walks along the path, and a sweep is in radians, counterclockwise. If your y axis points down, sides and sweeps are mirrored.
+`offset(path, side, distance, tolerance, corners)`. The y axis points up, `:left` and `:right` are as seen by someone who walks along the path, and a sweep is in radians, counterclockwise. If your y axis points down, sides and sweeps are mirrored.
 
 | Segment | What it is |
 |-|-|
@@ -47,7 +47,7 @@ It fails with a `Problem` for a number that isn't finite or is beyond 1e100, a n
 ### Rounded coordinates
 **Pass a tolerance of at least 12 in the last decimal place,** such as 0.012 for 3 decimals or 0.000012 for 6. The default is often too fine. An arc of most of a turn magnifies the rounding of its ends, and needs more.
 
-That's because rounding can make the way into a sharp tip cross the way out, as in a slit or a fine taper. For as long as the two stay within **an eighth of the tolerance** of each other, the tip is *thin*, and crossing counts for nothing. The side that the way out then leaves to is the inner one, and gets nothing from the thin stretch, while the other side goes around the tip. A loop that's any wider is taken as it's drawn, which puts the run around the tip on the other side. So is a tip whose path starts or ends before its two ways part. Keep the distance above a sixteenth of the tolerance, or the offset can fit inside the tip.
+That's because rounding can make the way into a sharp tip cross the way out, as in a slit or a fine taper. For as long as the two stay within **an eighth of the tolerance** of each other, the tip is *thin*, and crossing counts for nothing. The side that the way out then leaves to is the inner one, and gets nothing from the thin stretch, while the other side goes around the tip. A loop that's any wider is taken as it's drawn, which puts the run around the tip on the other side. So is a tip whose path starts or ends before its two ways part. Keep the distance above an eighth of the tolerance. Below that an open path's tip can lose a stretch, which is a known fault, and below a sixteenth the offset can fit inside the tip.
 
 **A slot that's exactly as wide as its cutter is usually lost,** in whole or in part, once its coordinates are rounded. If it's too narrow at all it stays uncut, whatever the tolerance, since its two sides' offsets would cross. So pass a distance that's smaller by the rounding: 2.999 cuts a slot of 6 whole, at 3, 4 or 6 decimals.
 
@@ -72,7 +72,7 @@ A path of 100,000 segments typically takes from a third of a second to a second,
 | One long segment whose offset is cut by a tooth at every other point | 100,000 | 5 s |
 
 ## Whole parts
-`offset_region(outlines, resize, distance, tolerance)` takes closed outlines, and `:grow` or `:shrink`. The region is whatever lies inside an odd number of them, so their direction and order don't matter. Each is written as a path is. If it doesn't end at its start, a line closes it, as one more segment. Its start is corner 0.
+`offset_region(outlines, resize, distance, tolerance, corners)` takes closed outlines, and `:grow` or `:shrink`. The region is whatever lies inside an odd number of them, so their direction and order don't matter. Each is written as a path is. If it doesn't end at its start, a line closes it, as one more segment. Its start is corner 0.
 
 ```stet
 import math { tau }
@@ -115,9 +115,46 @@ A piece is like a path's, and has an `outline` too. Its origin goes by your own 
 
 An outline typically takes up to twice as long as an open path with as many segments, and a sheet with 10,000 round holes a tenth of a second, or half a second if their offsets all overlap. A thin tip that folds back on itself can make the whole call take about six times as long as the path. What's quadratic for a path is for outlines too, such as thousands of circles around one center.
 
+## Pointed corners
+Both calls take `corners: :pointed`. The default is `:round`.
+
+```stet
+import shapes/parallels { Path, offset, offset_region, point }
+
+fn main() {
+  elbow = Path { start: point(0, 0), segments: [:line_to(point(10, 0)), :line_to(point(10, 10))] }
+  for piece in offset(elbow, :right, 2, corners: :pointed).runs[0].pieces {
+    Console.print("{piece.origin} ends at {piece.end.x.to_fixed(1)}, {piece.end.y.to_fixed(1)}")
+  }
+
+  // As an outline, it's a triangle.
+  allowance = offset_region([elbow], :grow, 2, corners: :pointed)
+  Console.print("its allowance has {allowance.runs[0].pieces.size} lines")
+}
+```
+```
+segment(0) ends at 10.0, -2.0
+corner(1) ends at 12.0, -2.0
+corner(1) ends at 12.0, 0.0
+segment(1) ends at 12.0, 10.0
+its allowance has 9 lines
+```
+
+An outer corner's arc gives way to two straight lines, which leave its start and reach its end in the directions that it did. Both are named after the corner. Nothing else changes: you get the same runs, and the same other pieces.
+
+**You can still get arcs at corners.** One keeps its arc, with no failure, if:
+- its point would be more than four times the distance away, as at a tip that's sharper than about 29°.
+- the arc was trimmed, as at a step that's lower than the distance.
+- its lines would come nearer than the distance to any of the path or the outlines.
+- its lines would cross another corner's. Then both stay round. Points may touch.
+
+So may a corner that's so slight that its arc is within the tolerance of its point.
+
+Pointed corners take up to about 1.7 times as long as round ones, when every corner takes a point (bench/main.stet).
+
 ## What's proved, and what's tested
 ### Paths
-Proved, for every input, given that the standard library works as it says:
+Proved, for every input and with either kind of corner, given that the standard library works as it says:
 - No call panics, short of running out of memory, and every call ends. How long it takes isn't proved.
 - A coordinate, sweep, distance or tolerance that's out of range is always refused. With the default tolerance, nothing else is. A tolerance in range is only ever refused as too fine, with a coarser one named. Where that limit lies is only tested, and so is which `Problem` a number that's out of range gets.
 - If you give a tolerance, the result states that one. The size of the default is only tested.
@@ -130,7 +167,7 @@ None of that says where a run lies, or that there are any.
 
 `stet add` says that 10 loops may not terminate, because it doesn't run their proofs. `stet prove deps` does, and you can call `offset` and `offset_region` under `must not panic` and `must terminate`.
 
-The geometry is only tested:
+The geometry is only tested, and with round corners:
 - No kept point is too near the path, or too far from it, beyond the tolerance that was asked for.
 - What's far enough away is kept, and no two pieces cross.
 - Rounding the coordinates of a sharp tip doesn't move its bridge to the other side, and a thin tip has the offset of one whose ways don't quite touch.
@@ -149,10 +186,20 @@ Proved, in the same way:
 - A run is never empty, each piece starts exactly where the one before it ends, and the last ends exactly where the first starts.
 - Each piece names an outline that exists, and a segment or corner that's no further along than its closing line would be. It never names an arc that was reported as dropped.
 
-None of that says where a run lies, that there are any, or that a sound drawing is accepted. These are only tested:
+None of that says where a run lies, that there are any, or that a sound drawing is accepted. These are only tested, and with round corners:
 - Outlines that cross or touch are refused, and the segments that are named do so.
 - The runs lie at the distance, on the side that was asked for. They go once around each point of the new region and around no other, nothing that's far enough is lost, and no two pieces cross.
 - Each piece lies beside its origin and has its shape, and the right arcs are reported, in order.
 - The outlines' direction, order and starting corners don't change the number of runs, or their length.
 
 Those tests are hand-worked examples, and some 1,700 generated drawings that a second plain model judges, with exact and near ties, map coordinates, spikes and slits, and tolerances up to the outlines' own size. Another 1,500 test the refusals, and over 1,000 are drawn in two ways and compared. Outlines of 100,000 segments and sheets of 10,000 holes are checked just by their runs' number and length.
+
+### Pointed corners
+What's proved above holds for them too. It's also proved that the step that makes the points keeps each chain of curves, leaves it as open or closed as it was, and changes nothing in it that came from a segment. Turning those chains into runs isn't covered, so these are only tested:
+- The runs, their other pieces, the dropped arcs and the tolerance are exactly those of round corners, and what's accepted with round corners is accepted.
+- A point is where its arc's two tangents meet, and no more than four times the distance from its corner.
+- No line of a point is too near the source, or crosses another piece.
+- A corner takes a point if it can, and keeps its arc if it can't.
+- The outlines' direction, order and starting corners don't change the runs' total length, and the units don't matter.
+
+Those tests are hand-worked examples, and some 4,700 generated paths and 1,200 drawings, which a third plain model compares with their round offsets. Another 500 drawings are drawn in two ways. A path of 100,000 segments and 25,000 squares are checked just by their runs' number and length. Their speed beside round corners was only measured by hand.
