@@ -1,6 +1,8 @@
 // Pointed corners on generated paths and regions, judged by the model.
 
-import parallels { Offset, Path, RegionOffset, Resize, Segment, Side, offset, offset_region }
+import parallels {
+  Corners, Offset, Path, RegionOffset, Resize, Segment, Side, offset, offset_region,
+}
 import random { Rng }
 import ./drawing { without_outline }
 import ./needles { needle }
@@ -183,6 +185,22 @@ test "units that differ by a power of two give exactly the same points" {
     scaled = offset(moved(path, at => at * scale), :left, scale, corners: :pointed)
     expect scaled.runs.map(run => run.pieces.map(piece => piece.end / scale))
       == plain.runs.map(run => run.pieces.map(piece => piece.end))
+  }
+}
+
+test "the refusals are those of round corners" {
+  var rng = random.new(12)
+  for _ in 0..cases {
+    paths = List.filled_by(rng.between(1, 2), _ => tile(edit rng))
+    (distance, tolerance) = ([1.0, 1.0, -1.0][rng.below(3)], [0.01, 0.01, 1e-20][rng.below(3)])
+    [round, pointed] = [Corners.round, Corners.pointed].map(corners => {
+      var problems = ""
+      _ = offset(paths[0], :left, distance, tolerance, corners) catch e { problems += "{e}. " }
+      _ = offset_region(paths, :grow, distance, tolerance, corners) catch e { problems += "{e}." }
+      problems
+    }) else panic("there are two")
+
+    expect pointed == round
   }
 }
 
