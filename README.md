@@ -122,7 +122,7 @@ Both calls take `corners: :pointed`. The default is `:round`.
 import shapes/parallels { Path, offset, offset_region, point }
 
 fn main() {
-  elbow = Path { start: point(0, 0), segments: [:line_to(point(10, 0)), :line_to(point(10, 10))] }
+  elbow = Path { start: point(0, 5), segments: [:line_to(point(10, 5)), :line_to(point(10, 15))] }
   for piece in offset(elbow, :right, 2, corners: :pointed).runs[0].pieces {
     Console.print("{piece.origin} ends at {piece.end.x.to_fixed(1)}, {piece.end.y.to_fixed(1)}")
   }
@@ -133,10 +133,10 @@ fn main() {
 }
 ```
 ```
-segment(0) ends at 10.0, -2.0
-corner(1) ends at 12.0, -2.0
-corner(1) ends at 12.0, 0.0
-segment(1) ends at 12.0, 10.0
+segment(0) ends at 10.0, 3.0
+corner(1) ends at 12.0, 3.0
+corner(1) ends at 12.0, 5.0
+segment(1) ends at 12.0, 15.0
 its allowance has 9 lines
 ```
 
@@ -196,7 +196,7 @@ Those tests are hand-worked examples, and some 1,700 generated drawings that a s
 
 ### Pointed corners
 What's proved above holds for them too. It's also proved that the step that makes the points keeps each chain of curves, leaves it as open or closed as it was, and changes nothing in it that came from a segment. Turning those chains into runs isn't covered, so these are only tested:
-- The runs, their other pieces, the dropped arcs and the tolerance are exactly those of round corners, and what's accepted with round corners is accepted.
+- The runs, their other pieces, the dropped arcs, the tolerance and the refusals are exactly those of round corners.
 - A point is where its arc's two tangents meet, and no more than four times the distance from its corner.
 - No line of a point is too near the source, or crosses another piece.
 - A corner takes a point if it can, and keeps its arc if it can't.
