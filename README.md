@@ -159,11 +159,11 @@ Proved, for every input and with either kind of corner, given that the standard 
 - A coordinate, sweep, distance or tolerance that's out of range is always refused. With the default tolerance, nothing else is. A tolerance in range is only ever refused as too fine, with a coarser one named. Where that limit lies is only tested, and so is which `Problem` a number that's out of range gets.
 - If you give a tolerance, the result states that one. The size of the default is only tested.
 - A run is never empty, each piece starts exactly where the one before it ends, and a closed run ends exactly at its start.
-- Each piece names a segment or an inner point of the path that exists, and never an arc that was reported as dropped. That it's the right one is only tested.
-- Each arc that has its center on the offset's side, and a radius of at most the distance, is reported, once and in order. Nothing else is, except perhaps such an arc whose radius is larger by no more than the tolerance. The proof goes by a formula for the radius and the side, as floats round it. That the formula fits the arc is only tested.
+- Each piece names one of the path's segments, or a corner between two of them, and never an arc that was reported as dropped. That it's the right one is only tested.
+- An arc is reported as dropped, once and in order, if its center is on the offset's side and its radius is at most the distance. One whose radius is larger by up to the tolerance may be reported too, and nothing else is. Working out an arc's radius and side is only tested.
 - No run, and no arc in a run, is as short as half the tolerance.
 
-None of that says where a run lies, or that there are any.
+None of that says where a run lies, or that there are any. It only joins the pieces by their `start` and `end`: that an arc's center, radius and sweep fit those ends is only tested, for regions too.
 
 `stet add` says that 10 loops may not terminate, because it doesn't run their proofs. `stet prove deps` does, and you can call `offset` and `offset_region` under `must not panic` and `must terminate`.
 
@@ -176,15 +176,15 @@ The geometry is only tested, and with round corners:
 - Runs aren't broken where they could be joined.
 - The units don't matter, and units that differ by a power of two give exactly the same offset.
 
-Those tests are hand-worked examples, and some 14,000 generated paths that a separate plain model judges at sample points. They include full circles, exact ties, map coordinates, nearly repeated points, sharp and thin tips, rough lines, tiny runs, tolerances from the finest to far above the distance, and paths of up to 300 segments. Another 1,000 thin tips are compared with careful drawings of them, by their runs' number and length. Two paths of 100,000 segments are checked just by their length and their number of runs or pieces. NOTES.md has the cases that rounding decides.
+Those tests are hand-worked examples, and some 14,000 generated paths that a separate plain model judges at sample points. They include full circles, exact ties, map coordinates, nearly repeated points, sharp and thin tips, rough lines, tiny runs, tolerances from the finest to far above the distance, and paths of up to 300 segments. Another 1,000 thin tips are compared with careful drawings of them, by their runs' number and length. Two paths of 100,000 segments are checked just by their length and their number of runs or pieces. NOTES.md has the cases that rounding decides, and REVIEWS.md has two that these tests miss, where a small run is lost in map coordinates.
 
 ### Regions
 Proved, in the same way:
 - No call panics, and every call ends.
-- A coordinate, sweep, distance or tolerance that's out of range is always refused. An outline that's blamed for a bad number has one. If all are in range, the distance and the default tolerance are never blamed.
+- A coordinate, sweep, distance or tolerance that's out of range is always refused. An outline that's blamed for a bad number has one. With the default tolerance, no number is blamed if all are in range.
 - If you give a tolerance, the result states that one.
 - A run is never empty, each piece starts exactly where the one before it ends, and the last ends exactly where the first starts.
-- Each piece names an outline that exists, and a segment or corner that's no further along than its closing line would be. It never names an arc that was reported as dropped.
+- Each piece names one of your outlines, and one of its segments or corners, counting a closing line even if it needs none. It never names an arc that was reported as dropped.
 
 None of that says where a run lies, that there are any, or that a sound drawing is accepted. These are only tested, and with round corners:
 - Outlines that cross or touch are refused, and the segments that are named do so.
@@ -195,7 +195,7 @@ None of that says where a run lies, that there are any, or that a sound drawing 
 Those tests are hand-worked examples, and some 1,700 generated drawings that a second plain model judges, with exact and near ties, map coordinates, spikes and slits, and tolerances up to the outlines' own size. Another 1,500 test the refusals, and over 1,000 are drawn in two ways and compared. Outlines of 100,000 segments and sheets of 10,000 holes are checked just by their runs' number and length.
 
 ### Pointed corners
-What's proved above holds for them too. It's also proved that the step that makes the points keeps each chain of curves, leaves it as open or closed as it was, and changes nothing in it that came from a segment. Turning those chains into runs isn't covered, so these are only tested:
+What's proved above holds for them too. It's also proved that the step that makes the points changes only corners, and never adds, drops, opens or closes a run. But a later step tidies away tiny pieces and runs, and that proof doesn't cover it. So these are only tested:
 - The runs, their other pieces, the dropped arcs, the tolerance and the refusals are exactly those of round corners.
 - A point is where its arc's two tangents meet, and no more than four times the distance from its corner.
 - No line of a point is too near the source, or crosses another piece.
