@@ -34,3 +34,36 @@ README.md or NOTES.md names each of these. I tried them, and they could hurt a u
 - **Rounding moves a pointed corner by more than the tolerance.** Take a right angle whose legs have a point every 0.1, turned by 0.3 radians, and offset outward by 5 at 0.012. Rounding to 3 decimals moves its point by 0.039.
 - **A keyhole outline is refused,** where a slit of no width joins a hole to the outside, as some file formats draw holes. The caller has to split it into two outlines.
 - **The known fault is still there:** NOTES.md's thin tip loses the lowest 3 of its 10, on both ways.
+
+## 2027-01-08, at dd13dbd
+I looked where the review above didn't, with an outside caller and a new model that judges sample points.
+- Over a million offsets in chains of up to four, each fed the runs of the one before, as in pocketing or in growing and shrinking back. Some were rounded between steps, and some had pointed corners.
+- About 60,000 biarc curves, pixel outlines, gears and packed circles, and 25,000 more with and without a far-off hairline, which makes the call take every tip as it's drawn.
+- Over 700,000 saws, combs, rough outlines and curved hairlines whose detail is near the tolerance, as outlines and as open paths.
+- 37 kinds of drawing, timed at 4,000 and 16,000 segments, and at the larger size with pointed corners too.
+
+I saw no kept point that was too near, and no panic. Where I looked into the model's other complaints, NOTES.md allowed them: exact ties, tiny runs, thin tips and merged points.
+
+### Bugs
+**1. Growing and shrinking can change places, with no warning.** That's against rule 10 of NOTES.md, and would send a cutter through the part. I only saw it on curved outlines that have many thin tips, or are thin all over. Neither outline below crosses or touches itself, and both are right at the default tolerance.
+- Input: a half ring with fine teeth on its outside. Point k, for k from 0 to 4000, is at the angle πk / 4000, and at radius 11 if k is even and 16 if it's odd. Join them by lines, and end with `:line_to(point(-10, 0))` and `:arc_to(point(10, 0), -pi)`. Grow it by 0.25, at a tolerance of 0.1.
+- Right answer: one run around the part, 95.25 long, from radius 9.75 to 16.25. Tolerances of 0.012 and 0.05 give that.
+- What it did: one run inside the part's solid band, 65.97 long, from radius 10.25 to 10.75. That's the shrunk curve. Shrinking by 0.25 gives the grown curve.
+- Grown by 3 it gives no runs, and shrunk by 3 it gives one of 112.5 around the outside. It's wrong too with 5,000 to 8,000 steps in place of 4,000, and right with 3,000 or 9,000.
+- A small one, at the tolerance that README.md advises for 3 decimals: start at (10, 0), with `:arc_to(point(-10.003, 0), pi)`, `:arc_to(point(0, 10.001), -pi / 2.0)`, `:arc_to(point(-9.998, 0), pi / 2.0)` and `:arc_to(point(10, 0), -pi)`. Grown by 1 at 0.012 it should give one run of 69.12, and gives none. Shrunk by 1 it should give none, and gives that run. About 1 in 30 of the folded hairlines that I drew along an arc, and that were accepted, did this.
+
+**2. A track that stands still for a while takes minutes, if the tolerance covers its jitter.**
+- Input: a path from (-50, 0), through the points (0.02 sin(k²), 0.02 sin(2k² + k)) for k from 0 to n - 1, to (50, 0), joined by lines. Offset it left by 2, at a tolerance of 0.1. That's a GPS track in meters with 2 cm of jitter, and 15,000 points are a stop of 25 minutes at 10 a second.
+- Right answer: a few runs, in seconds. README.md says that a path of mostly thin tips takes two to six times as long as others, and names nothing that's worse than quadratic.
+- What it did: the time grows with about the cube of n, and a coarser tolerance makes it far slower.
+
+| n | Default tolerance | 0.012 | 0.1 |
+|-|-|-|-|
+| 5,000 | 0.2 s | 1.2 s | 13 s |
+| 10,000 | 0.8 s | 4 s | 80 s |
+| 15,000 | 1.8 s | 10 s | 300 s |
+
+### For the owner to decide
+README.md or NOTES.md names each of these, or something close to it.
+- **A run can't always be fed back in.** The outline (0,0) (30,0) (30,10) (0,10), shrunk by 5, gives a line out and back. Growing that by 5, to see what the cutter reaches, is refused as a contact.
+- **A circle of many arcs, shrunk by exactly its radius, is slow to give nothing.** At radius 100, 4,000 arcs took 12 s and 8,000 took 47 s, but under a second by 99.9 or 100.1. README.md's nearest figure is 4.5 s for 16,000 lines.
