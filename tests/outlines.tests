@@ -97,6 +97,11 @@ pub fn redrawn(edit rng: Rng, path: Path) -> Path {
   }
 }
 
+pub fn drawn_backward(path: Path) -> Path {
+  strokes = closed_strokes_of(path).reversed().map(stroke => stroke.backward())
+  Path { start: strokes[0].start, segments: strokes.map(segment_of) }
+}
+
 fn segment_of(stroke: Stroke) -> Segment {
   if stroke.sweep == 0.0 { return :line_to(stroke.end) }
   if stroke.sweep.abs() < 5.0 {

@@ -5,8 +5,9 @@ import parallels {
   ClosedRun, Corners, Origin, Path, Point, RegionOffset, Resize, SegmentId, offset_region, point,
 }
 import ./drawing { circle, describe_region, plate, polyline, rectangle, without_outline }
+import ./outlines { drawn_backward }
 import ./paths { arc, from_origin, line }
-import ./strokes { gap, stroke_of }
+import ./strokes { gap, step, stroke_of }
 
 // A clockwise run's is negative.
 fn signed_length(run: ClosedRun) -> F64 {
@@ -237,6 +238,58 @@ test "a thin tip that ends where it starts keeps its runs on the side that was a
 test "a short stray piece on the wrong side isn't closed into a run" {
   nicked = Path { start: point(-4, -2), segments: [:arc_around(point(-2, -1), -tau), line(-4, 0)] }
   expect lengths([nicked], :shrink, 2.7765, 5.11) == []
+}
+
+// Its teeth are so fine that every part of them is in some thin tip.
+fn toothed_half_ring() -> Path {
+  teeth = List.filled_by(4001, at => {
+    step(point(0, 0), pi * F64(at) / 4000.0, if at % 2 == 0 { 11.0 } else { 16.0 })
+  })
+
+  Path {
+    start: teeth[0],
+    segments: teeth[1..].map(end => line(end.x, end.y)) + [line(-10, 0), arc(10, 0, -2)],
+  }
+}
+
+fn lies_between(run: ClosedRun, inner_radius: F64, outer_radius: F64) -> Bool {
+  run.pieces.all(piece => inner_radius - 0.01 <= piece.end.length() <= outer_radius + 0.01)
+}
+
+test "a half ring with fine teeth grows outward and shrinks inward, whichever way it's drawn" {
+  set_time_limit(120s)
+  ring = each(toothed_half_ring(), drawn_backward(toothed_half_ring()))
+  expect offset_region([ring], :grow, 0.25, 0.1).runs is [grown]
+    and signed_length(grown).is_near(95.2, 0.1)
+    and lies_between(grown, 9.75, 16.25)
+  expect offset_region([ring], :shrink, 0.25, 0.1).runs is [shrunk]
+    and shrunk.length().is_near(66, 0.1)
+    and lies_between(shrunk, 10.25, 10.75)
+}
+
+test "it grows by more than its band is wide, and then shrinks to nothing" {
+  set_time_limit(120s)
+  expect lengths([toothed_half_ring()], :grow, 3, 0.1) is [grown] and grown.is_near(112.5, 0.1)
+  expect lengths([toothed_half_ring()], :shrink, 3, 0.1) == []
+}
+
+test "it keeps its sides with pointed corners, and as a hole" {
+  set_time_limit(120s)
+  expect lengths([toothed_half_ring()], :grow, 0.25, 0.1, :pointed) is [grown] and grown > 95.2
+  expect lengths([rectangle(-30, -30, 30, 30), toothed_half_ring()], :grow, 0.25, 0.1)
+      is [edge, hole]
+    and edge.is_near(241.6, 0.1)
+    and hole.is_near(-66, 0.1)
+}
+
+test "a curved hairline that folds back on itself can grow, and shrinks to nothing" {
+  hairline = Path {
+    start: point(10, 0),
+    segments: [arc(-10.003, 0, 2), arc(0, 10.001, -1), arc(-9.998, 0, 1), arc(10, 0, -2)],
+  }
+
+  expect lengths([hairline], :grow, 1, 0.012) is [grown] and grown.is_near(69.12, 0.012)
+  expect lengths([hairline], :shrink, 1, 0.012) == []
 }
 
 // Returns the outline and the origin of each piece that starts or ends at a place.
