@@ -79,6 +79,37 @@ pub fn facing_tips(edit rng: Rng) -> List<Path> {
   })
 }
 
+// Part of a ring, with teeth on one edge that are about `width` apart, and so are thin all over.
+pub fn toothed_band(edit rng: Rng, width: F64) -> Path {
+  (count, sweep) = (2 * rng.between(8, 20), between(edit rng, 1, 6.2))
+  radius = F64(count) * width * 0.1.pow(rng.float()) / sweep
+  (outward, band) = (sign(edit rng), radius * between(edit rng, 0.02, 0.9))
+  height = if outward > 0.0 { width * 10.0.pow(between(edit rng, 0.5, 2.5)) } else { -0.9 * radius }
+  (center, back) = (point(0, 0), radius - outward * band)
+  teeth = List.filled_by(count, at => {
+    step(center, sweep * F64(at + 1) / F64(count), radius + height * F64((at + 1) % 2))
+  })
+
+  Path {
+    start: point(radius, 0),
+    segments: (teeth + [step(center, sweep, back)]).map(end => Segment.line_to(end))
+      + [Segment.arc_to(point(back, 0), -sweep)],
+  }
+}
+
+// Arcs that go to and fro along a circle, each up to twice `width` further out than the last.
+pub fn folded_hairline(edit rng: Rng, width: F64) -> Path {
+  (start, sweep) = (point(between(edit rng, 1, 10), 0), between(edit rng, 0.5, 5.5))
+  var segments = List<Segment>(), radius = start.x, angle = 0.0
+  for next in [sweep, sweep * rng.float(), sweep] {
+    radius += 2.0 * width * rng.float()
+    segments.push(:arc_to(step(point(0, 0), next, radius), next - angle))
+    angle = next
+  }
+
+  Path { start, segments: segments + [Segment.arc_to(start, -angle)] }
+}
+
 pub fn jittered(edit rng: Rng, path: Path, jitter: F64) -> Path {
   moved(path, at => step(at, tau * rng.float(), jitter * rng.float()))
 }

@@ -3,9 +3,11 @@
 import math { tau }
 import parallels { Path, RegionOffset, Resize, Segment, offset_region, point }
 import random { Rng }
-import ./drawing { polyline }
+import ./drawing { polyline, rectangle }
 import ./needles { needle }
-import ./outlines { accepted, blob, jittered, redrawn, tile, with_spikes }
+import ./outlines {
+  accepted, blob, folded_hairline, jittered, redrawn, tile, toothed_band, with_spikes,
+}
 import ./paths { between, line, moved, on_a_map, rough_line, with_decimals }
 import ./region_model { approaches, broken_region_rule, closed_strokes_of, surely_touch }
 import ./strokes { step }
@@ -125,6 +127,30 @@ test "every rule holds around spikes and slits, even if they fold or the distanc
     exact = with_spikes(edit rng, blob(edit rng), [0.0, 0.2][rng.below(2)])
     drawn = jittered(edit rng, exact, tolerance * [0.0, 1e-4, 0.05][rng.below(3)])
     expect fault(accepted([drawn, blob(edit rng)], tolerance), distance, tolerance) == none
+  }
+}
+
+test "runs lie on the side that was asked for, however much of an outline is thin tips" {
+  var rng = random.new(13)
+  is_toothed = each(true, false)
+  for _ in 0..if is_toothed { cases / 6 } else { cases } {
+    tolerance = 0.1.pow(between(edit rng, 1.5, 3))
+    width = tolerance / 8.0
+    shape = if is_toothed {
+      toothed_band(edit rng, width)
+    } else {
+      folded_hairline(edit rng, width)
+    }
+
+    outline = redrawn(edit rng, shape)
+    paths: List<Path> = if rng.chance(0.7) {
+      [outline]
+    } else {
+      [outline, rectangle(-30, -30, 30, 30)]
+    }
+
+    distance = tolerance * 10.0.pow(between(edit rng, 0, 2))
+    expect fault(accepted(paths, tolerance), distance, tolerance) == none
   }
 }
 
