@@ -13,7 +13,7 @@
 7. Numbers that can't give a sound answer are refused, with the reason.
 8. Every call ends, and none panics.
 9. Rounding that's well under the tolerance never moves a thin tip's offset to the other side, so long as its two ways part.
-10. Every run of a grown or shrunk region is closed, and lies on the side of the region that was asked for. Rules 1, 2 and 6 hold across all of its outlines.
+10. Every run of a grown or shrunk region is closed, and lies on the side of the region that was asked for, whatever the tolerance. Rules 1, 2 and 6 hold across all of its outlines.
 11. The outlines' direction, order and starting corners don't change the curves, beyond the tolerance and the limits on rounding below.
 12. Outlines that cross or touch are refused, and never become a tool path.
 13. A region is refused, as `:no_closed_run`, if rounding leaves a run that can't be closed safely.

@@ -3,10 +3,10 @@
 import ../geometry/bounds { Bounds }
 import ../geometry/curve { Curve }
 import ../geometry/enclosure { area_of, crosses_oddly }
-import ../geometry/plane { Point, point }
+import ../geometry/plane { Point, left_of, point }
 import ../geometry/tree { Tree }
 import ./course { Course }
-import ./request { Request, Side }
+import ./request { Request, Side, opposite_of }
 import ./thin { Thin }
 
 // Returns a side for each of the request's outlines.
@@ -19,9 +19,9 @@ pub fn region_sides(thin: Thin, request: Request) -> List<Side> {
     request,
   )
   List.filled_by(rings.size, at => {
-    area =
-      sure_area(rings[at], thin, request) else area_of(request.source[rings[at].from..rings[at].to])
-    if (area > 0.0) != is_hole[at] { Side.left } else { Side.right }
+    inside = sure_inside(rings[at], thin, request)
+      else inside_by(area_of(request.source[rings[at].from..rings[at].to]))
+    if is_hole[at] { opposite_of(inside) } else { inside }
   })
 }
 
@@ -35,19 +35,41 @@ pub fn has_sure_sides(thin: Thin, request: Request) -> Bool {
     return false
   }
 
-  not thin.has_loop and request.outlines.all(ring => sure_area(ring, thin, request) is not none)
+  not thin.has_loop and request.outlines.all(ring => sure_inside(ring, thin, request) is not none)
 }
 
-// Returns an area whose sign tells which way an outline goes.
-fn sure_area(ring: Course, thin: Thin, request: Request) -> F64? {
+// Returns the side that an outline's inside is on, unless it's thin all over.
+fn sure_inside(ring: Course, thin: Thin, request: Request) -> Side? {
   proved require ring.to <= request.source.size
 
-  if thick_area(request.source[ring.from..ring.to], request) is some(area) { return area }
+  curves = request.source[ring.from..ring.to]
+  if thick_area(curves, request) is some(area) { return inside_by(area) }
 
-  // Where a long tip's ways cross, the area between them can outweigh that of a small body.
+  // Where a long tip's ways cross, the area between them can outweigh that of a small body. The
+  // body's own area can have either sign, since tips that overlap may leave out a whole curved
+  // edge.
   var body = List<Curve>()
   for index in ring.from..ring.to { body += thin.thick_parts(index, request.source[index]) }
-  thick_area(body, request)
+  if thick_area(body, request) is none { return none }
+
+  // The inside changes sides at each crossing, and has changed back by the end of that tip. So it's
+  // on the same side all along the body, and any one place there can tell.
+  part = try body.first_where(part => is_alone(part.middle(), request))
+  on_left = part.middle() + left_of(part.heading_at(part.length / 2.0)) * request.slack
+  ray = Curve.between(just_outside(curves, request), on_left, 0.0)
+  if curves.count(curve => crosses_oddly(curve, ray)) % 2 == 1 { :left } else { :right }
+}
+
+fn inside_by(area: F64) -> Side {
+  if area > 0.0 { :left } else { :right }
+}
+
+// Returns true if just one segment comes within rounding of a point.
+fn is_alone(at: Point, request: Request) -> Bool {
+  reach = 2.0 * request.slack
+  request.tree.near(Bounds.at(at), reach)
+      .count(index => request.source[index].distance_to(at) <= reach)
+    == 1
 }
 
 // Returns none unless the curves enclose more than thin tips of their length could.
