@@ -2,9 +2,14 @@
 
 import math { pi, tau }
 import parallels { Path, Point, Segment, offset, offset_region, point }
+import random
+import ./paths { between }
 import ./strokes { step }
 
 const center = point(500_000, 4_000_000)
+
+// Returns the length that NOTES.md lets rounding add or take.
+fn blur(distance: F64) -> F64 { 1e-6 * (distance * center.y).sqrt() }
 
 // Lines around the center, from one angle to another.
 fn chords(count: Int, radius: F64, from: F64, sweep: F64) -> Path {
@@ -33,4 +38,27 @@ test "so does a larger and finer one" {
   set_time_limit(120s)
   expect offset_region([chords(40_000, 1000, 0, tau)], :shrink, 999).runs is [run]
     and run.length().is_near(6.283, 0.001)
+}
+
+// Lines that all touch one circle are offset to lines that all touch a smaller one.
+test "a bend of any fineness keeps its offset, if that's longer than rounding" {
+  set_time_limit(120s)
+  var rng = random.new(1)
+  for _ in 0..60 {
+    (count, distance) = (rng.between(3, 3000), 10.0.pow(between(edit rng, -1.5, 1)))
+    sweep = if rng.chance(0.5) { tau } else { between(edit rng, 0.5, 3) }
+    (half, length) =
+      (sweep / F64(count) / 2.0, blur(distance) * 10.0.pow(between(edit rng, 0.5, 2)))
+    room = length / (2.0 * F64(count) * half.tan())
+    bend = chords(count, (distance + room) / half.cos(), tau * rng.float(), sweep)
+
+    // An open bend's end lines reach past where their neighbors would have cut them.
+    ends = if sweep == tau { 0.0 } else { 2.0 * distance * half.tan() }
+    expect offset(bend, :left, distance).runs is [run]
+      and run.length().is_near(length + ends, blur(distance))
+    if sweep == tau {
+      expect offset_region([bend], :shrink, distance).runs is [shrunk]
+        and shrunk.length().is_near(length, blur(distance))
+    }
+  }
 }
