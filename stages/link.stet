@@ -1,6 +1,7 @@
 // Decides which fragment follows which, and cuts each pair so that they meet.
 
 import ../geometry/bounds { Bounds }
+import ../geometry/plane { distance }
 import ../geometry/tree { Tree }
 import ./joint { Fit }
 import ./request { Request }
@@ -266,29 +267,34 @@ fn Links.chain_of(self, walk: [Int], request: Request) -> Chain? {
   claim if result is some(chain) { are_from(chain.fragments, @fragments) }
 
   fragments = walk.map(index => @fragments[index])
-  shaved = without_whiskers(fragments, request.longest_whisker())
+  shaved = without_whiskers(fragments, request)
   if shaved.sum(fragment => fragment.curve.length) <= 4.0 * request.sliver() { return none }
 
   is_closed = @has_previous[walk[0]]
   Chain { fragments: if is_closed { fragments[..] } else { shaved }, is_closed }
 }
 
-// Takes the whiskers from each end of a chain, up to a length of `longest`. Without that
-// limit it could take the whole offset of a path whose points are extremely close together.
-fn without_whiskers(fragments: [Fragment], longest: F64) -> [Fragment] {
+// Takes the whiskers from each end of a chain.
+fn without_whiskers(fragments: [Fragment], request: Request) -> [Fragment] {
   claim are_from(result, fragments)
 
-  rest = fragments[count_whiskers(fragments, longest)..]
-  rest[..rest.size - count_whiskers(rest.reversed(), longest)]
+  rest = fragments[count_whiskers(fragments, request)..]
+  rest[..rest.size - count_whiskers(rest.reversed(), request)]
 }
 
-fn count_whiskers(fragments: [Fragment], longest: F64) -> Int {
+// Whiskers that touch the offset at one point stay together. Each piece of a finely drawn bend only
+// touches it too, but a little further along, so whiskers that get somewhere are the offset itself.
+fn count_whiskers(fragments: [Fragment], request: Request) -> Int {
   claim 0 <= result <= fragments.size
 
-  var length = 0.0
+  var length = 0.0, longest = 0.0
   for index, fragment in fragments {
     length += fragment.curve.length
-    if length > longest or not fragment.is_whisker { return index }
+    if length > request.longest_whisker() or not fragment.is_whisker { return index }
+
+    longest = max(longest, fragment.curve.length)
+    spread = distance(fragments[0].curve.middle(), fragment.curve.middle())
+    if length > request.graze() and spread > 2.0 * longest { return 0 }
   }
 
   fragments.size

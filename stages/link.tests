@@ -130,6 +130,11 @@ test "a chain of nothing but whiskers loses only its ends" {
   expect spans_of(whiskers) == [[(0.5, 1.0), (1.0, 1.5), (1.5, 2.0)]]
 }
 
+test "short whiskers that get somewhere are all kept" {
+  whiskers = List.filled_by(5, index => dash(F64(index) / 250.0, F64(index + 1) / 250.0, true))
+  expect spans_of(whiskers) is [chain] and chain.size == 5
+}
+
 test "a tiny fragment doesn't pass for a full circle" {
   expect not Fit { reach: 0.1, graze: 0.1, widest_gap: 0.1 }.closes(dash(0, 0.01).curve)
 }
