@@ -1,9 +1,10 @@
 // Offsets that are tiny beside their coordinates, as they are on a map.
 
 import math { pi, tau }
-import parallels { Path, Point, Segment, offset, offset_region, point }
+import parallels { Path, Piece, Segment, offset, offset_region, point }
 import random
-import ./paths { between }
+import ./drawing { without_outline }
+import ./paths { arc, between }
 import ./strokes { step }
 
 const center = point(500_000, 4_000_000)
@@ -61,4 +62,24 @@ test "a bend of any fineness keeps its offset, if that's longer than rounding" {
         and shrunk.length().is_near(length, blur(distance))
     }
   }
+}
+
+test "a small circle that's drawn as two halves keeps them both" {
+  circle = Path {
+    start: point(500_003, 4_000_000),
+    segments: [arc(499_997, 4_000_000, 2), arc(500_003, 4_000_000, 2)],
+  }
+
+  tolerance = each(none, 0.001)
+  (shrunk, beside) =
+    (offset_region([circle], :shrink, 2.999, tolerance), offset(circle, :left, 2.999, tolerance))
+  expect shrunk.collapsed.is_empty() and beside.collapsed.is_empty()
+  expect shrunk.runs is [ring] and are_two_halves(ring.pieces.map(without_outline))
+  expect beside.runs is [run] and run.is_closed and are_two_halves(run.pieces)
+}
+
+fn are_two_halves(pieces: [Piece]) -> Bool {
+  pieces.map(piece => piece.origin) == [:segment(0), :segment(1)] and pieces.all(piece => {
+    piece.shape is :arc(half) and half.radius.is_near(0.001, 1e-7) and half.sweep.is_near(pi, 1e-4)
+  })
 }
