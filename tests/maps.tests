@@ -83,3 +83,33 @@ fn are_two_halves(pieces: [Piece]) -> Bool {
     piece.shape is :arc(half) and half.radius.is_near(0.001, 1e-7) and half.sweep.is_near(pi, 1e-4)
   })
 }
+
+// Arcs of one radius, whose centers are `reach` from the map's, with lines between them.
+fn rounded_polygon(count: Int, radius: F64, reach: F64, from: F64) -> Path {
+  turn = tau / F64(count)
+  start = step(step(center, from, reach), from - turn / 2.0, radius)
+  var segments = List<Segment>()
+  for at in 0..count {
+    angle = from + turn * F64(at)
+    onward = angle + turn / 2.0
+    segments.push(:arc_to(step(step(center, angle, reach), onward, radius), turn))
+    segments.push(:line_to(step(step(center, angle + turn, reach), onward, radius)))
+  }
+
+  Path { start, segments }
+}
+
+test "a small closed run is kept whole, however short each of its pieces is" {
+  var rng = random.new(2)
+  for _ in 0..3000 {
+    (count, distance) = (rng.between(2, 6), 10.0.pow(between(edit rng, -1, 2)))
+    arcs = blur(distance) * 10.0.pow(between(edit rng, 0.1, 1.5))
+    lines = blur(distance)
+      * if rng.chance(0.3) { 0.0 } else { 10.0.pow(between(edit rng, -0.5, 1)) }
+    reach = lines / (2.0 * F64(count) * (pi / F64(count)).sin())
+    outline = rounded_polygon(count, distance + arcs / tau, reach, tau * rng.float())
+    tolerance = if rng.chance(0.5) { none } else { some(blur(distance) / 8.0) }
+    expect offset_region([outline], :shrink, distance, tolerance).runs is [run]
+      and run.length().is_near(arcs + lines, blur(distance) / 8.0)
+  }
+}
