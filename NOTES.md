@@ -19,6 +19,7 @@
 13. A region is refused, as `:no_closed_run`, if rounding leaves a run that can't be closed safely.
 14. Corners are round unless the caller asks for pointed ones, and a call that doesn't ask pays nothing for them.
 15. Asking for pointed corners changes only the corners' arcs. There are as many runs, each as open or closed as it was, and the other pieces, the dropped arcs, the tolerance and the refusals are the same.
+16. Moving a drawing to map coordinates moves its offset with it, and loses nothing that's longer than the limits on rounding below.
 
 ## Known faults
 - At a distance of a sixteenth to an eighth of the tolerance, an open path's thin tip loses a stretch of its outer side if its ways cross by more than the distance, against rule 2. One is (-10,0) (0.0005,0) (0,10) (-0.0005,0) (10,0), left by 0.0007 at a tolerance of 0.01. The owner has chosen to leave it for now. A region keeps that stretch.

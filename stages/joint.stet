@@ -35,6 +35,13 @@ pub fn Fit.gain(self, before: Fragment, after: Fragment) -> F64? {
   (after.curve.length - joint.start) - (before.curve.length - joint.end)
 }
 
+// Returns true if a fragment can follow `before`, and then go on to `after`.
+pub fn Fit.spans_gap(self, before: Fragment, fragment: Fragment, after: Fragment) -> Bool {
+  @joint(before, fragment) is some(first)
+    and @joint(fragment, after) is some(second)
+    and first.start < second.end
+}
+
 // Returns true for a full circle, which can follow itself.
 pub fn Fit.closes(self, curve: Curve) -> Bool {
   curve.sweep().abs() > pi and distance(curve.end, curve.start) <= @widest_gap

@@ -41,6 +41,7 @@ pub fn link(take fragments: List<Fragment>, request: Request) -> List<Chain> {
   links.join_among(solid, loose)
   links.fill_gaps(all, exact)
   links.join_among(all, loose)
+  links.take_back_scraps(all, exact)
 
   links.walks().filter_map(walk => links.chain_of(walk, request))
 }
@@ -192,6 +193,33 @@ fn Links.drop_if_passed(edit self, index: Int, by: Int, fit: Fit) {
   // If nothing leads to that fragment yet, then a scrap that starts before it may be what does.
   if @has_previous[by] or path.distance_to(scrap.curve.start) <= fit.reach {
     @is_dropped[index] = true
+  }
+}
+
+// A dropped scrap ends on a chain, but it may come from before that chain's start, as it does when
+// it closes a small loop. So one that leads from a loose end to a start is needed after all.
+fn Links.take_back_scraps(edit self, all: [Int], fit: Fit) {
+  proved require @has_all(all)
+  claim have_same_origins(@fragments, old @fragments)
+
+  dropped = all.filter(index => @is_dropped[index])
+  if dropped.is_empty() { return }
+
+  ends = all.filter(index => @can_lead(index))
+  tree = Tree(ends.map(index => Bounds.at(@fragments[index].curve.end)))
+  starts = @starts_among(all)
+  for scrap in dropped {
+    for at in tree.near(Bounds.of(@fragments[scrap].curve), fit.graze) {
+      from = ends[at]
+      if not (@is_dropped[scrap] and @can_lead(from)) { continue }
+
+      to = @candidates(scrap, starts, fit).first_where(
+        index => fit.spans_gap(@fragments[from], @fragments[scrap], @fragments[index])
+      ) else continue
+      @is_dropped[scrap] = false
+      @try_join(from, scrap, fit)
+      @try_join(scrap, to, fit)
+    }
   }
 }
 
