@@ -43,6 +43,15 @@ fn check(track: [Point], tolerance: F64, usual: Duration) -> Offset {
 }
 
 fn main() {
+  // A stop may come anywhere, even at the tip of a spike, and the tolerance may cover any part of
+  // it.
+  (still, west) = (stop(6000), point(-50, 0))
+  spike = [point(-50, -50), west] + still + [west, point(-50, 50)]
+  for other in [still + [west], [west] + still, spike] {
+    usual = timed(other, none).1
+    for tolerance in [0.03, 0.1, 0.2] { _ = check(other, tolerance, usual) }
+  }
+
   track = [point(-50, 0)] + stop(15_000) + [point(50, 0)]
   runs = check(track, 0.1, timed(track, none).1).runs
   if not runs.any(run => (run.pieces[0].start - point(-50, 2)).length() < 0.1) {
