@@ -8,7 +8,7 @@ import ./tree { Search, Tree }
 
 // What's left of a piece, as the items of a tree cut their holes in it one at a time.
 pub type Remains {
-  piece: Curve,
+  pub readonly piece: Curve,
   pub readonly spans: List<Span>,
   bounds: Bounds,
   pub readonly search: Search,
@@ -29,6 +29,12 @@ pub fn Remains.next(edit self, tree: Tree, radius: F64) -> Int? {
   claim result is none or tree.work_left(@search) < tree.work_left(old @search)
 
   if @spans.is_empty() or radius <= 0.0 { none } else { tree.next(edit @search, @bounds, radius) }
+}
+
+// Returns true if a hole would take some of what's left.
+pub fn Remains.meets(self, hole: Span) -> Bool {
+  @spans.get(@spans.partition_point(span => span.to <= hole.from)) is some(next)
+    and next.from < hole.to
 }
 
 // Only what's left of the piece can still be cut, so this narrows the search too.

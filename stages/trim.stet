@@ -69,22 +69,42 @@ fn is_spare(origin: Origin, marks: Marks) -> Bool {
   origin is :corner(index) and marks.get(index) is some(mark) and mark.is_corner_inside
 }
 
+// After a piece has met this many marked segments, it's taken to be in a crowd of them.
+const crowd = 16
+
 // Returns the stretches of a piece that are at least `margin` from all of the source.
 pub fn far_spans(piece: Curve, margin: F64, marks: Marks, request: Request) -> List<Span> {
-  var clear = Remains(piece, request.tree)
+  var clear = Remains(piece, request.tree), met = List<Int>()
   while clear.next(request.tree, margin) is some(index) {
     decreases request.tree.work_left(clear.search)
 
-    holes = spans_within(piece, request.source[index], margin)
-    if holes.is_empty() { continue }
-    clear.cut(
-      if marks.has(index) {
-        spans_within_marked(piece, index, margin, marks, request)
-      } else {
-        holes
-      }
-    )
+    cut_near(edit clear, index, margin, marks, request)
+    if not marks.has(index) { continue }
+
+    // The search goes through a crowd one neighborhood at a time, and a marked segment cuts little.
+    // Where a track stands still, those that follow one another are from all over it.
+    met.push(index)
+    if met.size > crowd {
+      cut_near(edit clear, (met[0] + met.size) % request.source.size, margin, marks, request)
+    }
   }
 
   clear.spans
+}
+
+// Cuts from what's left of a piece whatever is too near one segment.
+fn cut_near(edit clear: Remains, index: Int, margin: F64, marks: Marks, request: Request) {
+  proved require request.has(index)
+  claim identical(clear.search, old clear.search)
+
+  holes = spans_within(clear.piece, request.source[index], margin)
+  if not holes.any(hole => clear.meets(hole)) { return }
+
+  clear.cut(
+    if marks.has(index) {
+      spans_within_marked(clear.piece, index, margin, marks, request)
+    } else {
+      holes
+    }
+  )
 }

@@ -88,16 +88,18 @@ fn Way.strays_of(self, curve: Curve, request: Request) -> List<Span> {
   sliver = request.sliver()
   if curve.length == 0.0 or is_within(curve, @leg(@longest, request).curve, sliver) { return [] }
 
+  // The search is quicker for a long way, and going through its legs for a short one in a crowd. So
+  // they take turns, until either has seen all that there is.
   var strays = Remains(curve, request.tree)
-  while strays.next(request.tree, sliver) is some(index) {
-    decreases request.tree.work_left(strays.search)
-
+  for own in @first..@last + 1 {
+    index = strays.next(request.tree, sliver) else break
+    @leg(own, request).cut_from(edit strays, sliver)
     if not @course.has(index) { continue }
 
     for lap in 0..@course.laps() {
       step = index + lap * @course.size()
       for at in max(2 * step, @first)..min(2 * step + 1, @last) + 1 {
-        strays.cut(spans_within(curve, @leg(at, request).curve, sliver))
+        @leg(at, request).cut_from(edit strays, sliver)
       }
     }
   }
@@ -149,6 +151,13 @@ fn Way.leg(self, at: Int, request: Request) -> Leg {
   split = if segment.sweep().abs() > pi { segment.length / 2.0 } else { segment.length }
   (from, to) = if at % 2 == 0 { (0.0, split) } else { (split, segment.length) }
   Leg { start: Place { step: at / 2, position: from }, curve: segment.between_positions(from, to) }
+}
+
+// A leg of no length lies at the end of another, and so has nothing more to take.
+fn Leg.cut_from(self, edit strays: Remains, sliver: F64) {
+  claim identical(strays.search, old strays.search)
+
+  if @curve.length != 0.0 { strays.cut(spans_within(strays.piece, @curve, sliver)) }
 }
 
 fn Leg.place(self, position: F64) -> Place {
