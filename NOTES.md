@@ -41,6 +41,8 @@
 - If the two segments at such a tip bend apart, the side that they bend to is the inner one. That holds too if they first cross in a loop that's no wider than an eighth of the tolerance, and shorter than a quarter of each.
 - If a path steps back by more than an eighth of the tolerance and then carries on, as a GPS track may, that step's left is the path's right. Its offset is kept where it's far enough from the path, as a short run on the other side.
 - Where three or more passes lie together, rounding can decide which of them gives the offset, and can split a run or lose that stretch of it. A thin stretch that ends at its own tip, as a closed shape gone around and back does, may take either side for its inner one.
+- A corner that's on the ways out of 16 earlier tips, as where a track stands still, is taken as it's drawn. That only starts once the ways out of the call's tips add up to 50,000 segments.
+- A track that stands still takes no more than about six times as long at a tolerance that covers its jitter as at the default.
 - Where the path retraces a stretch in the same direction, its offset may come once, or once for each pass. That holds at a distance of 0 too.
 - A distance of 0 gives the path itself, uncut where it crosses itself.
 - A path that's smaller than an eighth of the tolerance counts as a point, and gives no runs, even if it's a circle that's offset outward.

@@ -2,7 +2,7 @@
 
 import ../geometry/spans { Span, without }
 import ./request { Request, Side }
-import ./tips { Stretch, everywhere, tip_at }
+import ./tips { Stretch, everywhere, tips_of }
 
 // A span that starts below 0 includes the corner at the segment's start.
 pub data Mark {
@@ -21,8 +21,7 @@ pub fn marks_of(request: Request) -> Marks {
   var marks = Map<Int, Mark>()
   if request.distance <= request.slack { return marks }
 
-  for corner in 0..request.source.size {
-    tip = tip_at(corner, request) else continue
+  for (corner, tip) in tips_of(request).found {
     course = request.course_of(corner)
     for step in tip.thin.from.step..=tip.thin.to.step {
       index = course.index_of(step)

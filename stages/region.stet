@@ -8,6 +8,7 @@ import ./request { Path, Precision, Problem, Request, Side, check_ranges, is_sou
 import ./shift { Origin, index_in }
 import ./sides { has_sure_sides, region_sides }
 import ./thin { Thin }
+import ./tips { tips_of }
 
 pub type Resize = grow | shrink
 
@@ -84,7 +85,7 @@ pub fn Region.new(outlines: [Path], resize: Resize, distance: F64, tolerance: F6
 
   side = if resize is :grow { Side.right } else { Side.left }
   as_drawn = Layout(rings, List.filled(rings.size, Side.left), side, distance, precision)
-  thin = Thin(as_drawn.request)
+  thin = Thin(tips_of(as_drawn.request, Int.max_value()), as_drawn.request)
   if as_drawn.contact(rings, thin) is some((one, other)) { fail :contact(one, other) }
 
   (sides, is_sure) = (region_sides(thin, as_drawn.request), has_sure_sides(thin, as_drawn.request))

@@ -4,7 +4,7 @@ import ../geometry/curve { Curve }
 import ../geometry/plane { distance }
 import ../geometry/spans { Span, without }
 import ./request { Request }
-import ./tips { Tip, everywhere, tip_at }
+import ./tips { Tip, Tips, everywhere }
 
 pub type Thin {
   parts: Map<Int, List<Part>>,  // These are by the index of each segment that has any.
@@ -14,10 +14,11 @@ pub type Thin {
 // A tip goes by its corner's index.
 data Part { tip: Int, span: Span }
 
-pub fn Thin.new(request: Request) -> Thin {
+pub fn Thin.new(tips: Tips, request: Request) -> Thin {
+  proved require tips.are_on(request)
+
   var parts = Map<Int, List<Part>>(), has_loop = false
-  for corner in 0..request.source.size {
-    tip = tip_at(corner, request) else continue
+  for (corner, tip) in tips.found {
     if not tip.do_ways_part { continue }
 
     if comes_back(corner, tip, request) { has_loop = true }

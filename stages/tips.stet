@@ -32,15 +32,43 @@ pub data Tip {
   paired: Stretch,
 }
 
-// Returns the thin tip at the start of a segment, unless that corner can be taken as it's drawn.
-pub fn tip_at(after: Int, request: Request) -> Tip? {
-  proved require request.has(after)
-  claim if result is some(tip) { request.course_of(after).from <= tip.thin.from.step }
+// Where a track stands still, many corners' ways stay together for the whole stop, and following
+// them all would take minutes. So a corner that's on the ways out of this many others is crowded.
+const crowd = 16
 
-  before = try request.segment_before(after)
-  if is_plain(request.source[before], request.source[after], request.sliver()) { return none }
+// Crowded corners are followed too, until the ways out add up to this many segments.
+const usual_patience = 50_000
 
-  parting_tip(before, after, request) else twisted_tip(before, after, request)
+pub data Tips {
+  found: List<(Int, Tip)>,  // Each comes after its corner's index.
+}
+
+pub spec fn Tips.are_on(self, request: Request) -> Bool {
+  every found in @found {
+    request.has(found.0) and request.course_of(found.0).from <= found.1.thin.from.step
+  }
+}
+
+pub fn tips_of(request: Request, patience: Int = usual_patience) -> Tips {
+  claim result.are_on(request)
+
+  var tips = Tips { found: [] }, ends = List<Int>(), left = patience
+  for corner in 0..request.source.size {
+    before = request.segment_before(corner) else continue
+    if is_plain(request.source[before], request.source[corner], request.sliver()) { continue }
+
+    ends.retain(end => corner <= end)
+    if ends.size >= crowd and left < 0 { continue }
+
+    (parting, reach) = parting_tip(before, corner, request)
+    if left >= 0 { left -= reach }
+    ends.push(min(corner + reach, request.course_of(corner).to - 1))
+    if (parting else twisted_tip(before, corner, request)) is some(tip) {
+      tips.found.push((corner, tip))
+    }
+  }
+
+  tips
 }
 
 // Returns true for a blunt corner, or one whose two segments soon part, without crossing first.
@@ -55,11 +83,12 @@ fn is_plain(first: Curve, second: Curve, sliver: F64) -> Bool {
     and length * (first.curvature.abs() + second.curvature.abs()) <= sine / 2.0
 }
 
-// Follows each way in turn, for as long as it stays near what's been followed of the other. Returns
-// none if the path starts or ends before they part.
-fn parting_tip(before: Int, after: Int, request: Request) -> Tip? {
+// Follows each way in turn, for as long as it stays near what's been followed of the other. There's
+// no tip if the path starts or ends before they part. Also returns how many more segments the way
+// out was followed onto.
+fn parting_tip(before: Int, after: Int, request: Request) -> (Tip?, Int) {
   proved require request.has(before), request.has(after)
-  claim if result is some(tip) { request.course_of(after).from <= tip.thin.from.step }
+  claim if result.0 is some(tip) { request.course_of(after).from <= tip.thin.from.step }
 
   course = request.course_of(after)
   (step_in, step_out) = course.steps_at(before, after)
@@ -68,10 +97,12 @@ fn parting_tip(before: Int, after: Int, request: Request) -> Tip? {
     decreases 2 * course.end() - way_out.last
 
     reached = way_out.last
-    exit_in = try way_in.follow_back(way_out, request)
-    exit_out = try way_out.follow_on(way_in, request)
+    exits = (way_in.follow_back(way_out, request), way_out.follow_on(way_in, request))
+    reach = way_out.last / 2 - step_out
+    (some(exit_in), some(exit_out)) = exits else return (none, reach)
     if way_out.last == reached {
-      return parted(way_in, exit_in, way_out, exit_out, request.source[after].start, request)
+      tip = parted(way_in, exit_in, way_out, exit_out, request.source[after].start, request)
+      return (tip, reach)
     }
   }
 }

@@ -1,0 +1,13 @@
+import ../tests/drawing { polyline }
+
+// A spike to the right, along which the path goes to and fro 60 times.
+fn worn_spike() -> Request {
+  passes = List.filled_by(60, at => (if at % 2 == 0 { 9.0 } else { 1.0 }, 0.0))
+  Request(polyline([(0.0, -5.0), (0.0, 0.0)] + passes + [(0.0, 0.0), (0.0, 5.0)]), :left, 1, 0.01)
+}
+
+test "crowded corners are passed over only when patience runs out, and the first tips are kept" {
+  (all, some_of) = (tips_of(worn_spike()).found, tips_of(worn_spike(), 0).found)
+  expect all.size > crowd >= some_of.size > 0
+  expect some_of == all[..some_of.size]
+}
