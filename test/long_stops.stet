@@ -1,6 +1,6 @@
 // Offsets tracks that stand still for a long time, at a tolerance that covers their jitter.
 
-import parallels { Offset, Path, Point, Segment, offset, point }
+import parallels { Offset, Path, Point, Segment, offset, offset_region, point }
 
 fn through(points: [Point]) -> Path {
   Path { start: points[0], segments: points[1..].map(end => Segment.line_to(end)) }
@@ -61,4 +61,11 @@ fn main() {
   if not runs.any(run => (run.pieces[run.pieces.size - 1].end - point(50, 2)).length() < 0.1) {
     panic("no run ends beside the track's end")
   }
+
+  // An outline's segments there are each checked against all the others, which is quadratic.
+  began = Clock.monotonic()
+  outline = through([west] + still + [point(50, 0), point(0, -50)])
+  [grown] = offset_region([outline], :grow, 2, 0.1).runs else panic("the outline has no single run")
+  if not grown.length().is_near(254, 0.1) { panic("its run is {grown.length()} long") }
+  if Clock.monotonic() - began > 30s { panic("the outline took far too long") }
 }
