@@ -18,8 +18,8 @@ pub fn find_contact(edges: [Edge], thin: Thin, request: Request) -> (Int, Int)? 
   radius = 2.0 * request.sliver() + touch(request)
   for one, curve in request.source {
     for other in request.tree.near(Bounds.of(curve), radius) {
-      if one != other
-          and (meets(one, other, thin, request) or met_as_drawn(one, other, edges, thin, request)) {
+      if one == other or thin.holds_all(one, other) { continue }
+      if meets(one, other, thin, request) or met_as_drawn(one, other, edges, thin, request) {
         return (min(one, other), max(one, other))
       }
     }

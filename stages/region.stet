@@ -85,8 +85,7 @@ pub fn Region.new(outlines: [Path], resize: Resize, distance: F64, tolerance: F6
 
   side = if resize is :grow { Side.right } else { Side.left }
   as_drawn = Layout(rings, List.filled(rings.size, Side.left), side, distance, precision)
-  thin = Thin(tips_of(as_drawn.request, Int.max_value()), as_drawn.request)
-  if as_drawn.contact(rings, thin) is some((one, other)) { fail :contact(one, other) }
+  thin = as_drawn.checked_tips(rings)
 
   (sides, is_sure) = (region_sides(thin, as_drawn.request), has_sure_sides(thin, as_drawn.request))
   turned = if sides.has(:right) {
@@ -196,6 +195,22 @@ fn Layout.new(
   }
 
   Layout { request: Request.around(curves, side, distance, precision), labels }
+}
+
+// Fails if the outlines touch anywhere but within one of the tips.
+fn Layout.checked_tips(self, rings: [List<Edge>]) -> Thin fails RegionProblem {
+  proved require @labels.size == rings.sum(ring => ring.size)
+  claim if fails { fails :contact(_, _) }
+
+  tips = tips_of(@request)
+  thin = Thin(tips, @request)
+  (one, other) = @contact(rings, thin) else return thin
+  if tips.is_complete { fail :contact(one, other) }
+
+  // A tip that was passed over may hold that touch.
+  all = Thin(tips_of(@request, Int.max_value()), @request)
+  if @contact(rings, all) is some((first, second)) { fail :contact(first, second) }
+  all
 }
 
 fn Layout.contact(self, rings: [List<Edge>], thin: Thin) -> (SegmentId, SegmentId)? {

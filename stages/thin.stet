@@ -55,6 +55,13 @@ pub fn Thin.holds_both(self, one: (Int, F64), other: (Int, F64)) -> Bool {
   ones.any(a => a.holds(one.1) and others.any(b => b.tip == a.tip and b.holds(other.1)))
 }
 
+// Returns true if one tip holds all of both segments.
+pub fn Thin.holds_all(self, one: Int, other: Int) -> Bool {
+  ones = @parts.get(one) else return false
+  others = @parts.get(other) else return false
+  ones.any(a => a.span == everywhere and others.has(a))
+}
+
 // Returns what's left of a segment's curve without the tips.
 pub fn Thin.thick_parts(self, index: Int, curve: Curve) -> List<Curve> {
   var spans: List<Span> = [everywhere]

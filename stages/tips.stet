@@ -41,6 +41,7 @@ const usual_patience = 50_000
 
 pub data Tips {
   found: List<(Int, Tip)>,  // Each comes after its corner's index.
+  is_complete: Bool,        // No crowded corner was passed over.
 }
 
 pub spec fn Tips.are_on(self, request: Request) -> Bool {
@@ -52,13 +53,16 @@ pub spec fn Tips.are_on(self, request: Request) -> Bool {
 pub fn tips_of(request: Request, patience: Int = usual_patience) -> Tips {
   claim result.are_on(request)
 
-  var tips = Tips { found: [] }, ends = List<Int>(), left = patience
+  var tips = Tips { found: [], is_complete: true }, ends = List<Int>(), left = patience
   for corner in 0..request.source.size {
     before = request.segment_before(corner) else continue
     if is_plain(request.source[before], request.source[corner], request.sliver()) { continue }
 
     ends.retain(end => corner <= end)
-    if ends.size >= crowd and left < 0 { continue }
+    if ends.size >= crowd and left < 0 {
+      tips.is_complete = false
+      continue
+    }
 
     (parting, reach) = parting_tip(before, corner, request)
     if left >= 0 { left -= reach }

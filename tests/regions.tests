@@ -240,6 +240,26 @@ test "a short stray piece on the wrong side isn't closed into a run" {
   expect lengths([nicked], :shrink, 2.7765, 5.11) == []
 }
 
+fn stop_at(x: F64, jitter: F64, from: Int, to: Int) -> List<(F64, F64)> {
+  List
+    .filled_by(to - from, at => from + at)
+    .map(k => (x + jitter * F64(k * k).sin(), jitter * F64(2 * k * k + k).sin()))
+}
+
+// The first stop is long enough that crowded corners are passed over in the second.
+test "a touch is allowed in a crowded corner's tip, and refused outside it" {
+  set_time_limit(120s)
+  edge = [(-50.0, 0.0)] + stop_at(0, 0.015, 0, 1000) + stop_at(10, 0.012, 7200, 7300)
+  expect lengths([polyline(edge + [(50.0, 0.0), (0.0, -50.0)])], :grow, 2, 0.1) is [grown]
+    and grown.is_near(254, 0.1)
+  expect lengths(
+    [polyline(edge + [(50.0, 0.0), (30.0, 9.0), (0.0, -50.0)])],
+    :grow,
+    2,
+    0.1,
+  ) fails :contact(SegmentId { segment: 1100, .. }, SegmentId { segment: 1102, .. })
+}
+
 // Its teeth are so fine that every part of them is in some thin tip.
 fn toothed_half_ring() -> Path {
   teeth = List.filled_by(4001, at => {
