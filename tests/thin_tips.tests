@@ -185,3 +185,14 @@ test "an offset that fits between the two ways is kept" {
   path = polyline([(0, 0), (10, 0), (6, 0.001), (6, 10)])
   expect are_as_long(runs(path, :left, 0.00025), [20]) and are_as_long(runs(path, :left, 0), [24])
 }
+
+test "a spike is gone around whole, though its ways cross by more than the distance" {
+  spike = polyline([(-10, 0), (0.0005, 0), (0, 10), (-0.0005, 0), (10, 0)])
+  distance = each(0.0007, 0.0009, 0.0013)
+  expect runs(spike, :left, distance) is [outer]
+    and not outer.is_closed
+    and goes(outer, point(-10, distance), point(10, distance))
+    and outer.length().is_near(40, 0.01)
+    and outer.pieces.map(piece => piece.origin)
+      == [:segment(0), :segment(1), :corner(2), :segment(2), :segment(3)]
+}
