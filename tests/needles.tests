@@ -1,7 +1,7 @@
 // Generated paths with a thin tip, each drawn twice: with care, and as rounding leaves it.
 
 import math { pi, tau }
-import parallels { Path, Point, Segment, point }
+import parallels { Path, Point, Segment, Side, point }
 import random { Rng }
 import ./paths { between, from_origin, moved }
 import ./strokes { Stroke, step, strokes_of }
@@ -31,6 +31,34 @@ pub fn needle(edit rng: Rng, width: F64) -> Needle {
 
   error = [0.0, width / 3.0, width * 0.1.pow(between(edit rng, 0.5, 6))][rng.below(3)]
   Needle { meant, drawn: moved(exact, at => step(at, tau * rng.float(), error * rng.float())) }
+}
+
+pub data Spike { path: Path, outer_side: Side, height: F64, base: F64 }
+
+// A straight or curved spike between two lines, whose lengths add up to its base. Each of its points
+// is off by nearly half of `width`, so its ways may cross by nearly all of that.
+pub fn spike(edit rng: Rng, width: F64) -> Spike {
+  tip = step(point(0, 0), tau * rng.float(), between(edit rng, 0.5, 5))
+  sweep = if rng.chance(0.5) { 0.0 } else { between(edit rng, -1, 1) }
+  spine = strokes_of(from_origin([segment_to(tip, sweep)]))[0]
+  var segments: List<Segment> = [:line_to(spine.start)]
+  for stroke in [spine, spine.backward()] {
+    count = [1, 1, 3, 12][rng.below(4)]
+    for done in 1..=count {
+      segments.push(segment_to(stroke.at(F64(done) / F64(count)), stroke.sweep / F64(count)))
+    }
+  }
+
+  leftward = if rng.chance(0.5) { 1.0 } else { -1.0 }
+  first = step(spine.start, spine.direction(0) + leftward * between(edit rng, 1, 2.8), 3)
+  last = step(spine.start, spine.direction(0) - leftward * between(edit rng, 1, 2.8), 3)
+  exact = Path { start: first, segments: segments + [Segment.line_to(last)] }
+  Spike {
+    path: moved(exact, at => step(at, tau * rng.float(), 0.48 * width)),
+    outer_side: if leftward > 0.0 { :left } else { :right },
+    height: spine.length(),
+    base: 6.0,
+  }
 }
 
 // It starts at the tip, and has smooth joints and corners.

@@ -5,7 +5,7 @@ import parallels { Offset, Origin, Path, Point, Segment, Side, offset, point }
 import random
 import ./drawing { describe }
 import ./model { broken_rule, narrowest_break }
-import ./needles { needle }
+import ./needles { needle, spike }
 import ./paths {
   any_path, arc, between, curls, from_origin, grid_curls, grid_walk, line, moved, on_a_map,
   plugged_corner, ramble, road, rough_line, scribble, thorns, with_decimals, wobble,
@@ -197,6 +197,20 @@ test "every rule holds at thin tips, whether their ways cross by less than the l
     width = tolerance / if rng.chance(0.5) { 8.0 } else { 2.0 }
     expect fault(needle(edit rng, width).drawn, distance, least_break: 0, tolerance: tolerance)
       == none
+  }
+}
+
+test "a spike's outer side has no break, down to a sixteenth of the tolerance" {
+  var rng = random.new(24)
+  for _ in 0..cases {
+    tolerance = 0.1.pow(between(edit rng, 2, 5))
+    (drawn, distance) = (spike(edit rng, tolerance / 8.0), tolerance / between(edit rng, 4, 16))
+    for side in Side.all {
+      runs = offset(drawn.path, side, distance, tolerance).runs
+      length = drawn.base + if side == drawn.outer_side { 2.0 * drawn.height } else { 0.0 }
+      expect runs.sum(run => run.length()).is_near(length, 2.0 * tolerance)
+      expect side != drawn.outer_side or runs.size == 1
+    }
   }
 }
 
