@@ -21,9 +21,6 @@
 15. Asking for pointed corners changes only the corners' arcs. There are as many runs, each as open or closed as it was, and the other pieces, the dropped arcs, the tolerance and the refusals are the same.
 16. Moving a drawing to map coordinates moves its offset with it, and loses nothing that's longer than the limits on rounding below.
 
-## Known faults
-- At a distance of a sixteenth to an eighth of the tolerance, an open path's thin tip loses a stretch of its outer side if its ways cross by more than the distance, against rule 2. One is (-10,0) (0.0005,0) (0,10) (-0.0005,0) (10,0), left by 0.0007 at a tolerance of 0.01. The owner has chosen to leave it for now. A region keeps that stretch.
-
 ## Other rules
 - The caller may state the tolerance. Otherwise the package chooses one, and the result always says which was used.
 - An arc whose radius shrinks to exactly zero is dropped and reported too. So is one whose radius is left within rounding of zero, which is 1.4e-14 of the path's size plus the distance.
@@ -40,7 +37,7 @@
 - If the path starts or ends before the ways part, the tip is taken as it's drawn. Where the path goes straight back, it's an outer corner on both sides. If it turns back by any less, the inner side is trimmed as at any corner, so rounding can lose one side of such a stretch.
 - If the two segments at such a tip bend apart, the side that they bend to is the inner one. That holds too if they first cross in a loop that's no wider than an eighth of the tolerance, and shorter than a quarter of each.
 - If a path steps back by more than an eighth of the tolerance and then carries on, as a GPS track may, that step's left is the path's right. Its offset is kept where it's far enough from the path, as a short run on the other side.
-- Where three or more passes lie together, rounding can decide which of them gives the offset, and can split a run or lose that stretch of it. A thin stretch that ends at its own tip, as a closed shape gone around and back does, may take either side for its inner one.
+- Where three or more passes lie together, rounding can decide which of them gives the offset, and can split a run or lose that stretch of it. That includes a thin tip's mouth, if a way turns off sharply there and the distance is below about a quarter of the tolerance. A thin stretch that ends at its own tip, as a closed shape gone around and back does, may take either side for its inner one.
 - A corner that's on the ways out of 16 earlier tips, as where a track stands still, is taken as it's drawn. That only starts once the ways out of the call's tips add up to 50,000 segments.
 - A track that stands still takes no more than about six times as long at a tolerance that covers its jitter as at the default.
 - Where the path retraces a stretch in the same direction, its offset may come once, or once for each pass. That holds at a distance of 0 too.

@@ -47,7 +47,7 @@ It fails with a `Problem` for a number that isn't finite or is beyond 1e100, a n
 ### Rounded coordinates
 **Pass a tolerance of at least 12 in the last decimal place,** such as 0.012 for 3 decimals or 0.000012 for 6. The default is often too fine. An arc of most of a turn magnifies the rounding of its ends, and needs more.
 
-That's because rounding can make the way into a sharp tip cross the way out, as in a slit or a fine taper. For as long as the two stay within **an eighth of the tolerance** of each other, the tip is *thin*, and crossing counts for nothing. The side that the way out then leaves to is the inner one, and gets nothing from the thin stretch, while the other side goes around the tip. A loop that's any wider is taken as it's drawn, which puts the run around the tip on the other side. So is a tip whose path starts or ends before its two ways part. Keep the distance above an eighth of the tolerance. Below that an open path's tip can lose a stretch, which is a known fault, and below a sixteenth the offset can fit inside the tip.
+That's because rounding can make the way into a sharp tip cross the way out, as in a slit or a fine taper. For as long as the two stay within **an eighth of the tolerance** of each other, the tip is *thin*, and crossing counts for nothing. The side that the way out then leaves to is the inner one, and gets nothing from the thin stretch, while the other side goes around the tip. A loop that's any wider is taken as it's drawn, which puts the run around the tip on the other side. So is a tip whose path starts or ends before its two ways part. Keep the distance above a sixteenth of the tolerance, since below that the offset can fit inside the tip.
 
 **A slot that's exactly as wide as its cutter is usually lost,** in whole or in part, once its coordinates are rounded. If it's too narrow at all it stays uncut, whatever the tolerance, since its two sides' offsets would cross. So pass a distance that's smaller by the rounding: 2.999 cuts a slot of 6 whole, at 3, 4 or 6 decimals.
 

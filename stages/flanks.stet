@@ -8,14 +8,33 @@ import ../geometry/clearance { Remains, spans_swept, spans_within }
 import ../geometry/curve { Curve }
 import ../geometry/plane { Point, Vector, distance, left_of }
 import ../geometry/spans { Span, without }
-import ./marks { Mark, Marks }
+import ./marks { Mark, Marks, OuterWay }
 import ./request { Request }
 import ./shift { RawPiece, bridge_at, index_in }
+
+// Ways that cross by more than the distance each have the other's offset in front of them. These
+// are the stretches of a piece that the other way mustn't cut for that, and the ways that it's
+// from.
+pub data Shelter { spans: List<Span> = [], ways: List<OuterWay> = [] }
+
+pub fn shelter_of(piece: RawPiece, marks: Marks, request: Request) -> Shelter {
+  proved require piece.origin.is_below(request.source.size)
+
+  origin = index_in(piece.origin)
+  mark = marks.get(origin) else return Shelter {}
+  if mark.outer_ways.is_empty() { return Shelter {} }
+
+  Shelter {
+    spans: covered_spans(piece, request.source[origin], mark.bare_back),
+    ways: mark.outer_ways,
+  }
+}
 
 // Returns the stretches of a piece that are too near a marked segment. A back that lies against the
 // other way has a sliver less of margin, so that it never cuts that way's offset.
 pub fn spans_within_marked(
   piece: Curve,
+  shelter: Shelter,
   index: Int,
   margin: F64,
   marks: Marks,
@@ -29,9 +48,18 @@ pub fn spans_within_marked(
   shift = margin.copysign(request.shift())
   front = [bridge_at(index, shift, marks, request), segment.shifted(shift)].filter_map(edge => edge)
   back =
-    back_edges(index, -shift, marks, request) + ends_of(index, request).map(end => end.edge(-shift))
+    bare_edges(index, -shift, marks, request) + ends_of(index, request).map(end => end.edge(-shift))
+  var in_front = front.flat_map(edge => spans_swept(piece, edge, shift, request.slack))
+  if marks.get(index) is some(mark) and mark.is_across_from(shelter.ways) {
+    for span in shelter.spans { in_front = without(in_front, span) }
+
+    // What's outside the thin stretch cuts as usual.
+    in_front += bare_edges(index, shift, marks, request)
+      .flat_map(edge => spans_swept(piece, edge, shift, request.slack))
+  }
+
   spans_within(piece, segment, margin - request.sliver())
-    + front.flat_map(edge => spans_swept(piece, edge, shift, request.slack))
+    + in_front
     + back.flat_map(edge => spans_swept(piece, edge, -shift, request.slack))
 }
 
@@ -43,7 +71,7 @@ pub fn leaks(piece: RawPiece, marks: Marks, request: Request) -> List<Span> {
   origin = index_in(piece.origin)
   mark = marks.get(origin) else return []
   own = request.source[origin]
-  var inside = covered_spans(piece, own, mark)
+  var inside = covered_spans(piece, own, mark.bare_front)
   if inside.is_empty() { return [] }
 
   reach = request.distance + request.sliver() + request.slack
@@ -56,7 +84,7 @@ pub fn leaks(piece: RawPiece, marks: Marks, request: Request) -> List<Span> {
 
     // If the path starts or ends at the mouth itself, that takes nothing from the mouth's bridge.
     ends = ends_of(index, request).filter(end => distance(end.at, own.start) > request.sliver())
-    edges = back_edges(index, shift, marks, request) + ends.map(end => end.edge(shift))
+    edges = bare_edges(index, shift, marks, request) + ends.map(end => end.edge(shift))
     for edge in edges {
       clear.cut(spans_swept(piece.curve, edge, shift, request.slack))
     }
@@ -66,17 +94,17 @@ pub fn leaks(piece: RawPiece, marks: Marks, request: Request) -> List<Span> {
   inside
 }
 
-// Returns the stretches of a piece that come from where its segment's front isn't bare.
-fn covered_spans(piece: RawPiece, segment: Curve, mark: Mark) -> List<Span> {
+// Returns the stretches of a piece that come from where one side of its segment isn't bare.
+fn covered_spans(piece: RawPiece, segment: Curve, bare: [Span]) -> List<Span> {
   if not (0.0 < piece.curve.length) { return [] }
 
   var covered: List<Span> = [Span { from: 0.0, to: piece.curve.length }]
   if piece.origin is :corner(_) {
-    return if mark.bare_front.any(span => span.from < 0.0) { [] } else { covered }
+    return if bare.any(span => span.from < 0.0) { [] } else { covered }
   }
 
   scale = piece.curve.length / segment.length
-  for span in mark.bare_front {
+  for span in bare {
     (from, to) = (span.from * scale, span.to * scale)
     if from < to { covered = without(covered, Span { from, to }) }
   }
@@ -84,8 +112,8 @@ fn covered_spans(piece: RawPiece, segment: Curve, mark: Mark) -> List<Span> {
   covered
 }
 
-// Returns the edge of the margin where a segment's back is bare, with that of its corner.
-fn back_edges(index: Int, shift: F64, marks: Marks, request: Request) -> List<Curve> {
+// Returns the margin's edge along where a segment's back is bare, with that of its corner.
+fn bare_edges(index: Int, shift: F64, marks: Marks, request: Request) -> List<Curve> {
   proved require request.has(index)
 
   segment = request.source[index]

@@ -12,6 +12,16 @@ pub data Mark {
   // Where the offset's side of the segment, and the opposite side, don't lie against another way.
   bare_front: List<Span> = [everywhere],
   bare_back: List<Span> = [everywhere],
+
+  // These are the ways that it's on, if their two offsets may each lie in the other's margin.
+  outer_ways: List<OuterWay> = [],
+}
+
+// One way of a tip whose outer side is the offset's. A tip goes by its corner's index.
+pub data OuterWay { tip: Int, is_way_out: Bool }
+
+pub fn Mark.is_across_from(self, ways: [OuterWay]) -> Bool {
+  ways.any(way => @outer_ways.has(OuterWay { ..way, is_way_out: not way.is_way_out }))
 }
 
 // There's one for each segment that's in a thin stretch, by its index.
@@ -32,6 +42,10 @@ pub fn marks_of(request: Request) -> Marks {
         cover(edit mark.bare_front, step, tip.paired)
       } else {
         cover(edit mark.bare_back, step, tip.paired)
+        if request.may_cross_past_offset() {
+          is_way_out = step >= course.steps_at(corner, corner).1
+          mark.outer_ways.push(OuterWay { tip: corner, is_way_out })
+        }
       }
     }
   }

@@ -30,10 +30,8 @@ pub fn has_sure_sides(thin: Thin, request: Request) -> Bool {
   // Such an offset is the outlines themselves, and lies on neither side.
   if request.distance <= 2.0 * request.slack { return true }
 
-  // Ways that cross by more than the distance would cut each other's offsets.
-  if not thin.is_empty() and request.sliver() / 2.0 <= request.distance <= request.sliver() {
-    return false
-  }
+  // Ways that cross by more than the distance can leave a gap or a stray piece at a tip's mouth.
+  if not thin.is_empty() and request.may_cross_past_offset() { return false }
 
   not thin.has_loop and request.outlines.all(ring => sure_inside(ring, thin, request) is not none)
 }

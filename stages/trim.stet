@@ -7,7 +7,7 @@
 import ../geometry/clearance { Remains, spans_within }
 import ../geometry/curve { Curve }
 import ../geometry/spans { Span, without }
-import ./flanks { leaks, spans_within_marked }
+import ./flanks { Shelter, leaks, shelter_of, spans_within_marked }
 import ./marks { Marks }
 import ./request { Request }
 import ./shift { Origin, RawOffset, index_in }
@@ -35,7 +35,8 @@ pub fn trim(raw: RawOffset, request: Request) -> List<Fragment> {
 
   var fragments = List<Fragment>()
   for piece in raw.pieces {
-    var spans = far_spans(piece.curve, margin, raw.marks, request)
+    shelter = shelter_of(piece, raw.marks, request)
+    var spans = far_spans(piece.curve, margin, raw.marks, request, shelter)
     if not spans.is_empty() {
       for hole in leaks(piece, raw.marks, request) { spans = without(spans, hole) }
     }
@@ -73,19 +74,32 @@ fn is_spare(origin: Origin, marks: Marks) -> Bool {
 const crowd = 16
 
 // Returns the stretches of a piece that are at least `margin` from all of the source.
-pub fn far_spans(piece: Curve, margin: F64, marks: Marks, request: Request) -> List<Span> {
+pub fn far_spans(
+  piece: Curve,
+  margin: F64,
+  marks: Marks,
+  request: Request,
+  shelter: Shelter = Shelter {},
+) -> List<Span> {
   var clear = Remains(piece, request.tree), met = List<Int>()
   while clear.next(request.tree, margin) is some(index) {
     decreases request.tree.work_left(clear.search)
 
-    cut_near(edit clear, index, margin, marks, request)
+    cut_near(edit clear, shelter, index, margin, marks, request)
     if not marks.has(index) { continue }
 
     // The search goes through a crowd one neighborhood at a time, and a marked segment cuts little.
     // Where a track stands still, those that follow one another are from all over it.
     met.push(index)
     if met.size > crowd {
-      cut_near(edit clear, (met[0] + met.size) % request.source.size, margin, marks, request)
+      cut_near(
+        edit clear,
+        shelter,
+        (met[0] + met.size) % request.source.size,
+        margin,
+        marks,
+        request,
+      )
     }
   }
 
@@ -93,7 +107,14 @@ pub fn far_spans(piece: Curve, margin: F64, marks: Marks, request: Request) -> L
 }
 
 // Cuts from what's left of a piece whatever is too near one segment.
-fn cut_near(edit clear: Remains, index: Int, margin: F64, marks: Marks, request: Request) {
+fn cut_near(
+  edit clear: Remains,
+  shelter: Shelter,
+  index: Int,
+  margin: F64,
+  marks: Marks,
+  request: Request,
+) {
   proved require request.has(index)
   claim identical(clear.search, old clear.search)
 
@@ -102,7 +123,7 @@ fn cut_near(edit clear: Remains, index: Int, margin: F64, marks: Marks, request:
 
   clear.cut(
     if marks.has(index) {
-      spans_within_marked(clear.piece, index, margin, marks, request)
+      spans_within_marked(clear.piece, shelter, index, margin, marks, request)
     } else {
       holes
     }

@@ -35,8 +35,8 @@ pub fn needle(edit rng: Rng, width: F64) -> Needle {
 
 pub data Spike { path: Path, outer_side: Side, height: F64, base: F64 }
 
-// A straight or curved spike between two lines, whose lengths add up to its base. Each of its points
-// is off by nearly half of `width`, so its ways may cross by nearly all of that.
+// A straight or curved spike between two lines, whose lengths add up to its base. Each of its
+// points is off by nearly half of `width`, so its ways may cross by nearly all of that.
 pub fn spike(edit rng: Rng, width: F64) -> Spike {
   tip = step(point(0, 0), tau * rng.float(), between(edit rng, 0.5, 5))
   sweep = if rng.chance(0.5) { 0.0 } else { between(edit rng, -1, 1) }
