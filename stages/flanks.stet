@@ -12,9 +12,8 @@ import ./marks { Mark, Marks, OuterWay }
 import ./request { Request }
 import ./shift { RawPiece, bridge_at, index_in }
 
-// Ways that cross by more than the distance each have the other's offset in front of them. These
-// are the stretches of a piece that the other way mustn't cut for that, and the ways that it's
-// from.
+// Ways that cross by more than the distance each have the other's offset in front of them. This has
+// the stretches of a piece that the other way mustn't cut for that, and the ways that it's from.
 pub data Shelter { spans: List<Span> = [], ways: List<OuterWay> = [] }
 
 pub fn shelter_of(piece: RawPiece, marks: Marks, request: Request) -> Shelter {

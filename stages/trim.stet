@@ -81,7 +81,7 @@ pub fn far_spans(
   request: Request,
   shelter: Shelter = Shelter {},
 ) -> List<Span> {
-  var clear = Remains(piece, request.tree), met = List<Int>()
+  var clear = Remains(piece, request.tree), met = 0, along = 0
   while clear.next(request.tree, margin) is some(index) {
     decreases request.tree.work_left(clear.search)
 
@@ -90,16 +90,12 @@ pub fn far_spans(
 
     // The search goes through a crowd one neighborhood at a time, and a marked segment cuts little.
     // Where a track stands still, those that follow one another are from all over it.
-    met.push(index)
-    if met.size > crowd {
-      cut_near(
-        edit clear,
-        shelter,
-        (met[0] + met.size) % request.source.size,
-        margin,
-        marks,
-        request,
-      )
+    if met < crowd {
+      met += 1
+      along = index
+    } else {
+      along = (along + 1) % request.source.size
+      cut_near(edit clear, shelter, along, margin, marks, request)
     }
   }
 
