@@ -302,7 +302,7 @@ fn Links.chain_of(self, walk: [Int], request: Request) -> Chain? {
   Chain { fragments: if is_closed { fragments[..] } else { shaved }, is_closed }
 }
 
-// Takes the whiskers from each end of a chain.
+// Takes the whiskers from each end of a chain, up to the length of the longest that there can be.
 fn without_whiskers(fragments: [Fragment], request: Request) -> [Fragment] {
   claim are_from(result, fragments)
 

@@ -44,8 +44,7 @@ fn sure_inside(ring: Course, thin: Thin, request: Request) -> Side? {
   if thick_area(curves, request) is some(area) { return inside_by(area) }
 
   // Where a long tip's ways cross, the area between them can outweigh that of a small body. The
-  // body's own area can have either sign, since tips that overlap may leave out a whole curved
-  // edge.
+  // body's own area can have either sign, since overlapping tips may take a whole curved edge.
   var body = List<Curve>()
   for index in ring.from..ring.to { body += thin.thick_parts(index, request.source[index]) }
   if thick_area(body, request) is none { return none }
@@ -65,9 +64,8 @@ fn inside_by(area: F64) -> Side {
 // Returns true if just one segment comes within rounding of a point.
 fn is_alone(at: Point, request: Request) -> Bool {
   reach = 2.0 * request.slack
-  request.tree.near(Bounds.at(at), reach)
-      .count(index => request.source[index].distance_to(at) <= reach)
-    == 1
+  near = request.tree.near(Bounds.at(at), reach)
+  near.count(index => request.source[index].distance_to(at) <= reach) == 1
 }
 
 // Returns none unless the curves enclose more than thin tips of their length could.

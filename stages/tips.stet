@@ -53,6 +53,7 @@ pub spec fn Tips.are_on(self, request: Request) -> Bool {
 pub fn tips_of(request: Request, patience: Int = usual_patience) -> Tips {
   claim result.are_on(request)
 
+  // The ends are the last segments of the ways out that are still going on.
   var tips = Tips { found: [], is_complete: true }, ends = List<Int>(), left = patience
   for corner in 0..request.source.size {
     before = request.segment_before(corner) else continue
