@@ -1,7 +1,7 @@
 # Notes
 
 ## Open questions
-- **When two corners' points would cross each other, may one of them still be pointed?** For now both keep their arcs. Rule 6 forbids both points, and taking the first would let the order of the outlines choose, against rule 11.
+None.
 
 ## Rules that must always hold
 1. No kept point is nearer the source than the distance, beyond the tolerance, which is the caller's if they gave one.
@@ -71,7 +71,7 @@ The rules above hold for outlines too, across their starts, apart from those abo
 ## Other rules for pointed corners
 - An outer corner's arc gives way to two straight lines, even beside a curved segment. They leave its start and reach its end in the directions that it did, and both are named after that corner.
 - A corner that can't take a point keeps its arc, and that's no failure. So it is if the point would be more than four times the distance away, if either line would come nearer than the distance to any of the source, or if the arc was trimmed.
-- Two corners that could each take a point, but whose lines would cross, both keep their arcs. A corner that keeps its arc for another reason is in no point's way.
+- Two corners that could each take a point, but whose lines would cross, both keep their arcs, so that the outlines' order doesn't choose. A corner that keeps its arc for another reason is in no point's way.
 - A point may touch a run or another point, as in a passage that's exactly twice the distance wide, and may be exactly four times the distance from its corner, once repeated points are merged. A miss by no more than the rounding of floats may go either way. Too near by any more is too near, whatever the tolerance, because runs mustn't cross.
 - An arc that's lost no more than an eighth of the tolerance counts as whole.
 - A corner whose arc is within the tolerance of its point may come either way. Today it stays round up to three quarters of the tolerance.

@@ -70,6 +70,7 @@ A path of 100,000 segments typically takes from a third of a second to a second,
 | The same stretch, gone over again and again | 4,000 | 2 to 16 s |
 | A finely drawn half circle, offset to its center | 16,000 | 4.5 s |
 | One long segment whose offset is cut by a tooth at every other point | 100,000 | 5 s |
+| A track that stands still and jitters, whatever the tolerance | 15,000 | 3 s |
 
 ## Whole parts
 `offset_region(outlines, resize, distance, tolerance, corners)` takes closed outlines, and `:grow` or `:shrink`. The region is whatever lies inside an odd number of them, so their direction and order don't matter. Each is written as a path is. If it doesn't end at its start, a line closes it, as one more segment. Its start is corner 0.
@@ -113,7 +114,7 @@ A piece is like a path's, and has an `outline` too. Its origin goes by your own 
 | `:bad_number(problem)` | The distance or the tolerance is at fault. |
 | `:no_closed_run(near)` | Very rarely, rounding leaves a gap that can't be closed safely. Change the distance or the tolerance a little. |
 
-An outline typically takes up to twice as long as an open path with as many segments, and a sheet with 10,000 round holes a tenth of a second, or half a second if their offsets all overlap. A thin tip that folds back on itself can make the whole call take about six times as long as the path. What's quadratic for a path is for outlines too, such as thousands of circles around one center.
+An outline typically takes up to twice as long as an open path with as many segments, and a sheet with 10,000 round holes a tenth of a second, or half a second if their offsets all overlap. A thin tip that folds back on itself can make the whole call take about six times as long as the path. What's quadratic for a path is for outlines too, such as thousands of circles around one center. An outline that stands still for 15,000 points takes about 40 s, and can take far longer if it's refused for a contact.
 
 ## Pointed corners
 Both calls take `corners: :pointed`. The default is `:round`.
@@ -165,7 +166,7 @@ Proved, for every input and with either kind of corner, given that the standard 
 
 None of that says where a run lies, or that there are any. It only joins the pieces by their `start` and `end`: that an arc's center, radius and sweep fit those ends is only tested, for regions too.
 
-`stet add` says that 10 loops may not terminate, because it doesn't run their proofs. `stet prove deps` does, and you can call `offset` and `offset_region` under `must not panic` and `must terminate`.
+`stet add` says that 9 loops may not terminate, because it doesn't run their proofs. `stet prove deps` does, and you can call `offset` and `offset_region` under `must not panic` and `must terminate`.
 
 The geometry is only tested, and with round corners:
 - No kept point is too near the path, or too far from it, beyond the tolerance that was asked for.
@@ -174,9 +175,10 @@ The geometry is only tested, and with round corners:
 - Each piece lies beside its origin, at the distance and on the side that were asked for, and has its shape and direction.
 - A machine that follows an arc by its ends and center doesn't cut a turn too many.
 - Runs aren't broken where they could be joined.
+- A small run isn't lost in map coordinates, however finely it's drawn.
 - The units don't matter, and units that differ by a power of two give exactly the same offset.
 
-Those tests are hand-worked examples, and some 14,000 generated paths that a separate plain model judges at sample points. They include full circles, exact ties, map coordinates, nearly repeated points, sharp and thin tips, rough lines, tiny runs, tolerances from the finest to far above the distance, and paths of up to 300 segments. Another 1,000 thin tips are compared with careful drawings of them, by their runs' number and length. Two paths of 100,000 segments are checked just by their length and their number of runs or pieces. NOTES.md has the cases that rounding decides, and REVIEWS.md has two that these tests miss, where a small run is lost in map coordinates.
+Those tests are hand-worked examples, and some 14,000 generated paths that a separate plain model judges at sample points. They include full circles, exact ties, map coordinates, nearly repeated points, sharp and thin tips, rough lines, tiny runs, tolerances from the finest to far above the distance, and paths of up to 300 segments. Another 1,000 thin tips are compared with careful drawings of them, by their runs' number and length, and 1,000 spikes and 60 fine bends with their known lengths. Four tracks that stand still are timed, and checked for their distance. Two paths of 100,000 segments are checked just by their length and their number of runs or pieces. NOTES.md has the cases that rounding decides.
 
 ### Regions
 Proved, in the same way:
@@ -192,7 +194,7 @@ None of that says where a run lies, that there are any, or that a sound drawing 
 - Each piece lies beside its origin and has its shape, and the right arcs are reported, in order.
 - The outlines' direction, order and starting corners don't change the number of runs, or their length.
 
-Those tests are hand-worked examples, and some 1,700 generated drawings that a second plain model judges, with exact and near ties, map coordinates, spikes and slits, and tolerances up to the outlines' own size. Another 1,500 test the refusals, and over 1,000 are drawn in two ways and compared. Outlines of 100,000 segments and sheets of 10,000 holes are checked just by their runs' number and length.
+Those tests are hand-worked examples, and some 1,900 generated drawings that a second plain model judges, with exact and near ties, map coordinates, spikes and slits, fine teeth and folded hairlines, and tolerances up to the outlines' own size. Another 1,500 test the refusals, over 1,000 are drawn in two ways and compared, and 3,000 small runs on a map are compared with their known lengths. Outlines of 100,000 segments and sheets of 10,000 holes are checked just by their runs' number and length.
 
 ### Pointed corners
 What's proved above holds for them too. It's also proved that the step that makes the points changes only corners, and never adds, drops, opens or closes a run. But a later step tidies away tiny pieces and runs, and that proof doesn't cover it. So these are only tested:

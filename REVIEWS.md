@@ -1,4 +1,5 @@
 # Reviews
+The four bugs below and the known fault have since been mended. What's listed for the owner otherwise stands.
 
 ## 2027-01-08, at 68689d9
 I called the package from an outside program, and judged its answers by a separate model or against a second drawing of the same shape.
