@@ -96,6 +96,14 @@ fn Links.starts_among(self, group: [Int]) -> Starts {
   Starts { tree: Tree(indexes.map(index => Bounds.of(@fragments[index].curve))), indexes }
 }
 
+// Returns the fragments that lead to no other.
+fn Links.ends_among(self, group: [Int]) -> List<Int> {
+  proved require @has_all(group)
+  claim @has_all(result)
+
+  group.filter(index => @can_lead(index))
+}
+
 // Returns the fragments that might follow one, in the path's order from there on.
 fn Links.candidates(self, from: Int, starts: Starts, fit: Fit) -> List<Int> {
   proved require @has(from), @has_all(starts.indexes)
@@ -205,7 +213,7 @@ fn Links.take_back_scraps(edit self, all: [Int], fit: Fit) {
   dropped = all.filter(index => @is_dropped[index])
   if dropped.is_empty() { return }
 
-  ends = all.filter(index => @can_lead(index))
+  ends = @ends_among(all)
   tree = Tree(ends.map(index => Bounds.at(@fragments[index].curve.end)))
   starts = @starts_among(all)
   for scrap in dropped {

@@ -200,6 +200,8 @@ pub fn Request.shift(self) -> F64 {
 
 pub spec fn Request.has(self, index: Int) -> Bool { 0 <= index < @source.size }
 
+pub spec fn Request.course_start(self, index: Int) -> Int { @rings.get(index)?.from else 0 }
+
 pub fn Request.course_of(self, index: Int) -> Course {
   proved require @has(index)
   claim result.from <= index < result.to <= @source.size

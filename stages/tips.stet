@@ -46,7 +46,7 @@ pub data Tips {
 
 pub spec fn Tips.are_on(self, request: Request) -> Bool {
   every found in @found {
-    request.has(found.0) and request.course_of(found.0).from <= found.1.thin.from.step
+    request.has(found.0) and request.course_start(found.0) <= found.1.thin.from.step
   }
 }
 
