@@ -2,9 +2,10 @@
 
 import math { pi, tau }
 import parallels {
-  ClosedRun, Corners, Origin, Path, Point, RegionOffset, Resize, SegmentId, offset_region, point,
+  ClosedRun, Corners, Origin, Path, Point, RegionOffset, Resize, Segment, SegmentId, offset,
+  offset_region, point,
 }
-import ./drawing { circle, describe_region, plate, polyline, rectangle, without_outline }
+import ./drawing { circle, describe, describe_region, plate, polyline, rectangle, without_outline }
 import ./outlines { drawn_backward }
 import ./paths { arc, from_origin, line }
 import ./strokes { gap, step, stroke_of }
@@ -29,8 +30,8 @@ fn lengths(
   runs.map(run => signed_length(run).round_to(3)).sorted_by(length => -length.abs())
 }
 
-fn origin_at(offset: RegionOffset, at: Point) -> Origin? {
-  pieces = offset.runs.flat_map(run => run.pieces).map(without_outline)
+fn origin_at(result: RegionOffset, at: Point) -> Origin? {
+  pieces = result.runs.flat_map(run => run.pieces).map(without_outline)
   pieces.first_where(piece => stroke_of(piece).gap_to(at) <= 0.01)?.origin
 }
 
@@ -160,6 +161,78 @@ test "a circle that doesn't quite close is still a circle" {
   expect lengths([ring], :grow, 1, 0.01) is [grown] and grown.is_near(4.0 * tau, 0.01)
   expect lengths([ring], :shrink, 1, 0.01) is [shrunk] and shrunk.is_near(2.0 * tau, 0.01)
   expect offset_region([ring], :shrink, 3, 0.01).collapsed.size == ring.segments.size
+}
+
+test "a keyhole outline is refused, and the same part as two outlines isn't" {
+  edge = [(0.0, 0.0), (20.0, 0.0), (20.0, 20.0), (0.0, 20.0)]
+  hole = [(5.0, 10.0), (5.0, 15.0), (15.0, 15.0), (15.0, 5.0), (5.0, 5.0), (5.0, 10.0)]
+  keyhole = polyline(edge[..] + [(0.0, 10.0)] + hole + [(0.0, 10.0)])
+  expect offset_region([keyhole], :grow, 1) fails :contact(_, _)
+  expect lengths([rectangle(0, 0, 20, 20), rectangle(5, 5, 15, 15)], :grow, 1) == [86.283, -32.0]
+}
+
+fn only_run_as_outline(result: RegionOffset) -> Path {
+  [run] = result.runs else panic("one run")
+  segments = run.pieces.map(piece => match piece.shape {
+    :line => Segment.line_to(piece.end)
+    :arc(bend) => Segment.arc_to(piece.end, bend.sweep)
+  })
+
+  Path { start: run.pieces[0].start, segments }
+}
+
+test "a run that's only a line out and back is refused as an outline, and can be offset as a path" {
+  shrunk = offset_region([rectangle(0, 0, 30, 10)], :shrink, 5)
+  expect describe_region(shrunk) == ["(5 5): 0s0 line to (25 5), 0s2 line to (5 5)"]
+  expect shrunk.runs[0].length().is_near(40, 1e-6)
+  expect offset_region([only_run_as_outline(shrunk)], :grow, 5) fails :contact(_, _)
+
+  beside = offset(polyline([(5, 5), (25, 5), (5, 5)]), :left, 5)
+  expect describe(beside)
+    == ["(5 10): s0 line to (25 10), c1 arc -180 around (25 5) to (25 0), s1 line to (5 0)"]
+  expect beside.runs[0].length().round_to(3) == 55.708
+}
+
+test "a shrunk plate can be fed back in and shrunk again" {
+  expect lengths([plate()], :shrink, 5) == [280.0]
+  expect lengths([only_run_as_outline(offset_region([plate()], :shrink, 5))], :shrink, 5) == [240.0]
+}
+
+test "a grown plate that's fed back in shrinks to its sharp corners, and its arcs are dropped" {
+  grown = offset_region([only_run_as_outline(offset_region([plate()], :shrink, 5))], :grow, 5)
+  expect grown.runs is [run] and run.length().round_to(3) == 311.416
+  expect grown.runs[0].pieces.map(piece => piece.shape is :line)
+    == [false, true, false, true, false, true, false, true]
+
+  shrunk = offset_region([only_run_as_outline(grown)], :shrink, 5)
+  expect describe_region(shrunk)
+    == ["(5 5): 0s1 line to (95 5), 0s3 line to (95 55), 0s5 line to (5 55), 0s7 line to (5 5)"]
+  expect shrunk.runs[0].length().round_to(3) == 280.0
+  expect shrunk.collapsed.map(id => (id.outline, id.segment)) == [(0, 0), (0, 2), (0, 4), (0, 6)]
+}
+
+test "two rings around one center grow, until they merge" {
+  circles = [10.0, 13.0, 16.0, 19.0].map(radius => circle(0, 0, radius))
+  expect describe_region(offset_region(circles, :grow, 1)) == [
+    "(9 0): 0s0 arc -360 around (0 0) to (9 0)",
+    "(14 0): 1s0 arc 360 around (0 0) to (14 0)",
+    "(15 0): 2s0 arc -360 around (0 0) to (15 0)",
+    "(20 0): 3s0 arc 360 around (0 0) to (20 0)",
+  ]
+  expect describe_region(offset_region(circles, :grow, 2))
+    == ["(8 0): 0s0 arc -360 around (0 0) to (8 0)", "(21 0): 3s0 arc 360 around (0 0) to (21 0)"]
+}
+
+test "a circle of eight arcs that's shrunk by its radius gives no runs, and drops them all" {
+  (center, is_by_ends) = (point(0, 0), each(true, false))
+  segments = List.filled_by(8, at => {
+    end = step(center, F64(at + 1) * pi / 4.0, 100)
+    if is_by_ends { Segment.arc_to(end, pi / 4.0) } else { Segment.arc_around(center, pi / 4.0) }
+  })
+
+  shrunk = offset_region([Path { start: point(100, 0), segments }], :shrink, 100)
+  expect shrunk.runs.is_empty()
+  expect shrunk.collapsed == List.filled_by(8, segment => SegmentId { outline: 0, segment })
 }
 
 test "a way may step backward within a thin tip, and its run still goes around once" {
@@ -313,8 +386,8 @@ test "a curved hairline that folds back on itself can grow, and shrinks to nothi
 }
 
 // Returns the outline and the origin of each piece that starts or ends at a place.
-fn meeting_at(offset: RegionOffset, at: Point) -> List<(Int, Origin)> {
-  offset.runs
+fn meeting_at(result: RegionOffset, at: Point) -> List<(Int, Origin)> {
+  result.runs
     .flat_map(run => run.pieces)
     .filter(piece => gap(piece.start, at) <= 0.01 or gap(piece.end, at) <= 0.01)
     .map(piece => (piece.outline, piece.origin))
