@@ -42,12 +42,12 @@ fn round_border_of(region: Region) -> (List<Chain>, Marks) fails LooseEnd {
   claim if succeeds { are_sound(result.0, region) }
 
   if not region.has_sure_sides {
-    return (chains_of(fragments_as_drawn(region), region), Map())
+    return (chains_of(fragments_as_drawn(region), region), Marks {})
   }
 
   raw = shift(region.request)
   (chains_of(trim(raw, region.request), region), raw.marks) catch _ {
-    (chains_of(fragments_as_drawn(region), region), Map())
+    (chains_of(fragments_as_drawn(region), region), Marks {})
   }
 }
 
@@ -84,8 +84,8 @@ fn fragments_as_drawn(region: Region) -> List<Fragment> {
 
   // A passage that's too narrow by just the slack can lose one of its lines, so this has another.
   request = Request { ..region.request, slack: 0.75 * region.request.slack }
-  front = shift_with(Map(), request)
-  behind = shift_with(Map(), Request { ..request, side: opposite_of(request.side) })
+  front = shift_with(Marks {}, request)
+  behind = shift_with(Marks {}, Request { ..request, side: opposite_of(request.side) })
   back = RawOffset {
     ..behind,
     pieces: behind.pieces.reversed()

@@ -7,10 +7,10 @@ import ../geometry/plane { Point, distance }
 import ../geometry/spans { Span }
 import ./outline { Edge }
 import ./request { Request }
-import ./thin { Thin }
+import ./marks { Marks }
 
 // Returns the indexes of two edges that meet where they shouldn't, with the lower one first.
-pub fn find_contact(edges: [Edge], thin: Thin, request: Request) -> (Int, Int)? {
+pub fn find_contact(edges: [Edge], marks: Marks, request: Request) -> (Int, Int)? {
   proved require edges.size == request.source.size
   claim if result is some((one, other)) { request.has(one) and request.has(other) }
 
@@ -18,8 +18,8 @@ pub fn find_contact(edges: [Edge], thin: Thin, request: Request) -> (Int, Int)? 
   radius = 2.0 * request.sliver() + touch(request)
   for one, curve in request.source {
     for other in request.tree.near(Bounds.of(curve), radius) {
-      if one == other or thin.holds_all(one, other) { continue }
-      if meets(one, other, thin, request) or met_as_drawn(one, other, edges, thin, request) {
+      if one == other or marks.holds_all(one, other) { continue }
+      if meets(one, other, marks, request) or met_as_drawn(one, other, edges, marks, request) {
         return (min(one, other), max(one, other))
       }
     }
@@ -31,18 +31,18 @@ pub fn find_contact(edges: [Edge], thin: Thin, request: Request) -> (Int, Int)? 
 // Rounding can't tell a narrower miss than this from a touch.
 fn touch(request: Request) -> F64 { 2.0 * request.slack }
 
-fn meets(one: Int, other: Int, thin: Thin, request: Request) -> Bool {
+fn meets(one: Int, other: Int, marks: Marks, request: Request) -> Bool {
   proved require request.has(one), request.has(other)
 
   curve = request.source[one]
   whole_spans_within(curve, request.source[other], touch(request)).any(span => {
     not is_at_corner(span, one, other, request)
-      and not is_in_tip(curve, span, one, other, thin, request)
+      and not is_in_tip(curve, span, one, other, marks, request)
   })
 }
 
 // This leaves out neighbors, since a repeated point may wobble across them.
-fn met_as_drawn(one: Int, other: Int, edges: [Edge], thin: Thin, request: Request) -> Bool {
+fn met_as_drawn(one: Int, other: Int, edges: [Edge], marks: Marks, request: Request) -> Bool {
   proved require request.has(one), request.has(other), edges.size == request.source.size
 
   if request.segment_before(one) == other or request.segment_before(other) == one { return false }
@@ -55,7 +55,7 @@ fn met_as_drawn(one: Int, other: Int, edges: [Edge], thin: Thin, request: Reques
   )
   for curve in ones {
     spans = others.flat_map(drawn => whole_spans_within(curve, drawn, touch(request)))
-    if not spans.all(span => is_in_tip(curve, span, one, other, thin, request)) { return true }
+    if not spans.all(span => is_in_tip(curve, span, one, other, marks, request)) { return true }
   }
 
   false
@@ -79,14 +79,21 @@ fn is_at_corner(span: Span, one: Int, other: Int, request: Request) -> Bool {
 
 // Returns true if a stretch of a curve, which lies along one edge, is in a thin tip with the part
 // of the other edge that it touches.
-fn is_in_tip(curve: Curve, span: Span, one: Int, other: Int, thin: Thin, request: Request) -> Bool {
+fn is_in_tip(
+  curve: Curve,
+  span: Span,
+  one: Int,
+  other: Int,
+  marks: Marks,
+  request: Request,
+) -> Bool {
   proved require request.has(one), request.has(other)
 
   [span.from, (span.from + span.to) / 2.0, span.to].all(position => {
     at = curve.point_at(position)
     others = positions_of(at, request.source[other], request)
     positions_of(at, request.source[one], request)
-      .all(a => others.all(b => thin.holds_both((one, a), (other, b))))
+      .all(a => others.all(b => marks.holds_both((one, a), (other, b))))
   })
 }
 

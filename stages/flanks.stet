@@ -8,25 +8,22 @@ import ../geometry/clearance { Remains, spans_swept, spans_within }
 import ../geometry/curve { Curve }
 import ../geometry/plane { Point, Vector, distance, left_of }
 import ../geometry/spans { Span, without }
-import ./marks { Mark, Marks, OuterWay }
+import ./marks { Mark, Marks }
 import ./request { Request }
 import ./shift { RawPiece, bridge_at, index_in }
 
 // Ways that cross by more than the distance each have the other's offset in front of them. This has
-// the stretches of a piece that the other way mustn't cut for that, and the ways that it's from.
-pub data Shelter { spans: List<Span> = [], ways: List<OuterWay> = [] }
+// the stretches of a piece that the other way mustn't cut for that, and the segment that it's from.
+pub data Shelter { spans: List<Span> = [], origin: Int? = none }
 
 pub fn shelter_of(piece: RawPiece, marks: Marks, request: Request) -> Shelter {
   proved require piece.origin.is_below(request.source.size)
 
   origin = index_in(piece.origin)
   mark = marks.get(origin) else return Shelter {}
-  if mark.outer_ways.is_empty() { return Shelter {} }
+  if not request.may_cross_past_offset() { return Shelter {} }
 
-  Shelter {
-    spans: covered_spans(piece, request.source[origin], mark.bare_back),
-    ways: mark.outer_ways,
-  }
+  Shelter { spans: covered_spans(piece, request.source[origin], mark.bare_back), origin }
 }
 
 // Returns the stretches of a piece that are too near a marked segment. A back that lies against the
@@ -49,7 +46,10 @@ pub fn spans_within_marked(
   back =
     bare_edges(index, -shift, marks, request) + ends_of(index, request).map(end => end.edge(-shift))
   var in_front = front.flat_map(edge => spans_swept(piece, edge, shift, request.slack))
-  if marks.get(index) is some(mark) and mark.is_across_from(shelter.ways) {
+  if shelter.origin is some(origin)
+      and marks.get(origin) is some(own)
+      and marks.get(index) is some(mark)
+      and own.is_across_from(mark) {
     for span in shelter.spans { in_front = without(in_front, span) }
 
     // What's outside the thin stretch cuts as usual.

@@ -3,12 +3,11 @@
 import ../geometry/curve { Curve }
 import ../geometry/plane { Point }
 import ./contact { find_contact }
+import ./marks { Marks }
 import ./outline { Edge, closed_curves_of, edges_of }
 import ./request { Path, Precision, Problem, Request, Side, check_ranges, is_sound }
 import ./shift { Origin, index_in }
 import ./sides { has_sure_sides, region_sides }
-import ./thin { Thin }
-import ./tips { tips_of }
 
 pub type Resize = grow | shrink
 
@@ -85,9 +84,10 @@ pub fn Region.new(outlines: [Path], resize: Resize, distance: F64, tolerance: F6
 
   side = if resize is :grow { Side.right } else { Side.left }
   as_drawn = Layout(rings, List.filled(rings.size, Side.left), side, distance, precision)
-  thin = as_drawn.checked_tips(rings)
+  marks = as_drawn.checked_marks(rings)
 
-  (sides, is_sure) = (region_sides(thin, as_drawn.request), has_sure_sides(thin, as_drawn.request))
+  (sides, is_sure) =
+    (region_sides(marks, as_drawn.request), has_sure_sides(marks, as_drawn.request))
   turned = if sides.has(:right) {
     Layout(rings, sides, side, distance, precision)
   } else {
@@ -198,28 +198,27 @@ fn Layout.new(
 }
 
 // Fails if the outlines touch anywhere but within one of the tips.
-fn Layout.checked_tips(self, rings: [List<Edge>]) -> Thin fails RegionProblem {
+fn Layout.checked_marks(self, rings: [List<Edge>]) -> Marks fails RegionProblem {
   proved require @labels.size == rings.sum(ring => ring.size)
   claim if fails { fails :contact(_, _) }
 
-  tips = tips_of(@request)
-  thin = Thin(tips, @request)
-  (one, other) = @contact(rings, thin) else return thin
-  if tips.is_complete { fail :contact(one, other) }
+  marks = Marks(@request)
+  (one, other) = @contact(rings, marks) else return marks
+  if marks.is_complete { fail :contact(one, other) }
 
   // A tip that was passed over may hold that touch.
-  all = Thin(tips_of(@request, Int.max_value()), @request)
+  all = Marks(@request, Int.max_value())
   if @contact(rings, all) is some((first, second)) { fail :contact(first, second) }
   all
 }
 
-fn Layout.contact(self, rings: [List<Edge>], thin: Thin) -> (SegmentId, SegmentId)? {
+fn Layout.contact(self, rings: [List<Edge>], marks: Marks) -> (SegmentId, SegmentId)? {
   proved require @labels.size == rings.sum(ring => ring.size)
 
   var edges = List<Edge>()
   for ring in rings { edges.extend(ring) }
 
-  (one, other) = try find_contact(edges, thin, @request)
+  (one, other) = try find_contact(edges, marks, @request)
   (@labels[one].id(), @labels[other].id())
 }
 

@@ -3,7 +3,7 @@
 import math { tau }
 import ../geometry/curve { Curve }
 import ../geometry/plane { left_of }
-import ./marks { Marks, marks_of }
+import ./marks { Marks }
 import ./request { Request, Side }
 
 // Each holds an index into the path's segments. A corner is the one at that segment's start.
@@ -42,9 +42,11 @@ pub fn index_in(origin: Origin) -> Int {
   index
 }
 
-pub fn shift(request: Request) -> RawOffset { shift_with(marks_of(request), request) }
+// An offset that's within rounding of the source is on neither side of a tip.
+pub fn shift(request: Request) -> RawOffset {
+  shift_with(if request.distance <= request.slack { Marks {} } else { Marks(request) }, request)
+}
 
-// Without marks, every tip is taken as it's drawn.
 pub fn shift_with(take marks: Marks, request: Request) -> RawOffset {
   claim every piece in result.pieces {
     is_on(piece.origin, request, request.source.size, result.collapsed)

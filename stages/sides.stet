@@ -7,10 +7,10 @@ import ../geometry/plane { Point, left_of, point }
 import ../geometry/tree { Tree }
 import ./course { Course }
 import ./request { Request, Side, opposite_of }
-import ./thin { Thin }
+import ./marks { Marks }
 
 // Returns a side for each of the request's outlines.
-pub fn region_sides(thin: Thin, request: Request) -> List<Side> {
+pub fn region_sides(marks: Marks, request: Request) -> List<Side> {
   claim result.size == request.outlines.size
 
   rings = request.outlines
@@ -19,25 +19,25 @@ pub fn region_sides(thin: Thin, request: Request) -> List<Side> {
     request,
   )
   List.filled_by(rings.size, at => {
-    inside = sure_inside(rings[at], thin, request)
+    inside = sure_inside(rings[at], marks, request)
       else inside_by(area_of(request.source[rings[at].from..rings[at].to]))
     if is_hole[at] { opposite_of(inside) } else { inside }
   })
 }
 
 // Returns false if going by those sides could give runs that are closed, but wrong.
-pub fn has_sure_sides(thin: Thin, request: Request) -> Bool {
+pub fn has_sure_sides(marks: Marks, request: Request) -> Bool {
   // Such an offset is the outlines themselves, and lies on neither side.
   if request.distance <= 2.0 * request.slack { return true }
 
   // Ways that cross by more than the distance can leave a gap or a stray piece at a tip's mouth.
-  if not thin.is_empty() and request.may_cross_past_offset() { return false }
+  if request.may_cross_past_offset() and marks.has_parting_tip() { return false }
 
-  not thin.has_loop and request.outlines.all(ring => sure_inside(ring, thin, request) is not none)
+  not marks.has_loop and request.outlines.all(ring => sure_inside(ring, marks, request) is not none)
 }
 
 // Returns the side that an outline's inside is on, unless it's thin all over.
-fn sure_inside(ring: Course, thin: Thin, request: Request) -> Side? {
+fn sure_inside(ring: Course, marks: Marks, request: Request) -> Side? {
   proved require ring.to <= request.source.size
 
   curves = request.source[ring.from..ring.to]
@@ -46,7 +46,7 @@ fn sure_inside(ring: Course, thin: Thin, request: Request) -> Side? {
   // Where a long tip's ways cross, the area between them can outweigh that of a small body. The
   // body's own area can have either sign, since overlapping tips may take a whole curved edge.
   var body = List<Curve>()
-  for index in ring.from..ring.to { body += thin.thick_parts(index, request.source[index]) }
+  for index in ring.from..ring.to { body += marks.thick_parts(index, request.source[index]) }
   if thick_area(body, request) is none { return none }
 
   // The inside changes sides at each crossing, and has changed back by the end of that tip. So it's

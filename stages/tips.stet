@@ -5,7 +5,7 @@
 // outside, so the sides go by how the two ways part instead.
 
 import ../geometry/curve { Curve }
-import ../geometry/plane { Point }
+import ../geometry/plane { distance }
 import ../geometry/spans { Span }
 import ./request { Request, Side }
 import ./way { Exit, Place, Way }
@@ -23,6 +23,7 @@ pub fn Stretch.span_at(self, step: Int) -> Span? {
 }
 
 pub data Tip {
+  corner: Int,  // The index of the segment that starts at the tip.
   inner_side: Side,
   do_ways_part: Bool = true,
   thin: Stretch,
@@ -32,26 +33,39 @@ pub data Tip {
   paired: Stretch,
 }
 
+// Returns true if the way out leaves the tip, and comes back to it before the two ways part.
+pub fn Tip.comes_back(self, request: Request) -> Bool {
+  proved require request.has(@corner)
+
+  (course, point) = (request.course_of(@corner), request.source[@corner].start)
+  var has_left = false
+  for step in @corner + course.size()..@thin.to.step {
+    curve = request.source[course.index_of(step)]
+    if not curve.stays_within(request.tolerance, point) { has_left = true }
+    if has_left and distance(curve.end, point) <= request.sliver() { return true }
+  }
+
+  false
+}
+
 // Where a track stands still, many corners' ways stay together for the whole stop, and following
 // them all would take minutes. So a corner that's on the ways out of this many others is crowded.
 const crowd = 16
 
 // Crowded corners are followed too, until the ways out add up to this many segments.
-const usual_patience = 50_000
+pub const usual_patience = 50_000
 
 pub data Tips {
-  found: List<(Int, Tip)>,  // Each comes after its corner's index.
-  is_complete: Bool,        // No crowded corner was passed over.
+  found: List<Tip>,   // They're in the order of their corners.
+  is_complete: Bool,  // No crowded corner was passed over.
 }
 
-pub spec fn Tips.are_on(self, request: Request) -> Bool {
-  every found in @found {
-    request.has(found.0) and request.course_start(found.0) <= found.1.thin.from.step
-  }
+pub spec fn Tip.is_on(self, request: Request) -> Bool {
+  request.has(@corner) and request.course_start(@corner) <= @thin.from.step
 }
 
 pub fn tips_of(request: Request, patience: Int = usual_patience) -> Tips {
-  claim result.are_on(request)
+  claim every tip in result.found { tip.is_on(request) }
 
   // The ends are the last segments of the ways out that are still going on.
   var tips = Tips { found: [], is_complete: true }, ends = List<Int>(), left = patience
@@ -68,9 +82,7 @@ pub fn tips_of(request: Request, patience: Int = usual_patience) -> Tips {
     (parting, reach) = parting_tip(before, corner, request)
     if left >= 0 { left -= reach }
     ends.push(min(corner + reach, request.course_of(corner).to - 1))
-    if (parting else twisted_tip(before, corner, request)) is some(tip) {
-      tips.found.push((corner, tip))
-    }
+    if (parting else twisted_tip(before, corner, request)) is some(tip) { tips.found.push(tip) }
   }
 
   tips
@@ -93,7 +105,7 @@ fn is_plain(first: Curve, second: Curve, sliver: F64) -> Bool {
 // out was followed onto.
 fn parting_tip(before: Int, after: Int, request: Request) -> (Tip?, Int) {
   proved require request.has(before), request.has(after)
-  claim if result.0 is some(tip) { request.course_of(after).from <= tip.thin.from.step }
+  claim if result.0 is some(tip) { tip.is_on(request) }
 
   course = request.course_of(after)
   (step_in, step_out) = course.steps_at(before, after)
@@ -106,7 +118,7 @@ fn parting_tip(before: Int, after: Int, request: Request) -> (Tip?, Int) {
     reach = way_out.last / 2 - step_out
     (some(exit_in), some(exit_out)) = exits else return (none, reach)
     if way_out.last == reached {
-      tip = parted(way_in, exit_in, way_out, exit_out, request.source[after].start, request)
+      tip = parted(way_in, exit_in, way_out, exit_out, after, request)
       return (tip, reach)
     }
   }
@@ -118,11 +130,13 @@ fn parted(
   exit_in: Exit,
   way_out: Way,
   exit_out: Exit,
-  tip: Point,
+  corner: Int,
   request: Request,
 ) -> Tip? {
-  proved require way_in.is_on(request), way_out.is_on(request)
-  claim if result is some(found) { found.thin.from.step == exit_in.place.step }
+  proved require way_in.is_on(request), way_out.is_on(request), request.has(corner)
+  claim if result is some(found) {
+    found.corner == corner and found.thin.from.step == exit_in.place.step
+  }
 
   (feet_in, feet_out) = (way_in.feet(exit_out, request), way_out.feet(exit_in, request))
   is_folded = way_in.folds(request) or way_out.folds(request)
@@ -137,10 +151,10 @@ fn parted(
   // past a fold, whose two feet cancel, is on neither side. If both do, it's only a step backward.
   for (exit, feet) in [(exit_out, feet_in), (exit_in, feet_out)] {
     leftness = feet.sum(foot => foot.leftness)
-    is_past_tip = is_folded and exit.is_beside(tip, request)
+    is_past_tip = is_folded and exit.is_beside(request.source[corner].start, request)
     if is_past_tip or leftness.abs() < 0.4 * request.sliver() { continue }
 
-    return Tip { inner_side: if leftness > 0.0 { :left } else { :right }, thin, paired }
+    return Tip { corner, inner_side: if leftness > 0.0 { :left } else { :right }, thin, paired }
   }
 
   none
@@ -171,6 +185,7 @@ fn twisted_tip(before: Int, after: Int, request: Request) -> Tip? {
   }
 
   Tip {
+    corner: after,
     inner_side: if bend < 0.0 { :left } else { :right },
     do_ways_part: false,
     thin,
