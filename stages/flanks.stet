@@ -8,58 +8,68 @@ import ../geometry/clearance { Remains, spans_swept, spans_within }
 import ../geometry/curve { Curve }
 import ../geometry/plane { Point, Vector, distance, left_of }
 import ../geometry/spans { Span, without }
+import ./margin { Probe }
 import ./marks { Mark, Marks }
 import ./request { Request }
 import ./shift { RawPiece, bridge_at, index_in }
+import ./tips { may_cross_past_offset }
 
-// Ways that cross by more than the distance each have the other's offset in front of them. This has
-// the stretches of a piece that the other way mustn't cut for that, and the segment that it's from.
-pub data Shelter { spans: List<Span> = [], origin: Int? = none }
-
-pub fn shelter_of(piece: RawPiece, marks: Marks, request: Request) -> Shelter {
-  proved require piece.origin.is_below(request.source.size)
-
-  origin = index_in(piece.origin)
-  mark = marks.get(origin) else return Shelter {}
-  if not request.may_cross_past_offset() { return Shelter {} }
-
-  Shelter { spans: covered_spans(piece, request.source[origin], mark.bare_back), origin }
-}
-
-// Returns the stretches of a piece that are too near a marked segment. A back that lies against the
-// other way has a sliver less of margin, so that it never cuts that way's offset.
-pub fn spans_within_marked(
-  piece: Curve,
-  shelter: Shelter,
-  index: Int,
-  margin: F64,
-  marks: Marks,
-  request: Request,
-) -> List<Span> {
-  proved require request.has(index)
+// Returns the stretches of a probe that are too near a marked segment. The last sliver of its
+// margin is left to each side, since a side that lies against the other way may have to do without
+// it.
+pub fn spans_within_marked(probe: Probe, index: Int, marks: Marks, request: Request) -> List<Span> {
+  proved require request.has(index), probe.is_on(request)
 
   segment = request.source[index]
   if segment.length == 0.0 { return [] }
 
-  shift = margin.copysign(request.shift())
-  front = [bridge_at(index, shift, marks, request), segment.shifted(shift)].filter_map(edge => edge)
-  back =
-    bare_edges(index, -shift, marks, request) + ends_of(index, request).map(end => end.edge(-shift))
-  var in_front = front.flat_map(edge => spans_swept(piece, edge, shift, request.slack))
-  if shelter.origin is some(origin)
-      and marks.get(origin) is some(own)
-      and marks.get(index) is some(mark)
-      and own.is_across_from(mark) {
-    for span in shelter.spans { in_front = without(in_front, span) }
+  spans_within(probe.curve, segment, probe.margin - request.sliver())
+    + spans_in_front(probe, index, marks, request)
+    + spans_behind(probe, index, marks, request)
+}
 
-    // What's outside the thin stretch cuts as usual.
-    in_front += bare_edges(index, shift, marks, request)
-      .flat_map(edge => spans_swept(piece, edge, shift, request.slack))
-  }
+fn spans_in_front(probe: Probe, index: Int, marks: Marks, request: Request) -> List<Span> {
+  proved require request.has(index), probe.is_on(request)
 
-  spans_within(piece, segment, margin - request.sliver())
-    + in_front
-    + back.flat_map(edge => spans_swept(piece, edge, -shift, request.slack))
+  shift = probe.margin.copysign(request.shift())
+  edges = [bridge_at(index, shift, marks, request), request.source[index].shifted(shift)]
+  var spans = spans_under(edges.filter_map(edge => edge), shift, probe.curve, request)
+  across = spans_across_tip(probe, index, marks, request) else return spans
+
+  // The two ways of a tip don't cut each other's offsets. What's outside it cuts as usual.
+  for span in across { spans = without(spans, span) }
+  spans + spans_under(bare_edges(index, shift, marks, request), shift, probe.curve, request)
+}
+
+// Only a bare back has all of its margin, so that one never cuts the other way's offset.
+fn spans_behind(probe: Probe, index: Int, marks: Marks, request: Request) -> List<Span> {
+  proved require request.has(index)
+
+  shift = -probe.margin.copysign(request.shift())
+  edges =
+    bare_edges(index, shift, marks, request) + ends_of(index, request).map(end => end.edge(shift))
+  spans_under(edges, shift, probe.curve, request)
+}
+
+// Returns the stretches of a curve that lie between the source and some edges of its margin.
+fn spans_under(edges: [Curve], shift: F64, curve: Curve, request: Request) -> List<Span> {
+  edges.flat_map(edge => spans_swept(curve, edge, shift, request.slack))
+}
+
+// Ways that cross by more than the distance each have the other's offset in front of them. If the
+// probe is such an offset, and the segment is on the other way, this returns the probe's stretches
+// that come from within the tip.
+fn spans_across_tip(probe: Probe, index: Int, marks: Marks, request: Request) -> List<Span>? {
+  proved require probe.is_on(request)
+
+  if not may_cross_past_offset(request) { return none }
+
+  origin = try probe.origin
+  own = try marks.get(index_in(origin))
+  if not own.is_across_from(try marks.get(index)) { return none }
+
+  piece = RawPiece { origin, curve: probe.curve }
+  covered_spans(piece, request.source[index_in(origin)], own.bare_back)
 }
 
 // Returns the stretches of a piece that come from inside a thin stretch, but lie outside it, behind

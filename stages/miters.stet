@@ -8,9 +8,10 @@ import ../geometry/curve { Curve }
 import ../geometry/plane { distance }
 import ../geometry/tree { Tree }
 import ./link { Chain, are_from }
+import ./margin { Probe, far_spans }
 import ./marks { Marks }
 import ./request { Request }
-import ./trim { Fragment, far_spans }
+import ./trim { Fragment }
 
 pub type Corners = round | pointed
 
@@ -89,7 +90,8 @@ fn miter_of(fragment: Fragment, seams: Set<Int>, marks: Marks, request: Request)
   // A bridge may itself end a slack too near, where it was cut.
   margin = request.distance - 2.0 * request.slack
   is_clear = miter.lines().all(line => {
-    far_spans(line, margin, marks, request) is [span] and span.to - span.from == line.length
+    clear = far_spans(Probe { curve: line, margin }, marks, request)
+    clear is [span] and span.to - span.from == line.length
   })
 
   if is_clear { miter } else { none }

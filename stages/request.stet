@@ -229,9 +229,6 @@ pub fn Request.collapses(self, curve: Curve) -> Bool {
 // Returns the length of a piece or a gap that's too small to matter to the caller.
 pub fn Request.sliver(self) -> F64 { @tolerance / 8.0 }
 
-// Returns true if a thin tip's ways can cross by more than the distance, but not by twice that.
-pub fn Request.may_cross_past_offset(self) -> Bool { @sliver() / 2.0 <= @distance <= @sliver() }
-
 // Returns how far a bridge can stay within the slack of a line that it touches, with room to spare.
 pub fn Request.graze(self) -> F64 { 8.0 * (@slack * @distance).sqrt() }
 

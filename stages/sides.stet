@@ -7,6 +7,7 @@ import ../geometry/plane { Point, left_of, point }
 import ../geometry/tree { Tree }
 import ./course { Course }
 import ./request { Request, Side, opposite_of }
+import ./tips { may_cross_past_offset }
 import ./marks { Marks }
 
 // Returns a side for each of the request's outlines.
@@ -31,7 +32,7 @@ pub fn has_sure_sides(marks: Marks, request: Request) -> Bool {
   if request.distance <= 2.0 * request.slack { return true }
 
   // Ways that cross by more than the distance can leave a gap or a stray piece at a tip's mouth.
-  if request.may_cross_past_offset() and marks.has_parting_tip() { return false }
+  if may_cross_past_offset(request) and marks.has_parting_tip() { return false }
 
   not marks.has_loop and request.outlines.all(ring => sure_inside(ring, marks, request) is not none)
 }

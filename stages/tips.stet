@@ -48,6 +48,11 @@ pub fn Tip.comes_back(self, request: Request) -> Bool {
   false
 }
 
+// Returns true if a thin tip's ways can cross by more than the distance, but not by twice that.
+pub fn may_cross_past_offset(request: Request) -> Bool {
+  request.sliver() / 2.0 <= request.distance <= request.sliver()
+}
+
 // Where a track stands still, many corners' ways stay together for the whole stop, and following
 // them all would take minutes. So a corner that's on the ways out of this many others is crowded.
 const crowd = 16
