@@ -11,7 +11,7 @@ import ../geometry/curve { Curve }
 import ../geometry/spans { Span }
 import ../geometry/tree { Tree }
 import ./link { Chain, link }
-import ./marks { Marks }
+import ./thin/marks { Marks }
 import ./miters { Corners, mitered }
 import ./region { Region }
 import ./request { Request, opposite_of }

@@ -7,7 +7,7 @@ import ../geometry/plane { Point, distance }
 import ../geometry/spans { Span }
 import ./outline { Edge }
 import ./request { Request }
-import ./marks { Marks }
+import ./thin/marks { Marks }
 
 // Returns the indexes of two edges that meet where they shouldn't, with the lower one first.
 pub fn find_contact(edges: [Edge], marks: Marks, request: Request) -> (Int, Int)? {

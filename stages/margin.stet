@@ -3,8 +3,8 @@
 import ../geometry/clearance { Remains, spans_within }
 import ../geometry/curve { Curve }
 import ../geometry/spans { Span }
-import ./flanks { spans_within_marked }
-import ./marks { Marks }
+import ./thin/flanks { spans_within_marked }
+import ./thin/marks { Marks }
 import ./request { Request }
 import ./shift { Origin }
 

@@ -9,7 +9,7 @@ import ../geometry/plane { distance }
 import ../geometry/tree { Tree }
 import ./link { Chain, are_from }
 import ./margin { Probe, far_spans }
-import ./marks { Marks }
+import ./thin/marks { Marks }
 import ./request { Request }
 import ./trim { Fragment }
 

@@ -3,7 +3,7 @@
 import ../geometry/curve { Curve }
 import ../geometry/plane { Point }
 import ./contact { find_contact }
-import ./marks { Marks }
+import ./thin/marks { Marks }
 import ./outline { Edge, closed_curves_of, edges_of }
 import ./request { Path, Precision, Problem, Request, Side, check_ranges, is_sound }
 import ./shift { Origin, index_in }

@@ -3,7 +3,7 @@
 import math { tau }
 import ../geometry/curve { Curve }
 import ../geometry/plane { left_of }
-import ./marks { Marks }
+import ./thin/marks { Marks }
 import ./request { Request, Side }
 
 // Each holds an index into the path's segments. A corner is the one at that segment's start.

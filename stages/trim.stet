@@ -6,9 +6,9 @@
 
 import ../geometry/curve { Curve }
 import ../geometry/spans { without }
-import ./flanks { leaks }
+import ./thin/flanks { leaks }
 import ./margin { Probe, far_spans }
-import ./marks { Marks }
+import ./thin/marks { Marks }
 import ./request { Request }
 import ./shift { Origin, RawOffset, index_in }
 

@@ -4,14 +4,14 @@
 // a segment's margin is taken one side at a time: its front, which the offset is on, and its back.
 
 import math { pi }
-import ../geometry/clearance { Remains, spans_swept, spans_within }
-import ../geometry/curve { Curve }
-import ../geometry/plane { Point, Vector, distance, left_of }
-import ../geometry/spans { Span, without }
-import ./margin { Probe }
+import ../../geometry/clearance { Remains, spans_swept, spans_within }
+import ../../geometry/curve { Curve }
+import ../../geometry/plane { Point, Vector, distance, left_of }
+import ../../geometry/spans { Span, without }
+import ../margin { Probe }
 import ./marks { Mark, Marks }
-import ./request { Request }
-import ./shift { RawPiece, bridge_at, index_in }
+import ../request { Request }
+import ../shift { RawPiece, bridge_at, index_in }
 import ./tips { may_cross_past_offset }
 
 // Returns the stretches of a probe that are too near a marked segment. The last sliver of its

@@ -1,8 +1,8 @@
 // Records what the thin tips make of each segment. One segment can be in many of them.
 
-import ../geometry/curve { Curve }
-import ../geometry/spans { Span, without }
-import ./request { Request, Side }
+import ../../geometry/curve { Curve }
+import ../../geometry/spans { Span, without }
+import ../request { Request, Side }
 import ./tips { Tip, everywhere, tips_of, usual_patience }
 
 // Without any, every tip is taken as it's drawn.

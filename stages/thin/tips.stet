@@ -3,11 +3,17 @@
 // A tip is thin for as long as its way in and its way out stay within a sliver of each other. There
 // the least rounding can make them cross. Taken at its word, that swaps the tip's inside and
 // outside, so the sides go by how the two ways part instead.
+//
+// The files of this folder each take one step:
+// 1. way.stet follows one way from a sharp corner, until it leaves the other.
+// 2. This file makes a Tip of the two ways: its stretch of the path, and its inner side.
+// 3. marks.stet records the tips by segment. Those Marks are all that the other stages see of them.
+// 4. flanks.stet trims the offset beside a marked segment.
 
-import ../geometry/curve { Curve }
-import ../geometry/plane { distance }
-import ../geometry/spans { Span }
-import ./request { Request, Side }
+import ../../geometry/curve { Curve }
+import ../../geometry/plane { distance }
+import ../../geometry/spans { Span }
+import ../request { Request, Side }
 import ./way { Exit, Place, Way }
 
 // This goes from a place on a tip's way in, through the tip, to a place on its way out.
@@ -129,6 +135,13 @@ fn parting_tip(before: Int, after: Int, request: Request) -> (Tip?, Int) {
   }
 }
 
+// An exit is a sliver from the other way, so in slivers its leftness is 1 if it's squarely to one
+// side, and 0 if it's straight past the tip or a fold. Near 0 the sign would be only rounding. This
+// asks for about 24° to one side, which is a margin and not an exact bound. It goes with
+// `fold_cosine`: past a corner that's just sharp enough to be a fold, the two feet add up to 0.45
+// at most, and past a slightly sharper one they never reach this.
+const least_leftness = 0.4
+
 // Returns none if neither way leaves to a side of the other.
 fn parted(
   way_in: Way,
@@ -157,7 +170,7 @@ fn parted(
   for (exit, feet) in [(exit_out, feet_in), (exit_in, feet_out)] {
     leftness = feet.sum(foot => foot.leftness)
     is_past_tip = is_folded and exit.is_beside(request.source[corner].start, request)
-    if is_past_tip or leftness.abs() < 0.4 * request.sliver() { continue }
+    if is_past_tip or leftness.abs() < least_leftness * request.sliver() { continue }
 
     return Tip { corner, inner_side: if leftness > 0.0 { :left } else { :right }, thin, paired }
   }

@@ -1,12 +1,12 @@
 // One of the two ways that meet at a tip, as far as it's been followed.
 
 import math { pi }
-import ../geometry/clearance { Remains, is_within, spans_within }
-import ../geometry/curve { Curve }
-import ../geometry/plane { Point, distance }
-import ../geometry/spans { Span }
-import ./course { Course }
-import ./request { Request }
+import ../../geometry/clearance { Remains, is_within, spans_within }
+import ../../geometry/curve { Curve }
+import ../../geometry/plane { Point, distance }
+import ../../geometry/spans { Span }
+import ../course { Course }
+import ../request { Request }
 
 // The numbers are those of legs. Step i of the course has legs 2i and 2i + 1.
 pub data Way { course: Course, first: Int, last: Int, longest: Int }
@@ -131,6 +131,11 @@ pub fn Exit.is_beside(self, other: Point, request: Request) -> Bool {
   distance(@at, other) <= request.sliver() + request.slack / 4.0
 }
 
+// A fold turns to within about 26° of straight back. An exit past it has a foot on each of its two
+// segments, and from about this angle on those cancel too nearly to give a side. So change this
+// only along with `least_leftness` in tips.stet.
+const fold_cosine = -0.9
+
 // Returns true if the way has a corner of its own where it nearly doubles back.
 pub fn Way.folds(self, request: Request) -> Bool {
   proved require @is_on(request)
@@ -138,7 +143,9 @@ pub fn Way.folds(self, request: Request) -> Bool {
   for step in @first / 2 + 1..@last / 2 + 1 {
     index = @course.index_of(step)
     before = request.source[request.segment_before(index) else continue]
-    if before.heading_at(before.length).dot(request.source[index].heading) < -0.9 { return true }
+    if before.heading_at(before.length).dot(request.source[index].heading) < fold_cosine {
+      return true
+    }
   }
 
   false

@@ -1,4 +1,4 @@
-import ../tests/drawing { polyline }
+import ../../tests/drawing { polyline }
 
 // A spike to the right, along which the path goes to and fro 60 times.
 fn worn_spike() -> Request {
