@@ -5,6 +5,7 @@ import ../geometry/curve { Curve }
 import ../geometry/spans { Span }
 import ./thin/flanks { spans_within_marked }
 import ./thin/marks { Marks }
+import ./thin/stops { Shortcut }
 import ./request { Request }
 import ./shift { Origin }
 
@@ -19,28 +20,17 @@ pub spec fn Probe.is_on(self, request: Request) -> Bool {
   @origin is not some(origin) or origin.is_below(request.source.size)
 }
 
-// After a piece has met this many marked segments, it's taken to be in a crowd of them.
-const crowd = 16
-
 // Returns the stretches of a probe that are far enough from all of the source.
 pub fn far_spans(probe: Probe, marks: Marks, request: Request) -> List<Span> {
   proved require probe.is_on(request)
 
-  var clear = Remains(probe.curve, request.tree), met = 0, along = 0
+  var clear = Remains(probe.curve, request.tree), shortcut = Shortcut()
   while clear.next(request.tree, probe.margin) is some(index) {
     decreases request.tree.work_left(clear.search)
 
     cut_near(edit clear, probe, index, marks, request)
-    if not marks.has(index) { continue }
-
-    // The search goes through a crowd one neighborhood at a time, and a marked segment cuts little.
-    // Where a track stands still, those that follow one another are from all over it.
-    if met < crowd {
-      met += 1
-      along = index
-    } else {
-      along = (along + 1) % request.source.size
-      cut_near(edit clear, probe, along, marks, request)
+    if marks.has(index) and shortcut.next(index, request) is some(other) {
+      cut_near(edit clear, probe, other, marks, request)
     }
   }
 

@@ -4,6 +4,7 @@ import ../geometry/curve { Curve }
 import ../geometry/plane { Point }
 import ./contact { find_contact }
 import ./thin/marks { Marks }
+import ./thin/stops { Budget }
 import ./outline { Edge, closed_curves_of, edges_of }
 import ./request { Path, Precision, Problem, Request, Side, check_ranges, is_sound }
 import ./shift { Origin, index_in }
@@ -202,12 +203,12 @@ fn Layout.checked_marks(self, rings: [List<Edge>]) -> Marks fails RegionProblem 
   proved require @labels.size == rings.sum(ring => ring.size)
   claim if fails { fails :contact(_, _) }
 
-  marks = Marks(@request)
+  marks = Marks(@request, Budget())
   (one, other) = @contact(rings, marks) else return marks
   if marks.is_complete { fail :contact(one, other) }
 
-  // A tip that was passed over may hold that touch.
-  all = Marks(@request, Int.max_value())
+  // A tip that the budget didn't allow may hold that touch.
+  all = Marks(@request, Budget.endless())
   if @contact(rings, all) is some((first, second)) { fail :contact(first, second) }
   all
 }

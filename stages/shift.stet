@@ -4,6 +4,7 @@ import math { tau }
 import ../geometry/curve { Curve }
 import ../geometry/plane { left_of }
 import ./thin/marks { Marks }
+import ./thin/stops { Budget }
 import ./request { Request, Side }
 
 // Each holds an index into the path's segments. A corner is the one at that segment's start.
@@ -44,7 +45,8 @@ pub fn index_in(origin: Origin) -> Int {
 
 // An offset that's within rounding of the source is on neither side of a tip.
 pub fn shift(request: Request) -> RawOffset {
-  shift_with(if request.distance <= request.slack { Marks {} } else { Marks(request) }, request)
+  marks = if request.distance <= request.slack { Marks {} } else { Marks(request, Budget()) }
+  shift_with(marks, request)
 }
 
 pub fn shift_with(take marks: Marks, request: Request) -> RawOffset {

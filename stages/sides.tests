@@ -3,12 +3,13 @@ import ../tests/drawing { circle, plate, polyline, rectangle }
 import ../tests/paths { arc, from_origin }
 import ./outline { closed_curves_of, edges_of }
 import ./request { Path, Precision }
+import ./thin/stops { Budget }
 
 fn sides(outlines: [Path]) -> List<Side> {
   precision = Precision { tolerance: 0.008, slack: 1e-11 }
   rings = outlines.map(path => edges_of(closed_curves_of(path), precision).map(edge => edge.curve))
   request = Request.around(rings, :left, 1, precision)
-  region_sides(Marks(request), request)
+  region_sides(Marks(request, Budget()), request)
 }
 
 test "the region is inside a lone outline, whichever way that goes" {

@@ -3,7 +3,8 @@
 import ../../geometry/curve { Curve }
 import ../../geometry/spans { Span, without }
 import ../request { Request, Side }
-import ./tips { Tip, everywhere, tips_of, usual_patience }
+import ./stops { Budget }
+import ./tips { Tip, everywhere, tips_of }
 
 // Without any, every tip is taken as it's drawn.
 pub data Marks {
@@ -32,8 +33,8 @@ pub data Part {
   do_ways_part: Bool,
 }
 
-pub fn Marks.new(request: Request, patience: Int = usual_patience) -> Marks {
-  tips = tips_of(request, patience)
+pub fn Marks.new(request: Request, take budget: Budget) -> Marks {
+  tips = tips_of(request, budget)
   var marks = Marks { is_complete: tips.is_complete }
   for tip in tips.found { marks.add(tip, request) }
   marks

@@ -9,11 +9,13 @@
 // 2. This file makes a Tip of the two ways: its stretch of the path, and its inner side.
 // 3. marks.stet records the tips by segment. Those Marks are all that the other stages see of them.
 // 4. flanks.stet trims the offset beside a marked segment.
+// And stops.stet limits the work of steps 2 and 4, where a track that stands still makes many tips.
 
 import ../../geometry/curve { Curve }
 import ../../geometry/plane { distance }
 import ../../geometry/spans { Span }
 import ../request { Request, Side }
+import ./stops { Budget }
 import ./way { Exit, Place, Way }
 
 // This goes from a place on a tip's way in, through the tip, to a place on its way out.
@@ -59,41 +61,32 @@ pub fn may_cross_past_offset(request: Request) -> Bool {
   request.sliver() / 2.0 <= request.distance <= request.sliver()
 }
 
-// Where a track stands still, many corners' ways stay together for the whole stop, and following
-// them all would take minutes. So a corner that's on the ways out of this many others is crowded.
-const crowd = 16
-
-// Crowded corners are followed too, until the ways out add up to this many segments.
-pub const usual_patience = 50_000
-
 pub data Tips {
   found: List<Tip>,   // They're in the order of their corners.
-  is_complete: Bool,  // No crowded corner was passed over.
+  is_complete: Bool,  // The budget allowed every corner.
 }
 
 pub spec fn Tip.is_on(self, request: Request) -> Bool {
   request.has(@corner) and request.course_start(@corner) <= @thin.from.step
 }
 
-pub fn tips_of(request: Request, patience: Int = usual_patience) -> Tips {
+pub fn tips_of(request: Request, take budget: Budget) -> Tips {
   claim every tip in result.found { tip.is_on(request) }
 
-  // The ends are the last segments of the ways out that are still going on.
-  var tips = Tips { found: [], is_complete: true }, ends = List<Int>(), left = patience
+  var tips = Tips { found: [], is_complete: true }
   for corner in 0..request.source.size {
     before = request.segment_before(corner) else continue
     if is_plain(request.source[before], request.source[corner], request.sliver()) { continue }
-
-    ends.retain(end => corner <= end)
-    if ends.size >= crowd and left < 0 {
+    if not budget.allows(corner) {
       tips.is_complete = false
       continue
     }
 
-    (parting, reach) = parting_tip(before, corner, request)
-    if left >= 0 { left -= reach }
-    ends.push(min(corner + reach, request.course_of(corner).to - 1))
-    if (parting else twisted_tip(before, corner, request)) is some(tip) { tips.found.push(tip) }
+    ways = Ways(before, corner, request)
+    budget.charge(corner, ways.way_out, request)
+    if (parted(ways, corner, request) else twisted_tip(before, corner, request)) is some(tip) {
+      tips.found.push(tip)
+    }
   }
 
   tips
@@ -111,12 +104,17 @@ fn is_plain(first: Curve, second: Curve, sliver: F64) -> Bool {
     and length * (first.curvature.abs() + second.curvature.abs()) <= sine / 2.0
 }
 
-// Follows each way in turn, for as long as it stays near what's been followed of the other. There's
-// no tip if the path starts or ends before they part. Also returns how many more segments the way
-// out was followed onto.
-fn parting_tip(before: Int, after: Int, request: Request) -> (Tip?, Int) {
+// A corner's two ways, as far as they stay together. They have no exits if the path starts or ends
+// before they part.
+data Ways { way_in: Way, way_out: Way, exits: Exits? }
+
+data Exits { exit_in: Exit, exit_out: Exit }
+
+// Follows each way in turn, for as long as it stays near what's been followed of the other.
+fn Ways.new(before: Int, after: Int, request: Request) -> Ways {
   proved require request.has(before), request.has(after)
-  claim if result.0 is some(tip) { tip.is_on(request) }
+  claim result.way_in.is_on(request) and result.way_out.is_on(request)
+  claim if result.exits is some(exits) { request.course_start(after) <= exits.exit_in.place.step }
 
   course = request.course_of(after)
   (step_in, step_out) = course.steps_at(before, after)
@@ -126,11 +124,9 @@ fn parting_tip(before: Int, after: Int, request: Request) -> (Tip?, Int) {
 
     reached = way_out.last
     exits = (way_in.follow_back(way_out, request), way_out.follow_on(way_in, request))
-    reach = way_out.last / 2 - step_out
-    (some(exit_in), some(exit_out)) = exits else return (none, reach)
+    (some(exit_in), some(exit_out)) = exits else return Ways { way_in, way_out, exits: none }
     if way_out.last == reached {
-      tip = parted(way_in, exit_in, way_out, exit_out, after, request)
-      return (tip, reach)
+      return Ways { way_in, way_out, exits: Exits { exit_in, exit_out } }
     }
   }
 }
@@ -142,20 +138,17 @@ fn parting_tip(before: Int, after: Int, request: Request) -> (Tip?, Int) {
 // at most, and past a slightly sharper one they never reach this.
 const least_leftness = 0.4
 
-// Returns none if neither way leaves to a side of the other.
-fn parted(
-  way_in: Way,
-  exit_in: Exit,
-  way_out: Way,
-  exit_out: Exit,
-  corner: Int,
-  request: Request,
-) -> Tip? {
-  proved require way_in.is_on(request), way_out.is_on(request), request.has(corner)
-  claim if result is some(found) {
-    found.corner == corner and found.thin.from.step == exit_in.place.step
+// Returns none if the ways don't part, or if neither leaves to a side of the other.
+fn parted(ways: Ways, corner: Int, request: Request) -> Tip? {
+  proved require ways.way_in.is_on(request), ways.way_out.is_on(request), request.has(corner)
+  claim if result is some(tip) {
+    tip.corner == corner
+      and ways.exits is some(exits)
+      and tip.thin.from.step == exits.exit_in.place.step
   }
 
+  (way_in, way_out) = (ways.way_in, ways.way_out)
+  Exits { exit_in, exit_out } = try ways.exits
   (feet_in, feet_out) = (way_in.feet(exit_out, request), way_out.feet(exit_in, request))
   is_folded = way_in.folds(request) or way_out.folds(request)
   thin = Stretch { from: exit_in.place, to: exit_out.place }
