@@ -10,15 +10,17 @@ import ../geometry/clearance { Remains, whole_spans_within }
 import ../geometry/curve { Curve }
 import ../geometry/spans { Span }
 import ../geometry/tree { Tree }
+import ./fragment { Fragment }
 import ./link { Chain, link }
-import ./thin/marks { Marks }
 import ./miters { Corners, mitered }
 import ./region { Region }
 import ./request { Request, opposite_of }
 import ./seal { LooseEnd, seal }
 import ./shift { RawOffset, RawPiece, shift, shift_with }
 import ./sides { are_in_region }
-import ./trim { Fragment, trim }
+import ./thin/marks { Marks }
+import ./trim { trim }
+import ./whiskers { graze_of }
 
 spec fn are_sound(chains: [Chain], region: Region) -> Bool {
   every chain in chains {
@@ -145,7 +147,7 @@ fn without_doubles(fragments: [Fragment], request: Request) -> List<Fragment> {
       if other >= at { continue }
       holes = spans_along(fragment.curve, fragments[other].curve, reach)
       rest.cut(
-        holes.filter(hole => hole.to - hole.from >= min(request.graze(), fragment.curve.length))
+        holes.filter(hole => hole.to - hole.from >= min(graze_of(request), fragment.curve.length))
       )
     }
 

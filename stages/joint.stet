@@ -6,7 +6,7 @@
 import math { pi }
 import ../geometry/curve { Curve }
 import ../geometry/plane { Point, distance }
-import ./trim { Fragment }
+import ./fragment { Fragment }
 
 pub data Fit {
   reach: F64,       // Points this close together count as one.

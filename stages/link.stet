@@ -1,32 +1,21 @@
 // Decides which fragment follows which, and cuts each pair so that they meet.
 
 import ../geometry/bounds { Bounds }
-import ../geometry/plane { distance }
 import ../geometry/tree { Tree }
+import ./fragment { Fragment, are_from, have_same_origins }
 import ./joint { Fit }
 import ./request { Request }
-import ./trim { Fragment }
+import ./whiskers { graze_of, without_whiskers }
 
 // Fragments that each end where the next starts, give or take rounding.
 pub data Chain { fragments: List<Fragment>, is_closed: Bool }
-
-// Returns true if each of `parts` has the origin of one of `fragments`.
-pub spec fn are_from(parts: [Fragment], fragments: [Fragment]) -> Bool {
-  every part in parts {
-    any fragment in fragments { fragment.origin == part.origin }
-  }
-}
-
-spec fn have_same_origins(a: [Fragment], b: [Fragment]) -> Bool {
-  a.size == b.size and every index in 0..a.size { a[index].origin == b[index].origin }
-}
 
 // Returns the chains in the order of their first fragments along the path, without mere specks.
 pub fn link(take fragments: List<Fragment>, request: Request) -> List<Chain> {
   claim every chain in result { are_from(chain.fragments, old fragments) }
 
   reach = 4.0 * request.slack
-  exact = Fit { reach, graze: request.graze(), widest_gap: reach }
+  exact = Fit { reach, graze: graze_of(request), widest_gap: reach }
 
   // A scrap that gains no more than the reach is dropped, so the gap that it leaves can be that
   // wide, and wider by rounding. At the finest tolerance, a sliver alone would only equal the
@@ -308,30 +297,4 @@ fn Links.chain_of(self, walk: [Int], request: Request) -> Chain? {
 
   is_closed = @has_previous[walk[0]]
   Chain { fragments: if is_closed { fragments[..] } else { shaved }, is_closed }
-}
-
-// Takes the whiskers from each end of a chain, up to the length of the longest that there can be.
-fn without_whiskers(fragments: [Fragment], request: Request) -> [Fragment] {
-  claim are_from(result, fragments)
-
-  rest = fragments[count_whiskers(fragments, request)..]
-  rest[..rest.size - count_whiskers(rest.reversed(), request)]
-}
-
-// Whiskers that touch the offset at one point stay together. Each piece of a finely drawn bend only
-// touches it too, but a little further along, so whiskers that get somewhere are the offset itself.
-fn count_whiskers(fragments: [Fragment], request: Request) -> Int {
-  claim 0 <= result <= fragments.size
-
-  var length = 0.0, longest = 0.0
-  for index, fragment in fragments {
-    length += fragment.curve.length
-    if length > request.longest_whisker() or not fragment.is_whisker { return index }
-
-    longest = max(longest, fragment.curve.length)
-    spread = distance(fragments[0].curve.middle(), fragment.curve.middle())
-    if length > request.graze() and spread > 2.0 * longest { return 0 }
-  }
-
-  fragments.size
 }

@@ -3,11 +3,11 @@
 import ../geometry/clearance { Remains, spans_within }
 import ../geometry/curve { Curve }
 import ../geometry/spans { Span }
+import ./request { Request }
+import ./shift { Origin }
 import ./thin/flanks { spans_within_marked }
 import ./thin/marks { Marks }
 import ./thin/stops { Shortcut }
-import ./request { Request }
-import ./shift { Origin }
 
 // A curve that's tested against the source.
 pub data Probe {

@@ -7,11 +7,11 @@ import ../geometry/bounds { Bounds }
 import ../geometry/curve { Curve }
 import ../geometry/plane { distance }
 import ../geometry/tree { Tree }
-import ./link { Chain, are_from }
+import ./fragment { Fragment, are_from }
+import ./link { Chain }
 import ./margin { Probe, far_spans }
-import ./thin/marks { Marks }
 import ./request { Request }
-import ./trim { Fragment }
+import ./thin/marks { Marks }
 
 pub type Corners = round | pointed
 

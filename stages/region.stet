@@ -3,12 +3,12 @@
 import ../geometry/curve { Curve }
 import ../geometry/plane { Point }
 import ./contact { find_contact }
-import ./thin/marks { Marks }
-import ./thin/stops { Budget }
 import ./outline { Edge, closed_curves_of, edges_of }
 import ./request { Path, Precision, Problem, Request, Side, check_ranges, is_sound }
 import ./shift { Origin, index_in }
 import ./sides { has_sure_sides, region_sides }
+import ./thin/marks { Marks }
+import ./thin/stops { Budget }
 
 pub type Resize = grow | shrink
 

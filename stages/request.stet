@@ -229,12 +229,6 @@ pub fn Request.collapses(self, curve: Curve) -> Bool {
 // Returns the length of a piece or a gap that's too small to matter to the caller.
 pub fn Request.sliver(self) -> F64 { @tolerance / 8.0 }
 
-// Returns how far a bridge can stay within the slack of a line that it touches, with room to spare.
-pub fn Request.graze(self) -> F64 { 8.0 * (@slack * @distance).sqrt() }
-
-// Two arcs of nearly the same radius stay together for longer.
-pub fn Request.longest_whisker(self) -> F64 { 64.0 * @graze() }
-
 pub fn curves_of(path: Path) -> List<Curve> fails Problem {
   claim if succeeds {
     result.size == path.segments.size and every index, curve in result {

@@ -7,10 +7,11 @@ import ../geometry/bounds { Bounds }
 import ../geometry/curve { Curve }
 import ../geometry/plane { Point, distance }
 import ../geometry/tree { Tree }
+import ./fragment { Fragment }
 import ./link { Chain }
 import ./request { Request }
 import ./shift { Origin }
-import ./trim { Fragment }
+import ./whiskers { longest_whisker }
 
 // A chain stops here, and none starts near enough.
 pub data LooseEnd { at: Point }
@@ -68,7 +69,7 @@ pub fn seal(chains: [Chain], request: Request) -> List<Chain> fails LooseEnd {
 fn widest_gap(request: Request) -> F64 {
   max(
     request.tolerance,
-    min(request.longest_whisker(), (request.distance * request.tolerance).sqrt()),
+    min(longest_whisker(request), (request.distance * request.tolerance).sqrt()),
   )
 }
 

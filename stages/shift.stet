@@ -3,9 +3,9 @@
 import math { tau }
 import ../geometry/curve { Curve }
 import ../geometry/plane { left_of }
+import ./request { Request, Side }
 import ./thin/marks { Marks }
 import ./thin/stops { Budget }
-import ./request { Request, Side }
 
 // Each holds an index into the path's segments. A corner is the one at that segment's start.
 pub type Origin = segment(Int) | corner(Int)

@@ -7,8 +7,8 @@ import ../geometry/plane { Point, left_of, point }
 import ../geometry/tree { Tree }
 import ./course { Course }
 import ./request { Request, Side, opposite_of }
-import ./thin/tips { may_cross_past_offset }
 import ./thin/marks { Marks }
+import ./thin/tips { may_cross_past_offset }
 
 // Returns a side for each of the request's outlines.
 pub fn region_sides(marks: Marks, request: Request) -> List<Side> {

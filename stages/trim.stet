@@ -4,23 +4,14 @@
 // raw offset crosses itself it also passes into a segment's margin, so every crossing gets its cut.
 // So do the places where it comes too near without a crossing, such as beside the path's ends.
 
-import ../geometry/curve { Curve }
 import ../geometry/spans { without }
-import ./thin/flanks { leaks }
+import ./fragment { Fragment }
 import ./margin { Probe, far_spans }
-import ./thin/marks { Marks }
 import ./request { Request }
 import ./shift { Origin, RawOffset, index_in }
-
-// A stretch of a raw piece that survived.
-pub data Fragment {
-  origin: Origin,
-  curve: Curve,
-  uncut: Curve,
-  is_whisker: Bool,        // It's too near the source, but by less than the slack.
-  is_spare: Bool = false,  // It bridges a thin tip's mouth, which the tip's other way may do too.
-  ring: Int? = none,       // If it's from a closed outline, this is that outline's first segment.
-}
+import ./thin/flanks { leaks }
+import ./thin/marks { Marks }
+import ./whiskers { is_whisker }
 
 // Returns the fragments in the order of the path.
 pub fn trim(raw: RawOffset, request: Request) -> List<Fragment> {
@@ -55,16 +46,6 @@ pub fn trim(raw: RawOffset, request: Request) -> List<Fragment> {
   }
 
   fragments
-}
-
-// A piece that's too near except where it touches the offset leaves a whisker there. Its length
-// goes by the square root of the slack, so a quarter of the slack would leave only half of it.
-fn is_whisker(curve: Curve, marks: Marks, request: Request) -> Bool {
-  if curve.length > request.longest_whisker() { return false }
-
-  probe = Probe { curve, margin: request.distance - request.slack / 4.0 }
-  clear = far_spans(probe, marks, request)
-  clear.sum(span => span.to - span.from) < 0.6 * curve.length
 }
 
 fn is_spare(origin: Origin, marks: Marks) -> Bool {

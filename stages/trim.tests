@@ -8,14 +8,14 @@ fn trimmed(segments: [Segment], side: Side, by: F64) -> List<Fragment> {
   trim(shift(request), request)
 }
 
-fn Fragment.spans(self, start: Point, end: Point) -> Bool {
-  distance(@curve.start, start) < 1e-9 and distance(@curve.end, end) < 1e-9
+fn spans(fragment: Fragment, start: Point, end: Point) -> Bool {
+  distance(fragment.curve.start, start) < 1e-9 and distance(fragment.curve.end, end) < 1e-9
 }
 
 test "the pieces at an inner corner are cut where they cross" {
   [first, second] =
     trimmed([:line_to(point(4, 0)), :line_to(point(4, 4))], :left, 1) else panic("two")
-  expect first.spans(point(0, 1), point(3, 1)) and second.spans(point(3, 1), point(3, 4))
+  expect spans(first, point(0, 1), point(3, 1)) and spans(second, point(3, 1), point(3, 4))
 }
 
 test "nothing is cut from the outside of a bend" {
@@ -27,8 +27,8 @@ test "nothing is cut from the outside of a bend" {
 test "a passage survives if it's twice the distance wide, and not if it's less" {
   slot: List<Segment> = [:line_to(point(9, 0)), :line_to(point(9, 2)), :line_to(point(0, 2))]
   fragments = trimmed(slot, :left, 1)
-  expect fragments.first() is some(going) and going.spans(point(0, 1), point(8, 1))
-  expect fragments.last() is some(coming) and coming.spans(point(8, 1), point(0, 1))
+  expect fragments.first() is some(going) and spans(going, point(0, 1), point(8, 1))
+  expect fragments.last() is some(coming) and spans(coming, point(8, 1), point(0, 1))
   expect trimmed(slot, :left, 1.000001).is_empty()
 }
 
@@ -41,5 +41,5 @@ test "the path's end cuts a piece that it comes near, though nothing crosses the
   ]
   floor = trimmed(hook, :left, 5).filter(fragment => fragment.origin == :segment(0))
   expect floor.size == 2
-  expect floor[0].spans(point(0, 5), point(6, 5)) and floor[1].spans(point(14, 5), point(15, 5))
+  expect spans(floor[0], point(0, 5), point(6, 5)) and spans(floor[1], point(14, 5), point(15, 5))
 }

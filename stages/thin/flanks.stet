@@ -9,9 +9,9 @@ import ../../geometry/curve { Curve }
 import ../../geometry/plane { Point, Vector, distance, left_of }
 import ../../geometry/spans { Span, without }
 import ../margin { Probe }
-import ./marks { Mark, Marks }
 import ../request { Request }
 import ../shift { RawPiece, bridge_at, index_in }
+import ./marks { Mark, Marks }
 import ./tips { may_cross_past_offset }
 
 // Returns the stretches of a probe that are too near a marked segment. The last sliver of its
