@@ -1,6 +1,7 @@
 import math { tau }
 import ../geometry/curve { Curve }
 import ../geometry/plane { point }
+import ../geometry/tree { Tree }
 import ./request { Path, Precision, Segment, Side }
 import ./shift { Origin, shift }
 import ./trim { trim }
