@@ -10,20 +10,23 @@ must terminate
 import ./geometry/plane
 import ./stages/border { border_of }
 import ./stages/closed_runs { closed_run_of }
+import ./stages/input
 import ./stages/link { Chain, link }
 import ./stages/miters { mitered }
+import ./stages/ranges { is_sound }
 import ./stages/region { Region }
-import ./stages/request { Request, is_sound, radius_left }
+import ./stages/request { Request }
 import ./stages/runs { run_of }
-import ./stages/shift { RawOffset, shift, index_in }
+import ./stages/segments { radius_left }
+import ./stages/shift { RawOffset, index_in, shift }
 import ./stages/trim { trim }
 
 pub type Point = plane.Point
-pub type Path = request.Path
-pub type Segment = request.Segment
-pub type Side = request.Side
+pub type Path = input.Path
+pub type Segment = input.Segment
+pub type Side = input.Side
 pub type Corners = miters.Corners
-pub type Problem = request.Problem
+pub type Problem = input.Problem
 pub type Run = runs.Run
 pub type Piece = runs.Piece
 pub type Shape = runs.Shape
@@ -125,13 +128,13 @@ pub fn offset(
   raw = shift(asked)
   prove every index in raw.collapsed { asked.has(index) and asked.collapses(asked.source[index]) }
   prove every index in raw.collapsed {
-    radius_left(path, index, side, distance) is some(left) and left <= asked.slack
+    radius_left(path, index, side, distance) is some(left) and left <= asked.slack()
   }
 
   Offset {
     runs: chains_of(raw, corners, asked).filter_map(chain => run_of(chain, asked)),
     collapsed: raw.collapsed,
-    tolerance: asked.tolerance,
+    tolerance: asked.tolerance(),
   }
 }
 
@@ -186,6 +189,6 @@ pub fn offset_region(
   RegionOffset {
     runs: chains.filter_map(chain => closed_run_of(chain, asked)),
     collapsed: asked.collapsed.keys(),
-    tolerance: asked.request.tolerance,
+    tolerance: asked.request.tolerance(),
   }
 }

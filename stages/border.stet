@@ -11,10 +11,12 @@ import ../geometry/curve { Curve }
 import ../geometry/spans { Span }
 import ../geometry/tree { Tree }
 import ./fragment { Fragment }
+import ./input { opposite_of }
 import ./link { Chain, link }
 import ./miters { Corners, mitered }
+import ./precision { Precision }
 import ./region { Region }
-import ./request { Request, opposite_of }
+import ./request { Request }
 import ./seal { LooseEnd, seal }
 import ./shift { RawOffset, RawPiece, shift, shift_with }
 import ./sides { are_in_region }
@@ -85,7 +87,8 @@ fn fragments_as_drawn(region: Region) -> List<Fragment> {
   claim are_below(result, region.labels.size)
 
   // A passage that's too narrow by just the slack can lose one of its lines, so this has another.
-  request = Request { ..region.request, slack: 0.75 * region.request.slack }
+  precision = Precision { ..region.request.precision, slack: 0.75 * region.request.slack() }
+  request = Request { ..region.request, precision }
   front = shift_with(Marks {}, request)
   behind = shift_with(Marks {}, Request { ..request, side: opposite_of(request.side) })
   back = RawOffset {
@@ -137,7 +140,8 @@ fn without_doubles(fragments: [Fragment], request: Request) -> List<Fragment> {
     any fragment in fragments { fragment.origin == part.origin }
   }
 
-  (tree, reach) = (Tree(fragments.map(fragment => Bounds.of(fragment.curve))), 2.0 * request.slack)
+  (tree, reach) =
+    (Tree(fragments.map(fragment => Bounds.of(fragment.curve))), 2.0 * request.slack())
   var kept = List<Fragment>()
   for at, fragment in fragments {
     var rest = Remains(fragment.curve, tree)

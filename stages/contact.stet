@@ -29,7 +29,7 @@ pub fn find_contact(edges: [Edge], marks: Marks, request: Request) -> (Int, Int)
 }
 
 // Rounding can't tell a narrower miss than this from a touch.
-fn touch(request: Request) -> F64 { 2.0 * request.slack }
+fn touch(request: Request) -> F64 { 2.0 * request.slack() }
 
 fn meets(one: Int, other: Int, marks: Marks, request: Request) -> Bool {
   proved require request.has(one), request.has(other)

@@ -17,13 +17,13 @@ pub data Chain { fragments: List<Fragment>, is_closed: Bool }
 pub fn link(take fragments: List<Fragment>, request: Request) -> List<Chain> {
   claim every chain in result { are_from(chain.fragments, old fragments) }
 
-  reach = 4.0 * request.slack
+  reach = 4.0 * request.slack()
   exact = Fit { reach, graze: graze_of(request), widest_gap: reach }
 
   // A scrap that gains no more than the reach is left out, so the gap that it leaves can be that
   // wide, and wider by rounding. At the finest tolerance, a sliver alone would only equal the
   // reach.
-  loose = Fit { ..exact, widest_gap: max(request.sliver(), reach + request.slack) }
+  loose = Fit { ..exact, widest_gap: max(request.sliver(), reach + request.slack()) }
 
   // Scraps may lead nowhere, so they only get to fill the gaps that the other fragments leave.
   all = List.filled_by(fragments.size, index => index)

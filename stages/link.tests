@@ -2,7 +2,8 @@ import math { tau }
 import ../geometry/curve { Curve }
 import ../geometry/plane { point }
 import ../geometry/tree { Tree }
-import ./request { Path, Precision, Segment, Side }
+import ./input { Path, Segment, Side }
+import ./precision { Precision }
 import ./shift { Origin, shift }
 import ./trim { trim }
 
@@ -96,8 +97,7 @@ fn spans_of(dashes: [Fragment]) -> List<List<(F64, F64)>> {
     tree: Tree([]),
     side: :left,
     distance: 1.0,
-    tolerance: 0.008,
-    slack: 1e-6,
+    precision: Precision { tolerance: 0.008, slack: 1e-6 },
   }
 
   link(dashes, request).map(chain => chain.fragments.map(fragment => {

@@ -46,7 +46,7 @@ pub fn mitered(chains: [Chain], seams: Set<Int>, marks: Marks, request: Request)
 
   // Runs lie along the source's margin, so a line that's clear of that can only cross another
   // miter. Then both go, or else the order of the outlines would decide which one stays.
-  rivals = Rivals(offered.flat_map(miters => miters.filter_map(miter => miter)), request.slack)
+  rivals = Rivals(offered.flat_map(miters => miters.filter_map(miter => miter)), request.slack())
   List.filled_by(chains.size, at => chain_with(chains[at], offered[at], rivals))
 }
 
@@ -82,13 +82,13 @@ fn miter_of(fragment: Fragment, seams: Set<Int>, marks: Marks, request: Request)
 
   miter = try Miter.around(fragment.curve)
   reach = distance(request.source[index].start, miter.first.end)
-  if not (reach <= miter_limit * request.distance + request.slack) { return none }
+  if not (reach <= miter_limit * request.distance + request.slack()) { return none }
 
   // A slighter corner's bridge can be too short for a run to keep, and its lines might add one.
-  if reach - request.distance <= 0.75 * request.tolerance { return none }
+  if reach - request.distance <= 0.75 * request.tolerance() { return none }
 
   // A bridge may itself end a slack too near, where it was cut.
-  margin = request.distance - 2.0 * request.slack
+  margin = request.distance - 2.0 * request.slack()
   is_clear = miter.lines().all(line => {
     clear = far_spans(Probe { curve: line, margin }, marks, request)
     clear is [span] and span.to - span.from == line.length

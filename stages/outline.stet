@@ -3,7 +3,11 @@
 import math { pi }
 import ../geometry/curve { Curve }
 import ../geometry/plane { Point, distance }
-import ./request { Path, Precision, Problem, curves_of, is_sound, welded }
+import ./input { Path, Problem }
+import ./precision { Precision }
+import ./ranges { is_sound }
+import ./segments { curves_of }
+import ./weld { welded }
 
 // A segment that's more than a repeated point, or half of one.
 pub data Edge {
@@ -30,7 +34,7 @@ pub fn edges_of(curves: [Curve], precision: Precision) -> List<Edge> {
 
   // Welding leaves a gap, which a long line takes up best. Going around from its end also makes the
   // outline's own start count for no more than any other corner.
-  sliver = precision.tolerance / 8.0
+  sliver = precision.sliver()
   last = curves.find_max_by(
     curve => (curve.is_line() and curve.length > 2.0 * sliver, curve.length)
   ) else return []
@@ -66,7 +70,7 @@ fn closed_at(
   }
 
   // If every segment is short, even the last few may only repeat the point where the welding began.
-  sliver = precision.tolerance / 8.0
+  sliver = precision.sliver()
   kept = edges.find_last_where(edge => not edge.curve.stays_within(sliver, start)) else return []
   for edge in edges.split_off(kept + 1) { repeats += edge.repeats + [edge.drawn] }
   edges[0].repeats += repeats

@@ -1,6 +1,6 @@
 import math { tau }
 import ../geometry/plane { point }
-import ./request { Segment }
+import ./input { Segment }
 
 // A sliver is 0.001.
 fn edges(segments: [Segment]) -> List<Edge> {

@@ -3,8 +3,11 @@
 import ../geometry/curve { Curve }
 import ../geometry/plane { Point }
 import ./contact { find_contact }
+import ./input { Path, Problem, Side }
 import ./outline { Edge, closed_curves_of, edges_of }
-import ./request { Path, Precision, Problem, Request, Side, check_ranges, is_sound }
+import ./precision { Precision }
+import ./ranges { check_ranges, is_sound }
+import ./request { Request }
 import ./shift { Origin, index_in }
 import ./sides { has_sure_sides, region_sides }
 import ./thin/marks { Marks }
@@ -64,7 +67,7 @@ pub fn Region.new(outlines: [Path], resize: Resize, distance: F64, tolerance: F6
 
   claim if is_in_range and tolerance is none { never fails :bad_number(_) }
   claim if succeeds and tolerance is some(given) {
-    result.request.tolerance == given and 0.0 < given <= 1e100
+    result.request.tolerance() == given and 0.0 < given <= 1e100
   }
 
   claim if succeeds {
@@ -172,7 +175,7 @@ fn Layout.new(
 ) -> Layout {
   proved require sides.size == rings.size, every ring in rings { not ring.is_empty() }
   claim result.labels.size == rings.sum(ring => ring.size)
-  claim identical(result.request.tolerance, precision.tolerance)
+  claim identical(result.request.tolerance(), precision.tolerance)
   claim result.request.outlines.size == rings.size
   claim every label in result.labels {
     0 <= label.outline < rings.size and label.is_from(rings[label.outline])

@@ -1,5 +1,6 @@
-import math { pi }
+import math { pi, tau }
 import ../geometry/plane { point }
+import ./input { Segment }
 
 fn path_of(segments: [Segment]) -> Path { Path { start: point(0, 0), segments } }
 
@@ -63,13 +64,13 @@ test "only an arc around a center can be a full circle" {
 }
 
 test "the tolerance is the caller's, or else a millionth of the distance" {
-  expect Request(ruler(), :left, 2, 0.01).tolerance == 0.01
-  expect Request(ruler(), :left, 2, none).tolerance == 2e-6
+  expect Request(ruler(), :left, 2, 0.01).tolerance() == 0.01
+  expect Request(ruler(), :left, 2, none).tolerance() == 2e-6
 }
 
 test "a tolerance that floats can't keep is refused, and is never the default" {
-  finest = Request(ruler(), :left, 0, none).tolerance
+  finest = Request(ruler(), :left, 0, none).tolerance()
   expect 1e-11 < finest < 1e-10
   expect Request(ruler(), :left, 0, finest / 2.0) fails :tolerance_too_fine(finest)
-  expect Request(ruler(), :left, 0, finest).tolerance == finest
+  expect Request(ruler(), :left, 0, finest).tolerance() == finest
 }

@@ -50,8 +50,8 @@ pub fn run_of(chain: Chain, request: Request) -> Run? {
     }
   }
 
-  claim if result is some(run) { run.has_no_tiny_arc(request.tolerance) }
-  claim if result is some(run) { not (run.length() <= request.tolerance / 2.0) }
+  claim if result is some(run) { run.has_no_tiny_arc(request.tolerance()) }
+  claim if result is some(run) { not (run.length() <= request.tolerance() / 2.0) }
 
   // A sliver is left out, and the next piece starts early to make up for it.
   sliver = request.sliver()
@@ -67,7 +67,7 @@ pub fn run_of(chain: Chain, request: Request) -> Run? {
       origin: fragment.origin,
       start: pen,
       end: curve.end,
-      shape: shape_of(curve, request.tolerance),
+      shape: shape_of(curve, request.tolerance()),
     })
 
     pen = curve.end
@@ -79,7 +79,7 @@ pub fn run_of(chain: Chain, request: Request) -> Run? {
   // Without its slivers, and with lines for its shortest arcs, a run can be far shorter than its
   // chain.
   run = Run { pieces, is_closed: chain.is_closed }
-  if run.length() <= request.tolerance / 2.0 { none } else { run }
+  if run.length() <= request.tolerance() / 2.0 { none } else { run }
 }
 
 fn shape_of(curve: Curve, tolerance: F64) -> Shape {

@@ -68,8 +68,8 @@ pub fn seal(chains: [Chain], request: Request) -> List<Chain> fails LooseEnd {
 // A line this long, between two points of the offset, cuts in by no more than half the tolerance.
 fn widest_gap(request: Request) -> F64 {
   max(
-    request.tolerance,
-    min(longest_whisker(request), (request.distance * request.tolerance).sqrt()),
+    request.tolerance(),
+    min(longest_whisker(request), (request.distance * request.tolerance()).sqrt()),
   )
 }
 

@@ -1,6 +1,6 @@
 import math { tau }
 import ../geometry/plane { point }
-import ./request { Precision }
+import ./precision { Precision }
 
 fn open_chain(curves: [Curve]) -> Chain {
   fragments =

@@ -3,7 +3,8 @@
 import math { tau }
 import ../geometry/curve { Curve }
 import ../geometry/plane { left_of }
-import ./request { Request, Side }
+import ./input { Side }
+import ./request { Request }
 import ./thin/marks { Marks }
 import ./thin/stops { Budget }
 
@@ -45,7 +46,7 @@ pub fn index_in(origin: Origin) -> Int {
 
 // An offset that's within rounding of the source is on neither side of a tip.
 pub fn shift(request: Request) -> RawOffset {
-  marks = if request.distance <= request.slack { Marks {} } else { Marks(request, Budget()) }
+  marks = if request.distance <= request.slack() { Marks {} } else { Marks(request, Budget()) }
   shift_with(marks, request)
 }
 
@@ -88,7 +89,7 @@ pub fn bridge_at(index: Int, shift: F64, marks: Marks, request: Request) -> Curv
   proved require request.has(index)
 
   before = request.source[try request.segment_before(index)]
-  bridge(before, request.source[index], marks.get(index)?.inner_side, shift, request.slack)
+  bridge(before, request.source[index], marks.get(index)?.inner_side, shift, request.slack())
 }
 
 fn bridge(before: Curve, after: Curve, inner_side: Side?, shift: F64, slack: F64) -> Curve? {

@@ -1,6 +1,6 @@
 import math { pi }
 import ../geometry/plane { distance, point }
-import ./request { Path, Segment, Side }
+import ./input { Path, Segment, Side }
 
 fn raw(segments: [Segment], side: Side, by: F64) -> RawOffset {
   shift(Request(Path { start: point(0, 0), segments }, side, by, none))

@@ -6,7 +6,8 @@ import ../geometry/enclosure { area_of, crosses_oddly }
 import ../geometry/plane { Point, left_of, point }
 import ../geometry/tree { Tree }
 import ./course { Course }
-import ./request { Request, Side, opposite_of }
+import ./input { Side, opposite_of }
+import ./request { Request }
 import ./thin/marks { Marks }
 import ./thin/tips { may_cross_past_offset }
 
@@ -29,7 +30,7 @@ pub fn region_sides(marks: Marks, request: Request) -> List<Side> {
 // Returns false if going by those sides could give runs that are closed, but wrong.
 pub fn has_sure_sides(marks: Marks, request: Request) -> Bool {
   // Such an offset is the outlines themselves, and lies on neither side.
-  if request.distance <= 2.0 * request.slack { return true }
+  if request.distance <= 2.0 * request.slack() { return true }
 
   // Ways that cross by more than the distance can leave a gap or a stray piece at a tip's mouth.
   if may_cross_past_offset(request) and marks.has_parting_tip() { return false }
@@ -53,7 +54,7 @@ fn sure_inside(ring: Course, marks: Marks, request: Request) -> Side? {
   // The inside changes sides at each crossing, and has changed back by the end of that tip. So it's
   // on the same side all along the body, and any one place there can tell.
   part = try body.first_where(part => is_alone(part.middle(), request))
-  on_left = part.middle() + left_of(part.heading_at(part.length / 2.0)) * request.slack
+  on_left = part.middle() + left_of(part.heading_at(part.length / 2.0)) * request.slack()
   ray = Curve.between(just_outside(curves, request), on_left, 0.0)
   if curves.count(curve => crosses_oddly(curve, ray)) % 2 == 1 { :left } else { :right }
 }
@@ -64,7 +65,7 @@ fn inside_by(area: F64) -> Side {
 
 // Returns true if just one segment comes within rounding of a point.
 fn is_alone(at: Point, request: Request) -> Bool {
-  reach = 2.0 * request.slack
+  reach = 2.0 * request.slack()
   near = request.tree.near(Bounds.at(at), reach)
   near.count(index => request.source[index].distance_to(at) <= reach) == 1
 }
@@ -80,7 +81,7 @@ fn just_outside(curves: [Curve], request: Request) -> Point {
   proved require not curves.is_empty()
 
   extremes = curves.map(curve => curve.leftmost())
-  (extremes.min_by(at => at.x) else never) - point(request.slack, 0)
+  (extremes.min_by(at => at.x) else never) - point(request.slack(), 0)
 }
 
 // From outside every outline, this hops to each point in turn, and counts the crossings. A ray from
@@ -95,7 +96,7 @@ pub fn are_in_region(points: [Point], request: Request) -> List<Bool> {
   // A tree lists its items so that most are near the one before.
   for next in Tree(points.map(Bounds.at)).near(Bounds.at(pen), F64.infinity()) {
     hop = Curve.between(pen, points[next], 0.0)
-    for index in request.tree.near(Bounds.of(hop), request.slack) {
+    for index in request.tree.near(Bounds.of(hop), request.slack()) {
       if crosses_oddly(request.source[index], hop) { is_inside = not is_inside }
     }
 

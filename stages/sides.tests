@@ -1,8 +1,9 @@
 import math { tau }
 import ../tests/drawing { circle, plate, polyline, rectangle }
 import ../tests/paths { arc, from_origin }
+import ./input { Path }
 import ./outline { closed_curves_of, edges_of }
-import ./request { Path, Precision }
+import ./precision { Precision }
 import ./thin/stops { Budget }
 
 fn sides(outlines: [Path]) -> List<Side> {

@@ -22,7 +22,7 @@ pub fn trim(raw: RawOffset, request: Request) -> List<Fragment> {
 
   // A piece is at exactly the distance from its own segment, and often from others. The slack
   // keeps rounding from deciding those, at the price of going a little past each crossing.
-  margin = request.distance - request.slack
+  margin = request.distance - request.slack()
 
   var fragments = List<Fragment>()
   for piece in raw.pieces {

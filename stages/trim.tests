@@ -1,6 +1,6 @@
 import math { pi }
 import ../geometry/plane { Point, distance, point }
-import ./request { Path, Segment, Side }
+import ./input { Path, Segment, Side }
 import ./shift { shift }
 
 fn trimmed(segments: [Segment], side: Side, by: F64) -> List<Fragment> {

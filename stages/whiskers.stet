@@ -13,7 +13,7 @@ import ./request { Request }
 import ./thin/marks { Marks }
 
 // Returns how far a bridge can stay within the slack of a line that it touches, with room to spare.
-pub fn graze_of(request: Request) -> F64 { 8.0 * (request.slack * request.distance).sqrt() }
+pub fn graze_of(request: Request) -> F64 { 8.0 * (request.slack() * request.distance).sqrt() }
 
 // Two arcs of nearly the same radius stay together for longer.
 pub fn longest_whisker(request: Request) -> F64 { 64.0 * graze_of(request) }
@@ -23,7 +23,7 @@ pub fn longest_whisker(request: Request) -> F64 { 64.0 * graze_of(request) }
 pub fn is_whisker(curve: Curve, marks: Marks, request: Request) -> Bool {
   if curve.length > longest_whisker(request) { return false }
 
-  probe = Probe { curve, margin: request.distance - request.slack / 4.0 }
+  probe = Probe { curve, margin: request.distance - request.slack() / 4.0 }
   far_spans(probe, marks, request).sum(span => span.to - span.from) < 0.6 * curve.length
 }
 

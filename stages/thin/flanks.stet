@@ -53,7 +53,7 @@ fn spans_behind(probe: Probe, index: Int, marks: Marks, request: Request) -> Lis
 
 // Returns the stretches of a curve that lie between the source and some edges of its margin.
 fn spans_under(edges: [Curve], shift: F64, curve: Curve, request: Request) -> List<Span> {
-  edges.flat_map(edge => spans_swept(curve, edge, shift, request.slack))
+  edges.flat_map(edge => spans_swept(curve, edge, shift, request.slack()))
 }
 
 // Ways that cross by more than the distance each have the other's offset in front of them. If the
@@ -83,7 +83,7 @@ pub fn leaks(piece: RawPiece, marks: Marks, request: Request) -> List<Span> {
   var inside = covered_spans(piece, own, mark.bare_front)
   if inside.is_empty() { return [] }
 
-  reach = request.distance + request.sliver() + request.slack
+  reach = request.distance + request.sliver() + request.slack()
   shift = -reach.copysign(request.shift())
   var clear = Remains(piece.curve, request.tree)
   while clear.next(request.tree, reach) is some(index) {
@@ -95,7 +95,7 @@ pub fn leaks(piece: RawPiece, marks: Marks, request: Request) -> List<Span> {
     ends = ends_of(index, request).filter(end => distance(end.at, own.start) > request.sliver())
     edges = bare_edges(index, shift, marks, request) + ends.map(end => end.edge(shift))
     for edge in edges {
-      clear.cut(spans_swept(piece.curve, edge, shift, request.slack))
+      clear.cut(spans_swept(piece.curve, edge, shift, request.slack()))
     }
   }
 

@@ -2,7 +2,8 @@
 
 import ../../geometry/curve { Curve }
 import ../../geometry/spans { Span, without }
-import ../request { Request, Side }
+import ../input { Side }
+import ../request { Request }
 import ./stops { Budget }
 import ./tips { Tip, everywhere, tips_of }
 

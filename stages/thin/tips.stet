@@ -14,7 +14,8 @@
 import ../../geometry/curve { Curve }
 import ../../geometry/plane { distance }
 import ../../geometry/spans { Span }
-import ../request { Request, Side }
+import ../input { Side }
+import ../request { Request }
 import ./stops { Budget }
 import ./way { Exit, Place, Way }
 
@@ -49,7 +50,7 @@ pub fn Tip.comes_back(self, request: Request) -> Bool {
   var has_left = false
   for step in @corner + course.size()..@thin.to.step {
     curve = request.source[course.index_of(step)]
-    if not curve.stays_within(request.tolerance, point) { has_left = true }
+    if not curve.stays_within(request.tolerance(), point) { has_left = true }
     if has_left and distance(curve.end, point) <= request.sliver() { return true }
   }
 
@@ -180,7 +181,7 @@ fn twisted_tip(before: Int, after: Int, request: Request) -> Tip? {
   (first, second) = (request.source[before], request.source[after])
   bend = first.curvature + second.curvature
   reach = min(first.length, second.length)
-  if bend.abs() * reach * reach / 2.0 <= request.slack { return none }
+  if bend.abs() * reach * reach / 2.0 <= request.slack() { return none }
 
   // At a length x from the tip, they're about  x sine - bend x² / 2  apart.
   sine = first.heading_at(first.length).cross(second.heading)

@@ -128,7 +128,7 @@ pub fn Way.feet(self, exit: Exit, request: Request) -> List<Foot> {
 }
 
 pub fn Exit.is_beside(self, other: Point, request: Request) -> Bool {
-  distance(@at, other) <= request.sliver() + request.slack / 4.0
+  distance(@at, other) <= request.sliver() + request.slack() / 4.0
 }
 
 // A fold turns to within about 26° of straight back. An exit past it has a foot on each of its two
