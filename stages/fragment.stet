@@ -10,7 +10,7 @@ pub data Fragment {
   uncut: Curve,
   is_whisker: Bool,        // It may be there only by rounding, as whiskers.stet explains.
   is_spare: Bool = false,  // It bridges a thin tip's mouth, which the tip's other way may do too.
-  ring: Int? = none,       // If it's from a closed outline, this is that outline's first segment.
+  outline: Int? = none,    // If it's from a closed outline, this is that outline's index.
 }
 
 // Returns true if each of `parts` has the origin of one of `fragments`.

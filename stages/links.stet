@@ -97,10 +97,10 @@ fn Links.join_in_order(edit self, group: [Int], fit: Fit) {
 
   var first = 0
   for at, from in group {
-    ring = @fragments[from].ring
-    if group.get(at + 1) is some(to) and @fragments[to].ring == ring {
+    outline = @fragments[from].outline
+    if group.get(at + 1) is some(to) and @fragments[to].outline == outline {
       @try_join(from, to, fit)
-    } else if ring is not none {
+    } else if outline is not none {
       @try_join(from, group[first], fit)
       first = at + 1
     }

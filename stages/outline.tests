@@ -3,7 +3,7 @@ import ../geometry/plane { point }
 import ./input { Segment }
 
 // A sliver is 0.001.
-fn edges(segments: [Segment]) -> List<Edge> {
+fn outline_of(segments: [Segment]) -> List<Edge> {
   curves = closed_curves_of(Path { start: point(0, 0), segments })
   edges_of(curves, Precision { tolerance: 0.008, slack: 1e-12 })
 }
@@ -12,28 +12,28 @@ fn lines(corners: [(F64, F64)]) -> List<Segment> {
   corners.map(((x, y)) => Segment.line_to(point(x, y)))
 }
 
-fn is_sealed(ring: [Edge]) -> Bool {
-  ring.map(edge => edge.curve.end) == (ring[1..] + ring[..1]).map(edge => edge.curve.start)
+fn is_sealed(edges: [Edge]) -> Bool {
+  edges.map(edge => edge.curve.end) == (edges[1..] + edges[..1]).map(edge => edge.curve.start)
 }
 
 test "a line closes an outline that doesn't end at its start" {
-  ring = edges(lines([(4, 0), (4, 4)]))
-  expect ring.map(edge => edge.segment) == [0, 1, 2] and is_sealed(ring)
+  edges = outline_of(lines([(4, 0), (4, 4)]))
+  expect edges.map(edge => edge.segment) == [0, 1, 2] and is_sealed(edges)
 }
 
 test "points that repeat across the start give no edges" {
-  ring = edges(lines([(0.0003, 0), (4, 0), (4, 4), (0, 0.0003), (-0.0003, 0)]))
-  expect ring.map(edge => edge.segment) == [1, 2, 3] and is_sealed(ring)
-  expect ring[0].repeats.size == 3
+  edges = outline_of(lines([(0.0003, 0), (4, 0), (4, 4), (0, 0.0003), (-0.0003, 0)]))
+  expect edges.map(edge => edge.segment) == [1, 2, 3] and is_sealed(edges)
+  expect edges[0].repeats.size == 3
 }
 
 test "a full circle is one edge" {
-  ring = edges([:arc_around(point(3, 4), each(tau, -tau))])
-  expect ring.size == 1 and is_sealed(ring)
+  edges = outline_of([:arc_around(point(3, 4), each(tau, -tau))])
+  expect edges.size == 1 and is_sealed(edges)
 }
 
 test "arcs that nearly close are made to, without straying from where they were drawn" {
-  ring = edges(
+  edges = outline_of(
     each(
       [Segment.arc_around(point(0, 5), 6.283)][..],
       [Segment.arc_to(point(9, 0), 1), Segment.arc_to(point(0, 0.0009), 2)][..],
@@ -41,21 +41,22 @@ test "arcs that nearly close are made to, without straying from where they were 
     )
   )
 
-  expect is_sealed(ring)
-  expect ring.all(edge => edge.drawn.distance_to(edge.curve.middle()) <= 0.001)
+  expect is_sealed(edges)
+  expect edges.all(edge => edge.drawn.distance_to(edge.curve.middle()) <= 0.001)
 }
 
 test "an outline of nothing but short segments is closed too" {
   count = each(100..120)
-  ring = edges(lines(List.filled_by(count, at => {
+  edges = outline_of(lines(List.filled_by(count, at => {
     angle = tau * F64(at) / F64(count)
     (0.01 * angle.sin(), 0.01 - 0.01 * angle.cos())
   })))
 
-  expect is_sealed(ring) and ring.all(edge => edge.curve.length > 0.001)
+  expect is_sealed(edges) and edges.all(edge => edge.curve.length > 0.001)
 }
 
 test "an outline that stays within a sliver of its start has no edges" {
-  expect edges([]).is_empty() and edges(lines([(0.0009, 0), (-0.0009, 0.0001)])).is_empty()
-  expect edges([:arc_around(point(0, 0.0004), tau)]).is_empty()
+  expect outline_of([]).is_empty()
+    and outline_of(lines([(0.0009, 0), (-0.0009, 0.0001)])).is_empty()
+  expect outline_of([:arc_around(point(0, 0.0004), tau)]).is_empty()
 }

@@ -83,17 +83,19 @@ pub fn Region.new(outlines: [Path], resize: Resize, distance: F64, tolerance: F6
     fail :bad_number(problem)
   }
 
-  rings = drawn.map(curves => edges_of(curves, precision))
-  if rings.find_where(ring => ring.is_empty()) is some(outline) { fail :only_a_point(outline) }
+  edge_lists = drawn.map(curves => edges_of(curves, precision))
+  if edge_lists.find_where(edges => edges.is_empty()) is some(outline) {
+    fail :only_a_point(outline)
+  }
 
   side = if resize is :grow { Side.right } else { Side.left }
-  as_drawn = Layout(rings, List.filled(rings.size, Side.left), side, distance, precision)
-  marks = as_drawn.checked_marks(rings)
+  as_drawn = Layout(edge_lists, List.filled(edge_lists.size, Side.left), side, distance, precision)
+  marks = as_drawn.checked_marks(edge_lists)
 
   (sides, is_sure) =
     (region_sides(marks, as_drawn.request), has_sure_sides(marks, as_drawn.request))
   turned = if sides.has(:right) {
-    Layout(rings, sides, side, distance, precision)
+    Layout(edge_lists, sides, side, distance, precision)
   } else {
     as_drawn
   }
@@ -161,86 +163,87 @@ fn curves_by_outline(outlines: [Path]) -> List<List<Curve>> fails RegionProblem 
 
 data Layout { request: Request, labels: List<Label> } where labels.size == request.source.size
 
-spec fn Label.is_from(self, ring: [Edge]) -> Bool {
-  ring.any(edge => edge.segment == @segment) and ring.any(edge => edge.segment == index_in(@corner))
+spec fn Label.is_from(self, edges: [Edge]) -> Bool {
+  edges.any(edge => edge.segment == @segment)
+    and edges.any(edge => edge.segment == index_in(@corner))
 }
 
 // Turns each outline around if the region is on its right.
 fn Layout.new(
-  rings: [List<Edge>],
+  edge_lists: [List<Edge>],
   sides: [Side],
   side: Side,
   distance: F64,
   precision: Precision,
 ) -> Layout {
-  proved require sides.size == rings.size, every ring in rings { not ring.is_empty() }
-  claim result.labels.size == rings.sum(ring => ring.size)
+  proved require sides.size == edge_lists.size, every edges in edge_lists { not edges.is_empty() }
+  claim result.labels.size == edge_lists.sum(edges => edges.size)
   claim identical(result.request.tolerance(), precision.tolerance)
-  claim result.request.outlines.size == rings.size
+  claim result.request.outlines.size == edge_lists.size
   claim every label in result.labels {
-    0 <= label.outline < rings.size and label.is_from(rings[label.outline])
+    0 <= label.outline < edge_lists.size and label.is_from(edge_lists[label.outline])
   }
 
   var curves = List<List<Curve>>(), labels = List<Label>()
-  for outline, ring in rings {
-    invariant labels.size == rings[..outline].sum(done => done.size)
+  for outline, edges in edge_lists {
+    invariant labels.size == edge_lists[..outline].sum(done => done.size)
     invariant labels.size == curves.sum(done => done.size)
 
     is_turned = sides[outline] is :right
     curves.push(
       if is_turned {
-        ring.map(edge => edge.curve.reversed()).reversed()
+        edges.map(edge => edge.curve.reversed()).reversed()
       } else {
-        ring.map(edge => edge.curve)
+        edges.map(edge => edge.curve)
       }
     )
 
-    for at in 0..ring.size { labels.push(Label(outline, ring, at, is_turned)) }
+    for at in 0..edges.size { labels.push(Label(outline, edges, at, is_turned)) }
   }
 
   Layout { request: Request.around(curves, side, distance, precision), labels }
 }
 
 // Fails if the outlines touch anywhere but within one of the tips.
-fn Layout.checked_marks(self, rings: [List<Edge>]) -> Marks fails RegionProblem {
-  proved require @labels.size == rings.sum(ring => ring.size)
+fn Layout.checked_marks(self, edge_lists: [List<Edge>]) -> Marks fails RegionProblem {
+  proved require @labels.size == edge_lists.sum(edges => edges.size)
   claim if fails { fails :contact(_, _) }
 
   marks = Marks(@request, Budget())
-  (one, other) = @contact(rings, marks) else return marks
+  (one, other) = @contact(edge_lists, marks) else return marks
   if marks.is_complete { fail :contact(one, other) }
 
   // A tip that the budget didn't allow may hold that touch.
   all = Marks(@request, Budget.endless())
-  if @contact(rings, all) is some((first, second)) { fail :contact(first, second) }
+  if @contact(edge_lists, all) is some((first, second)) { fail :contact(first, second) }
   all
 }
 
-fn Layout.contact(self, rings: [List<Edge>], marks: Marks) -> (SegmentId, SegmentId)? {
-  proved require @labels.size == rings.sum(ring => ring.size)
+fn Layout.contact(self, edge_lists: [List<Edge>], marks: Marks) -> (SegmentId, SegmentId)? {
+  proved require @labels.size == edge_lists.sum(edges => edges.size)
 
-  var edges = List<Edge>()
-  for ring in rings { edges.extend(ring) }
+  var all = List<Edge>()
+  for edges in edge_lists { all.extend(edges) }
 
-  (one, other) = try find_contact(edges, marks, @request)
+  (one, other) = try find_contact(all, marks, @request)
   (@labels[one].id(), @labels[other].id())
 }
 
 // Returns the label of the edge that's at one place in an outline, once that's been turned.
-fn Label.new(outline: Int, ring: [Edge], at: Int, is_turned: Bool) -> Label {
-  proved require 0 <= at < ring.size
-  claim result.outline == outline and result.is_from(ring)
+fn Label.new(outline: Int, edges: [Edge], at: Int, is_turned: Bool) -> Label {
+  proved require 0 <= at < edges.size
+  claim result.outline == outline and result.is_from(edges)
 
   // A corner is named after the edge that was drawn from it.
-  own = if is_turned { ring.size - 1 - at } else { at }
+  own = if is_turned { edges.size - 1 - at } else { at }
   from_corner = if is_turned and at > 0 { own + 1 } else { at }
-  name = ring[from_corner].segment
+  name = edges[from_corner].segment
 
   // There's no corner between the two halves of an arc.
-  is_seam = from_corner > 0 and ring[from_corner - 1].segment == name
+  is_seam = from_corner > 0 and edges[from_corner - 1].segment == name
   Label {
     outline,
-    segment: ring[own].segment,
+    segment: edges[own].segment,
     corner: if is_seam { :segment(name) } else { :corner(name) },
   }
 }

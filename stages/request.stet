@@ -17,20 +17,20 @@ pub data Request {
   distance: F64,
   precision: Precision,
 
-  // These are the closed outlines, and then the one that each segment is on. A path has none.
+  // A path has neither of these.
   outlines: List<Course> = [],
-  rings: List<Course> = [],
+  outline_of: List<Int> = [],  // For each segment, the index of the outline that it's on.
 }
   where tree.item_count == source.size
-    and outlines.all(ring => ring.to <= source.size)
-    and every index, ring in rings {
-      ring.is_closed and ring.from <= index < ring.to <= source.size
+    and outlines.all(outline => outline.is_closed and outline.to <= source.size)
+    and every index, at in outline_of {
+      0 <= at < outlines.size and outlines[at].from <= index < outlines[at].to
     }
 
 pub fn Request.new(path: Path, side: Side, distance: F64, tolerance: F64?) -> Request
     fails Problem {
   claim if succeeds {
-    result.source.size == path.segments.size and result.rings.is_empty()
+    result.source.size == path.segments.size and result.outline_of.is_empty()
   }
 
   claim if succeeds { is_sound(path) and 0.0 <= distance <= 1e100 }
@@ -63,13 +63,12 @@ pub fn Request.around(
   claim result.source.size == outlines.sum(curves => curves.size)
   claim identical(result.tolerance(), precision.tolerance)
 
-  var source = List<Curve>(), courses = List<Course>(), rings = List<Course>()
+  var source = List<Curve>(), courses = List<Course>(), outline_of = List<Int>()
   for curves in outlines {
     from = source.size
     source.extend(curves)
-    course = Course { from, to: source.size, is_closed: true }
-    courses.push(course)
-    rings.grow_by(curves.size, course)
+    outline_of.grow_by(curves.size, courses.size)
+    courses.push(Course { from, to: source.size, is_closed: true })
   }
 
   Request {
@@ -79,7 +78,7 @@ pub fn Request.around(
     distance,
     precision,
     outlines: courses,
-    rings,
+    outline_of,
   }
 }
 
@@ -96,23 +95,29 @@ pub fn Request.shift(self) -> F64 {
 
 pub spec fn Request.has(self, index: Int) -> Bool { 0 <= index < @source.size }
 
-pub spec fn Request.course_start(self, index: Int) -> Int { @rings.get(index)?.from else 0 }
+pub spec fn Request.course_start(self, index: Int) -> Int {
+  if @outline_of.get(index) is some(at) { @outlines[at].from } else { 0 }
+}
 
 pub fn Request.course_of(self, index: Int) -> Course {
   proved require @has(index)
   claim result.from <= index < result.to <= @source.size
 
-  @rings.get(index) else Course { from: 0, to: @source.size, is_closed: false }
+  at = @outline_of.get(index) else return Course { from: 0, to: @source.size, is_closed: false }
+  @outlines[at]
 }
 
 // Returns the index of the segment that leads into the corner at the start of another, if there's a
 // corner there. A repeated point has none.
 pub fn Request.segment_before(self, index: Int) -> Int? {
   proved require @has(index)
-  claim if result is some(before) { @has(before) and (before < index or index < @rings.size) }
+  claim if result is some(before) {
+    @has(before) and (before < index or index < @outline_of.size)
+  }
 
   if @source[index].length == 0.0 { return none }
-  if @rings.get(index) is some(ring) and index == ring.from { return ring.to - 1 }
+  course = @course_of(index)
+  if course.is_closed and index == course.from { return course.to - 1 }
   @source[..index].find_last_where(curve => curve.length != 0.0)
 }
 

@@ -30,7 +30,7 @@ pub spec fn Origin.is_among(self, segment_count: Int, collapsed: [Int]) -> Bool 
 // The same, except that a closed outline's start is a corner too.
 pub spec fn is_on(origin: Origin, request: Request, segment_count: Int, collapsed: [Int]) -> Bool {
   origin.is_among(segment_count, collapsed)
-    or (origin == :corner(0) and segment_count > 0 and not request.rings.is_empty())
+    or (origin == :corner(0) and segment_count > 0 and not request.outline_of.is_empty())
 }
 
 pub spec fn Origin.is_below(self, segment_count: Int) -> Bool {

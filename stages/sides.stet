@@ -15,14 +15,14 @@ import ./thin/tips { may_cross_past_offset }
 pub fn region_sides(marks: Marks, request: Request) -> List<Side> {
   claim result.size == request.outlines.size
 
-  rings = request.outlines
+  outlines = request.outlines
   is_hole = are_in_region(
-    rings.map(ring => just_outside(request.source[ring.from..ring.to], request)),
+    outlines.map(outline => just_outside(request.source[outline.from..outline.to], request)),
     request,
   )
-  List.filled_by(rings.size, at => {
-    inside = sure_inside(rings[at], marks, request)
-      else inside_by(area_of(request.source[rings[at].from..rings[at].to]))
+  List.filled_by(outlines.size, at => {
+    inside = sure_inside(outlines[at], marks, request)
+      else inside_by(area_of(request.source[outlines[at].from..outlines[at].to]))
     if is_hole[at] { opposite_of(inside) } else { inside }
   })
 }
@@ -35,20 +35,21 @@ pub fn has_sure_sides(marks: Marks, request: Request) -> Bool {
   // Ways that cross by more than the distance can leave a gap or a stray piece at a tip's mouth.
   if may_cross_past_offset(request) and marks.has_parting_tip() { return false }
 
-  not marks.has_loop and request.outlines.all(ring => sure_inside(ring, marks, request) is not none)
+  not marks.has_loop
+    and request.outlines.all(outline => sure_inside(outline, marks, request) is not none)
 }
 
 // Returns the side that an outline's inside is on, unless it's thin all over.
-fn sure_inside(ring: Course, marks: Marks, request: Request) -> Side? {
-  proved require ring.to <= request.source.size
+fn sure_inside(outline: Course, marks: Marks, request: Request) -> Side? {
+  proved require outline.to <= request.source.size
 
-  curves = request.source[ring.from..ring.to]
+  curves = request.source[outline.from..outline.to]
   if thick_area(curves, request) is some(area) { return inside_by(area) }
 
   // Where a long tip's ways cross, the area between them can outweigh that of a small body. The
   // body's own area can have either sign, since overlapping tips may take a whole curved edge.
   var body = List<Curve>()
-  for index in ring.from..ring.to { body += marks.thick_parts(index, request.source[index]) }
+  for index in outline.from..outline.to { body += marks.thick_parts(index, request.source[index]) }
   if thick_area(body, request) is none { return none }
 
   // The inside changes sides at each crossing, and has changed back by the end of that tip. So it's

@@ -8,8 +8,8 @@ import ./thin/stops { Budget }
 
 fn sides(outlines: [Path]) -> List<Side> {
   precision = Precision { tolerance: 0.008, slack: 1e-11 }
-  rings = outlines.map(path => edges_of(closed_curves_of(path), precision).map(edge => edge.curve))
-  request = Request.around(rings, :left, 1, precision)
+  curves = outlines.map(path => edges_of(closed_curves_of(path), precision).map(edge => edge.curve))
+  request = Request.around(curves, :left, 1, precision)
   region_sides(Marks(request, Budget()), request)
 }
 

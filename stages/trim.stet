@@ -40,7 +40,7 @@ pub fn trim(raw: RawOffset, request: Request) -> List<Fragment> {
         uncut: piece.curve,
         is_whisker: is_whisker(curve, raw.marks, request),
         is_spare: is_spare(piece.origin, raw.marks),
-        ring: request.rings.get(index_in(piece.origin))?.from,
+        outline: request.outline_of.get(index_in(piece.origin)),
       })
     }
   }
