@@ -2,6 +2,7 @@ import math { tau }
 import ../geometry/curve { Curve }
 import ../geometry/plane { point }
 import ../geometry/tree { Tree }
+import ../tests/drawing { lines }
 import ./input { Path, Segment, Side }
 import ./precision { Precision }
 import ./shift { Origin, shift }
@@ -10,10 +11,6 @@ import ./trim { trim }
 fn chains_of(segments: [Segment], side: Side, by: F64) -> List<Chain> {
   request = Request(Path { start: point(0, 0), segments }, side, by, none)
   link(trim(shift(request), request), request)
-}
-
-fn lines(corners: [(F64, F64)]) -> List<Segment> {
-  corners.map(((x, y)) => Segment.line_to(point(x, y)))
 }
 
 fn Chain.origins(self) -> List<Origin> { @fragments.map(fragment => fragment.origin) }

@@ -1,15 +1,12 @@
 import math { tau }
 import ../geometry/plane { point }
+import ../tests/drawing { lines }
 import ./input { Segment }
 
 // A sliver is 0.001.
 fn outline_of(segments: [Segment]) -> List<Edge> {
   curves = closed_curves_of(Path { start: point(0, 0), segments })
   edges_of(curves, Precision { tolerance: 0.008, slack: 1e-12 })
-}
-
-fn lines(corners: [(F64, F64)]) -> List<Segment> {
-  corners.map(((x, y)) => Segment.line_to(point(x, y)))
 }
 
 fn is_sealed(edges: [Edge]) -> Bool {

@@ -1,11 +1,8 @@
 // Grows and shrinks regions that are far too large for comparing every segment with every other.
 
 import math { pi, tau }
-import parallels { Path, Point, Resize, Segment, offset_region, point }
-
-fn through(points: [Point]) -> Path {
-  Path { start: points[0], segments: points[1..].map(end => Segment.line_to(end)) }
-}
+import parallels { Path, Resize, offset_region, point }
+import ../tests/tracks { through }
 
 fn check(outlines: [Path], resize: Resize, count: Int, length: F64, tolerance: F64? = none) {
   began = Clock.monotonic()

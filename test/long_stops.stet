@@ -1,14 +1,7 @@
 // Offsets tracks that stand still for a long time, at a tolerance that covers their jitter.
 
-import parallels { Offset, Path, Point, Segment, offset, offset_region, point }
-
-fn through(points: [Point]) -> Path {
-  Path { start: points[0], segments: points[1..].map(end => Segment.line_to(end)) }
-}
-
-fn stop(count: Int) -> List<Point> {
-  List.filled_by(count, k => point(F64(k * k).sin(), F64(2 * k * k + k).sin()) * 0.02)
-}
+import parallels { Offset, Point, offset, offset_region, point }
+import ../tests/tracks { stop_at, through }
 
 fn timed(track: [Point], tolerance: F64?) -> (Offset, Duration) {
   began = Clock.monotonic()
@@ -45,14 +38,14 @@ fn check(track: [Point], tolerance: F64, usual: Duration) -> Offset {
 fn main() {
   // A stop may come anywhere, even at the tip of a spike, and the tolerance may cover any part of
   // it.
-  (still, west) = (stop(6000), point(-50, 0))
+  (still, west) = (stop_at(point(0, 0), 0.02, 0, 6000), point(-50, 0))
   spike = [point(-50, -50), west] + still + [west, point(-50, 50)]
   for other in [still + [west], [west] + still, spike] {
     usual = timed(other, none).1
     for tolerance in [0.03, 0.1, 0.2] { _ = check(other, tolerance, usual) }
   }
 
-  track = [point(-50, 0)] + stop(15_000) + [point(50, 0)]
+  track = [point(-50, 0)] + stop_at(point(0, 0), 0.02, 0, 15_000) + [point(50, 0)]
   runs = check(track, 0.1, timed(track, none).1).runs
   if not runs.any(run => (run.pieces[0].start - point(-50, 2)).length() < 0.1) {
     panic("no run starts beside the track's start")

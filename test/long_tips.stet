@@ -1,11 +1,8 @@
 // Offsets paths whose thin tips are far too long, or too many, to follow carelessly.
 
 import math { pi }
-import parallels { Path, Point, Segment, Side, offset, point }
-
-fn through(points: [Point]) -> Path {
-  Path { start: points[0], segments: points[1..].map(end => Segment.line_to(end)) }
-}
+import parallels { Path, Point, Side, offset, point }
+import ../tests/tracks { through }
 
 // Returns a point that's off the x axis by as much as 3 decimals could leave it.
 fn rough(x: F64, seed: Int) -> Point { point(x, 0.0005 * F64(seed * seed).sin()) }

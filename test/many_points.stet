@@ -1,11 +1,8 @@
 // Asks for far too many pointed corners to compare each with every segment, or with every other.
 
 import math { pi }
-import parallels { Path, Point, Segment, offset, offset_region, point }
-
-fn through(points: [Point]) -> Path {
-  Path { start: points[0], segments: points[1..].map(end => Segment.line_to(end)) }
-}
+import parallels { offset, offset_region, point }
+import ../tests/tracks { through }
 
 fn check(lengths: [F64], count: Int, total: F64) {
   if lengths.size != count or not lengths.sum().is_near(total, 0.01) {

@@ -2,10 +2,13 @@
 
 import math { tau }
 import parallels { Offset, Origin, Path, Piece, Point, RegionOffset, RegionPiece, Segment, point }
+import ./strokes { stroke_of }
+import ./tracks { through }
 
-pub fn polyline(corners: [(F64, F64)]) -> Path {
-  points = corners.map(((x, y)) => point(x, y))
-  Path { start: points[0], segments: points[1..].map(end => Segment.line_to(end)) }
+pub fn polyline(corners: [(F64, F64)]) -> Path { through(corners.map(((x, y)) => point(x, y))) }
+
+pub fn lines(corners: [(F64, F64)]) -> List<Segment> {
+  corners.map(((x, y)) => Segment.line_to(point(x, y)))
 }
 
 pub fn rectangle(left: F64, bottom: F64, right: F64, top: F64) -> Path {
@@ -36,6 +39,15 @@ pub fn describe_region(offset: RegionOffset) -> List<Text> {
 
 pub fn without_outline(piece: RegionPiece) -> Piece {
   Piece { origin: piece.origin, start: piece.start, end: piece.end, shape: piece.shape }
+}
+
+pub fn pieces_of(result: RegionOffset) -> List<Piece> {
+  result.runs.flat_map(run => run.pieces).map(without_outline)
+}
+
+// Returns the origin of the first piece that passes a place.
+pub fn origin_at(pieces: [Piece], at: Point) -> Origin? {
+  pieces.first_where(piece => stroke_of(piece).gap_to(at) <= 0.01)?.origin
 }
 
 fn describe_piece(piece: Piece) -> Text {

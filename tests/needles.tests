@@ -1,9 +1,9 @@
 // Generated paths with a thin tip, each drawn twice: with care, and as rounding leaves it.
 
 import math { pi, tau }
-import parallels { Path, Point, Segment, Side, point }
+import parallels { Path, Segment, Side, point }
 import random { Rng }
-import ./paths { between, from_origin, moved }
+import ./paths { between, from_origin, moved, segment_to }
 import ./strokes { Stroke, step, strokes_of }
 
 pub data Needle {
@@ -111,8 +111,4 @@ fn way(seed: Int, spine: [Stroke], spread: F64, turn: F64, others_turn: F64) -> 
   }
 
   from_origin(segments)
-}
-
-fn segment_to(end: Point, sweep: F64) -> Segment {
-  if sweep == 0.0 { :line_to(end) } else { :arc_to(end, sweep) }
 }

@@ -1,10 +1,10 @@
 // Families of generated outlines. Some cross or touch themselves.
 
-import math { pi, tau }
-import parallels { Path, Point, Segment, offset_region, point }
+import math { tau }
+import parallels { Path, Segment, offset_region, point }
 import random { Rng }
 import ./drawing { circle, rectangle }
-import ./paths { between, grid_curls, grid_walk, moved }
+import ./paths { between, grid_curls, grid_walk, moved, segment_to }
 import ./region_model { closed_strokes_of }
 import ./strokes { Stroke, step }
 
@@ -133,10 +133,10 @@ pub fn drawn_backward(path: Path) -> Path {
   Path { start: strokes[0].start, segments: strokes.map(segment_of) }
 }
 
+// An arc of most of a turn is poorly fixed by its ends.
 fn segment_of(stroke: Stroke) -> Segment {
-  if stroke.sweep == 0.0 { return :line_to(stroke.end) }
   if stroke.sweep.abs() < 5.0 {
-    :arc_to(stroke.end, stroke.sweep)
+    segment_to(stroke.end, stroke.sweep)
   } else {
     :arc_around(stroke.center, stroke.sweep)
   }

@@ -11,6 +11,10 @@ pub fn line(x: F64, y: F64) -> Segment { :line_to(point(x, y)) }
 
 pub fn arc(x: F64, y: F64, quarters: F64) -> Segment { :arc_to(point(x, y), quarters * pi / 2.0) }
 
+pub fn segment_to(end: Point, sweep: F64) -> Segment {
+  if sweep == 0.0 { :line_to(end) } else { :arc_to(end, sweep) }
+}
+
 pub fn moved(path: Path, move: fn(Point) -> Point) -> Path {
   Path {
     start: move(path.start),
@@ -22,7 +26,18 @@ pub fn moved(path: Path, move: fn(Point) -> Point) -> Path {
   }
 }
 
+// Turns a path counterclockwise around the origin.
+pub fn turned(path: Path, angle: F64) -> Path { moved(path, at => at.rotate(polar(1, angle))) }
+
 pub fn between(edit rng: Rng, low: F64, high: F64) -> F64 { low + (high - low) * rng.float() }
+
+pub fn any_distance(edit rng: Rng) -> F64 {
+  if rng.chance(0.5) { F64(rng.between(1, 4)) / 2.0 } else { between(edit rng, 0.05, 3) }
+}
+
+pub fn any_tolerance(edit rng: Rng) -> F64 {
+  [0.1.powi(rng.between(1, 9)), rng.float(), 8.0 * rng.float()][rng.below(3)]
+}
 
 // Lines and arcs anywhere, which cross each other freely.
 pub fn scribble(edit rng: Rng) -> Path {
@@ -43,7 +58,7 @@ pub fn road(edit rng: Rng, kink: F64) -> Path {
     sweep = if rng.chance(0.4) { 0.0 } else { F64(rng.between(-8, 8)) / 2.0 }
     toward = angle + sweep / 2.0
     pen += point(toward.cos(), toward.sin()) * between(edit rng, 0.2, 5)
-    segments.push(if sweep == 0.0 { :line_to(pen) } else { :arc_to(pen, sweep) })
+    segments.push(segment_to(pen, sweep))
     angle += sweep + between(edit rng, -kink, kink)
   }
 
@@ -61,7 +76,7 @@ pub fn thorns(edit rng: Rng) -> Path {
     sweep = curvature * length
     chord = if sweep == 0.0 { length } else { 2.0 * (sweep / 2.0).sin() / curvature }
     pen = step(pen, angle + sweep / 2.0, chord)
-    segments.push(if sweep == 0.0 { :line_to(pen) } else { :arc_to(pen, sweep) })
+    segments.push(segment_to(pen, sweep))
     angle += sweep + pi
   }
 
@@ -86,9 +101,7 @@ pub fn grid_walk(edit rng: Rng, jitter: F64) -> Path {
     end = point(F64(x), F64(y)) + point(rng.float(), rng.float()) * jitter
     choices = if dx == 0 or dy == 0 { [0, 0, 0, 2, -2] } else { [0, 1, -1, 3, -3] }
     quarters = choices[rng.below(5)]
-    segments.push(
-      if quarters == 0 { :line_to(end) } else { :arc_to(end, F64(quarters) * pi / 2.0) }
-    )
+    segments.push(segment_to(end, F64(quarters) * pi / 2.0))
   }
 
   Path { start: point(0, 0), segments }

@@ -3,7 +3,7 @@
 import math { pi, tau }
 import parallels { Corners, Offset, Path, Side, offset, point }
 import ./drawing { describe, polyline }
-import ./paths { from_origin, line, moved }
+import ./paths { from_origin, line, turned }
 import ./strokes { gap }
 
 fn pointed(path: Path, side: Side, distance: F64, tolerance: F64? = none) -> Offset {
@@ -58,7 +58,7 @@ test "a point may be exactly four times the distance away, and no more" {
   angle = F64(each(0..24)) * tau / 24.0
   [tie, beyond] = [0.0, 1e-9].map(extra => {
     tip = polyline([(0, 0), (10, 0), (3, 15.0.sqrt() - extra)])
-    moved(tip, at => at.rotate(point(angle.cos(), angle.sin())))
+    turned(tip, angle)
   }) else panic("there are two")
 
   expect pointed(tie, :right, 1).runs[0].pieces.size == 4

@@ -8,7 +8,8 @@ import ./drawing { without_outline }
 import ./needles { needle }
 import ./outlines { accepted, blob, facing_tips, jittered, redrawn, tile, with_spikes }
 import ./paths {
-  any_path, between, grid_walk, moved, on_a_map, ramble, rough_line, thorns, with_decimals,
+  any_distance, any_path, any_tolerance, between, grid_walk, moved, on_a_map, ramble, rough_line,
+  thorns, with_decimals,
 }
 import ./pointed_model { Runs, broken_point_rule }
 
@@ -56,15 +57,7 @@ fn region_fault(paths: [Path], distance: F64, tolerance: F64? = none) -> Text? {
   none
 }
 
-fn any_distance(edit rng: Rng) -> F64 {
-  if rng.chance(0.5) { F64(rng.between(1, 4)) / 2.0 } else { between(edit rng, 0.05, 3) }
-}
-
-fn any_tolerance(edit rng: Rng) -> F64 {
-  [0.1.powi(rng.between(1, 9)), rng.float(), 8.0 * rng.float()][rng.below(3)]
-}
-
-fn any_outlines(edit rng: Rng) -> List<Path> {
+fn blobs_tiles_or_tips(edit rng: Rng) -> List<Path> {
   match rng.below(3) {
     0 => List.filled_by(8, _ => blob(edit rng))
     1 => List.filled_by(8, _ => tile(edit rng))
@@ -139,7 +132,7 @@ test "regions of every kind, at any tolerance" {
   var rng = random.new(7)
   for _ in 0..cases {
     tolerance = if rng.chance(0.7) { 3e-6 } else { any_tolerance(edit rng) }
-    outlines = any_outlines(edit rng)
+    outlines = blobs_tiles_or_tips(edit rng)
     paths = accepted(if rng.chance(0.2) { outlines.map(on_a_map) } else { outlines }, tolerance)
     expect region_fault(paths, any_distance(edit rng), tolerance) == none
   }
@@ -166,7 +159,7 @@ test "regions with spikes and slits, even if they fold" {
 test "the outlines' direction, order and starting corners don't change which corners are pointed" {
   var rng = random.new(10)
   for _ in 0..cases {
-    (paths, distance) = (accepted(any_outlines(edit rng)), any_distance(edit rng))
+    (paths, distance) = (accepted(blobs_tiles_or_tips(edit rng)), any_distance(edit rng))
     var others = paths.map(path => redrawn(edit rng, path))
     rng.shuffle(edit others)
     for resize in Resize.all {

@@ -1,16 +1,19 @@
 // Grown and shrunk regions of generated outlines, judged by the model.
 
 import math { tau }
-import parallels { Path, RegionOffset, Resize, Segment, offset_region, point }
+import parallels { Path, RegionOffset, Resize, offset_region, point }
 import random { Rng }
 import ./drawing { polyline, rectangle }
 import ./needles { needle }
 import ./outlines {
   accepted, blob, folded_hairline, jittered, redrawn, tile, toothed_band, with_spikes,
 }
-import ./paths { between, line, moved, on_a_map, rough_line, with_decimals }
+import ./paths {
+  any_distance, any_tolerance, between, line, on_a_map, rough_line, turned, with_decimals,
+}
 import ./region_model { approaches, broken_region_rule, closed_strokes_of, surely_touch }
 import ./strokes { step }
+import ./tracks { through }
 
 const cases = 300
 
@@ -31,13 +34,9 @@ fn fault(paths: [Path], distance: F64, tolerance: F64? = none) -> Text? {
   none
 }
 
-fn any_outlines(edit rng: Rng, count: Int) -> List<Path> {
+fn blobs_or_tiles(edit rng: Rng, count: Int) -> List<Path> {
   is_on_grid = rng.chance(0.5)
   List.filled_by(count, _ => if is_on_grid { tile(edit rng) } else { blob(edit rng) })
-}
-
-fn any_distance(edit rng: Rng) -> F64 {
-  if rng.chance(0.5) { F64(rng.between(1, 4)) / 2.0 } else { between(edit rng, 0.05, 3) }
 }
 
 fn are_alike(a: RegionOffset, b: RegionOffset, allowance: F64) -> Bool {
@@ -48,7 +47,7 @@ fn are_alike(a: RegionOffset, b: RegionOffset, allowance: F64) -> Bool {
 test "outlines that touch are refused, and the segments that are named do touch" {
   var rng = random.new(1)
   for _ in 0..5 * cases {
-    paths = any_outlines(edit rng, rng.between(1, 2))
+    paths = blobs_or_tiles(edit rng, rng.between(1, 2))
     _ = offset_region(paths, :grow, 1) catch problem {
       match problem {
         :contact(a, b) => {
@@ -79,10 +78,9 @@ test "blobs, with holes and islands" {
 test "shapes on a grid, which may be turned, or be on a map" {
   var rng = random.new(3)
   for _ in 0..cases {
-    turn = step(point(0, 0), if rng.chance(0.5) { 0.0 } else { tau * rng.float() }, 1)
-    tiles = accepted(List.filled_by(8, _ => tile(edit rng)))
-    turned = tiles.map(path => moved(path, at => at.rotate(turn)))
-    paths = if rng.chance(0.3) { turned.map(on_a_map) } else { turned }
+    angle = if rng.chance(0.5) { 0.0 } else { tau * rng.float() }
+    tiles = accepted(List.filled_by(8, _ => tile(edit rng))).map(path => turned(path, angle))
+    paths = if rng.chance(0.3) { tiles.map(on_a_map) } else { tiles }
     expect fault(accepted(paths, 3e-6), F64(rng.between(1, 4)) / 2.0) == none
   }
 }
@@ -100,8 +98,8 @@ test "shapes that only just miss their ties" {
 test "every rule holds at any tolerance" {
   var rng = random.new(5)
   for _ in 0..cases {
-    tolerance = [0.1.powi(rng.between(1, 9)), rng.float(), 8.0 * rng.float()][rng.below(3)]
-    paths = accepted(any_outlines(edit rng, 6), tolerance)
+    tolerance = any_tolerance(edit rng)
+    paths = accepted(blobs_or_tiles(edit rng, 6), tolerance)
     expect fault(paths, any_distance(edit rng), tolerance) == none
   }
 }
@@ -166,7 +164,7 @@ test "a rough edge gives one run at every scale of roughness, wherever the outli
 test "the outlines' direction, order and starting corners don't matter" {
   var rng = random.new(9)
   for _ in 0..3 * cases {
-    (paths, distance) = (accepted(any_outlines(edit rng, 8)), any_distance(edit rng))
+    (paths, distance) = (accepted(blobs_or_tiles(edit rng, 8)), any_distance(edit rng))
     var others = paths.map(path => redrawn(edit rng, path))
     rng.shuffle(edit others)
     for resize in Resize.all {
@@ -196,8 +194,8 @@ test "a finely drawn taper is accepted at 3 decimals, at any angle and from any 
   angles = List.filled_by(315, index => F64(index) / 314.0 * tau / 4.0)
   taper = polyline([(-10.0, 0.0)] + angles.map(a => (-10.0 * a.sin(), 10.0 - 10.0 * a.cos())))
   for _ in 0..cases / 3 {
-    turn = step(point(0, 0), tau * rng.float(), 1)
-    rounded = redrawn(edit rng, with_decimals(moved(taper, at => at.rotate(turn)), 3))
+    angle = tau * rng.float()
+    rounded = redrawn(edit rng, with_decimals(turned(taper, angle), 3))
     expect Resize.all.all(resize => {
       are_alike(offset_region([taper], resize, 1), offset_region([rounded], resize, 1, 0.012), 0.1)
     })
@@ -209,8 +207,7 @@ test "a circle that's drawn more finely than its rounding is still a circle" {
   for _ in 0..cases / 3 {
     (radius, count) = (between(edit rng, 0.03, 0.3), rng.between(200, 1000))
     corners = List.filled_by(count, at => step(point(0, 0), tau * F64(at) / F64(count), radius))
-    ring =
-      with_decimals(Path { start: corners[0], segments: corners.map(at => Segment.line_to(at)) }, 3)
+    ring = with_decimals(through(corners[..1] + corners), 3)
     expect offset_region([ring], :grow, 1, 0.012).runs is [run]
       and run.pieces.all(piece => piece.end.length().is_near(radius + 1.0, 0.012))
   }

@@ -5,10 +5,13 @@ import parallels {
   ClosedRun, Corners, Origin, Path, Point, RegionOffset, Resize, Segment, SegmentId, offset,
   offset_region, point,
 }
-import ./drawing { circle, describe, describe_region, plate, polyline, rectangle, without_outline }
+import ./drawing {
+  circle, describe, describe_region, origin_at, pieces_of, plate, polyline, rectangle,
+}
 import ./outlines { drawn_backward }
 import ./paths { arc, from_origin, line }
-import ./strokes { gap, step, stroke_of }
+import ./strokes { gap, step }
+import ./tracks { stop_at, through }
 
 // A clockwise run's is negative.
 fn signed_length(run: ClosedRun) -> F64 {
@@ -28,11 +31,6 @@ fn lengths(
 ) -> List<F64> {
   runs = offset_region(outlines, resize, distance, tolerance, corners).runs
   runs.map(run => signed_length(run).round_to(3)).sorted_by(length => -length.abs())
-}
-
-fn origin_at(result: RegionOffset, at: Point) -> Origin? {
-  pieces = result.runs.flat_map(run => run.pieces).map(without_outline)
-  pieces.first_where(piece => stroke_of(piece).gap_to(at) <= 0.01)?.origin
 }
 
 test "a plate is closed by a line, and its start is a corner" {
@@ -92,7 +90,7 @@ test "an outline within a hole is solid again" {
 test "a spike at the start is gone around, though its ways cross" {
   spiked = polyline([(0, 10), (-0.0001, 0), (10, 0), (10, -10), (-10, -10), (-10, 0), (0.0001, 0)])
   expect lengths([spiked], :grow, 1, 0.01) == [85.425]
-  expect origin_at(offset_region([spiked], :grow, 1, 0.01), point(0, 11)) == :corner(0)
+  expect origin_at(pieces_of(offset_region([spiked], :grow, 1, 0.01)), point(0, 11)) == :corner(0)
   expect lengths([spiked], :shrink, 1, 0.01) == [52.0]
 }
 
@@ -145,8 +143,8 @@ test "no outlines give no runs, and the tolerance is still stated" {
 test "a repeated point's corner is named after the next segment, in either direction" {
   y = each(9.0, -9.0)
   grown = offset_region([polyline([(0, 0), (0, 0), (9, 0), (9, 0), (0, y), (0, 1e-9)])], :grow, 1)
-  expect origin_at(grown, point(-0.6, -0.8 * y.sign())) == :corner(1)
-  expect origin_at(grown, point(10, 0)) == :corner(3)
+  expect origin_at(pieces_of(grown), point(-0.6, -0.8 * y.sign())) == :corner(1)
+  expect origin_at(pieces_of(grown), point(10, 0)) == :corner(3)
 }
 
 test "dropped arcs are reported in the caller's order" {
@@ -270,7 +268,7 @@ test "a dropped arc gives no piece, though it sticks out through a thin tip's ot
   grown = offset_region([hook], :grow, 1, 0.01)
   expect grown.collapsed == [SegmentId { outline: 0, segment: 2 }]
   expect grown.runs is [run] and run.pieces.all(piece => piece.origin != :segment(2))
-  expect origin_at(grown, point(0.5, 6.5)) == :segment(1)
+  expect origin_at(pieces_of(grown), point(0.5, 6.5)) == :segment(1)
 }
 
 test "a thin tip is gone around whole, though its ways cross by more than the distance" {
@@ -313,24 +311,19 @@ test "a short stray piece on the wrong side isn't closed into a run" {
   expect lengths([nicked], :shrink, 2.7765, 5.11) == []
 }
 
-fn stop_at(x: F64, jitter: F64, from: Int, to: Int) -> List<(F64, F64)> {
-  List
-    .filled_by(to - from, at => from + at)
-    .map(k => (x + jitter * F64(k * k).sin(), jitter * F64(2 * k * k + k).sin()))
-}
-
 // The first stop is long enough that crowded corners are passed over in the second.
 test "a touch is allowed in a crowded corner's tip, and refused outside it" {
   set_time_limit(120s)
-  edge = [(-50.0, 0.0)] + stop_at(0, 0.015, 0, 1000) + stop_at(10, 0.012, 7200, 7300)
-  expect lengths([polyline(edge + [(50.0, 0.0), (0.0, -50.0)])], :grow, 2, 0.1) is [grown]
+  stops = stop_at(point(0, 0), 0.015, 0, 1000) + stop_at(point(10, 0), 0.012, 7200, 7300)
+  edge = [point(-50, 0)] + stops + [point(50, 0)]
+  expect lengths([through(edge + [point(0, -50)])], :grow, 2, 0.1) is [grown]
     and grown.is_near(254, 0.1)
-  expect lengths(
-    [polyline(edge + [(50.0, 0.0), (30.0, 9.0), (0.0, -50.0)])],
-    :grow,
-    2,
-    0.1,
-  ) fails :contact(SegmentId { segment: 1100, .. }, SegmentId { segment: 1102, .. })
+
+  crossed = through(edge + [point(30, 9), point(0, -50)])
+  expect lengths([crossed], :grow, 2, 0.1) fails :contact(
+    SegmentId { segment: 1100, .. },
+    SegmentId { segment: 1102, .. },
+  )
 }
 
 // Its teeth are so fine that every part of them is in some thin tip.

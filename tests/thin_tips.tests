@@ -1,10 +1,10 @@
 // Tips whose two ways stay within an eighth of the tolerance of each other, worked out by hand.
 
 import math { pi }
-import parallels { Offset, Origin, Path, Point, Run, Side, offset, point }
-import ./drawing { describe, polyline }
-import ./paths { moved, with_decimals }
-import ./strokes { gap, stroke_of }
+import parallels { Path, Point, Run, Side, offset, point }
+import ./drawing { describe, origin_at, polyline }
+import ./paths { turned, with_decimals }
+import ./strokes { gap }
 
 fn runs(path: Path, side: Side, distance: F64 = 1.0) -> List<Run> {
   offset(path, side, distance, 0.01).runs
@@ -21,26 +21,19 @@ fn goes(run: Run, start: Point, end: Point) -> Bool {
   gap(run.pieces[0].start, start) <= 0.01 and gap(run.pieces[run.pieces.size - 1].end, end) <= 0.01
 }
 
-fn origin_at(run: Run, at: Point) -> Origin? {
-  run.pieces.first_where(piece => stroke_of(piece).gap_to(at) <= 0.01)?.origin
-}
-
-fn turned(path: Path, degrees: Int) -> Path {
-  (cosine, sine) = (F64(degrees).to_radians().cos(), F64(degrees).to_radians().sin())
-  moved(path, at => point(at.x * cosine - at.y * sine, at.x * sine + at.y * cosine))
-}
+fn each_degree() -> F64 { F64(each(0..90)).to_radians() }
 
 test "a tip's sides are the same whether its ways cross, touch or just miss" {
   path = polyline([(0, 0), (10, 0), (6, each(-0.0001, 0.0, 0.0001)), (6, 10)])
   expect runs(path, :right) is [outer]
     and goes(outer, point(0, -1), point(7, 10))
     and outer.length().is_near(25.142, 0.01)
-    and origin_at(outer, point(11, 0)) == :corner(1)
+    and origin_at(outer.pieces, point(11, 0)) == :corner(1)
   expect describe(offset(path, :left, 1, 0.01)) == ["(0 1): s0 line to (5 1), s2 line to (5 10)"]
 }
 
 test "they're the same at any angle, with rounded coordinates" {
-  path = with_decimals(turned(polyline([(0, 0), (10, 0), (6, 0), (6, 10)]), each(0..90)), 6)
+  path = with_decimals(turned(polyline([(0, 0), (10, 0), (6, 0), (6, 10)]), each_degree()), 6)
   expect are_as_long(runs(path, :right), [25.142]) and are_as_long(runs(path, :left), [14])
 }
 
@@ -49,7 +42,7 @@ test "a thin stretch can take several segments" {
   expect runs(path, :right) is [outer]
     and goes(outer, point(0, -1), point(10, 10))
     and outer.length().is_near(22.142, 0.01)
-    and origin_at(outer, point(11, 0)) == :corner(1)
+    and origin_at(outer.pieces, point(11, 0)) == :corner(1)
   expect describe(offset(path, :left, 1, 0.01)) == ["(0 1): s0 line to (8 1), s5 line to (8 10)"]
 }
 
@@ -58,7 +51,7 @@ test "a slit whose edges cross is gone around on one side, and passed by on the 
   expect runs(slit, :left) is [outer]
     and goes(outer, point(-10, 1), point(10, 1))
     and outer.length().is_near(39.142, 0.01)
-    and origin_at(outer, point(0, 11)) == :corner(2)
+    and origin_at(outer.pieces, point(0, 11)) == :corner(2)
   expect runs(slit, :right) is [inner]
     and goes(inner, point(-10, -1), point(10, -1))
     and inner.length().is_near(20, 0.01)
@@ -67,7 +60,7 @@ test "a slit whose edges cross is gone around on one side, and passed by on the 
 test "a finely drawn taper keeps its sides at 3 decimals" {
   angles = List.filled_by(315, index => F64(index) / 314.0 * pi / 2.0)
   taper = polyline([(-10.0, 0.0)] + angles.map(a => (-10.0 * a.sin(), 10.0 - 10.0 * a.cos())))
-  path = with_decimals(turned(taper, each(0..90)), 3)
+  path = with_decimals(turned(taper, each_degree()), 3)
   expect are_as_long(runs(path, :right), [27.281], 0.1)
   expect are_as_long(runs(path, :left), [14.214], 0.1)
 }
@@ -81,7 +74,7 @@ test "a wider loop is taken as it's drawn" {
 test "if the ways never part, both sides go around the tip" {
   expect runs(polyline([(0, 0), (10, 0), (6, 0)]), each(Side.all)) is [run]
     and run.length().is_near(17.142, 0.01)
-    and origin_at(run, point(11, 0)) == :corner(1)
+    and origin_at(run.pieces, point(11, 0)) == :corner(1)
 }
 
 test "a slot that's barely too narrow stays uncut, unless the distance is a little less" {
@@ -92,14 +85,14 @@ test "a slot that's barely too narrow stays uncut, unless the distance is a litt
 
 test "that distance cuts a rounded slot whole, at any angle" {
   slot = polyline([(-10, 0), (0, 0), (0, -20), (6, -20), (6, 0), (20, 0)])
-  rounded = with_decimals(turned(slot, each(0..90)), each(3, 4, 6))
+  rounded = with_decimals(turned(slot, each_degree()), each(3, 4, 6))
   expect are_as_long(runs(rounded, :left, 2.999), [67.426])
 }
 
 test "a tolerance of 12 in the last decimal place is enough for a rounded tip" {
   places = each(2, 3, 6)
   exact = polyline([(1.2345678, 0.7654321), (10, 0.7654321), (3, 0.7654321), (3, 10)])
-  rounded = with_decimals(turned(exact, each(0..90)), places)
+  rounded = with_decimals(turned(exact, each_degree()), places)
   expect Side.all.all(side => offset(rounded, side, 0.5, 12.0 * 0.1.powi(places)).runs.size == 1)
 }
 
@@ -157,7 +150,7 @@ test "a circle that leads into a tip counts by the end that does so" {
   }
 
   side = each(Side.all)
-  expect runs(lollipop, side).any(run => origin_at(run, point(0, -11)) == :corner(2))
+  expect runs(lollipop, side).any(run => origin_at(run.pieces, point(0, -11)) == :corner(2))
     == (side == :right)
 }
 
@@ -168,7 +161,7 @@ test "a step backward has no inner side, so each side keeps the step's offset" {
 
 test "if the path starts before the ways part, both sides go around the tip" {
   path = polyline([(6, 0), (10, 0), (0, 0), (0, 10)])
-  expect runs(path, each(Side.all)).any(run => origin_at(run, point(11, 0)) == :corner(1))
+  expect runs(path, each(Side.all)).any(run => origin_at(run.pieces, point(11, 0)) == :corner(1))
 }
 
 test "two segments that bend apart, but by too little to part, still have a false loop passed over" {
