@@ -1,7 +1,10 @@
 // Short ways to write paths, and to read offsets.
 
 import math { tau }
-import parallels { Offset, Origin, Path, Piece, Point, RegionOffset, RegionPiece, Segment, point }
+import parallels {
+  ClosedRun, Corners, Offset, Origin, Path, Piece, Point, RegionOffset, RegionPiece, Resize,
+  Segment, offset_region, point,
+}
 import ./strokes { stroke_of }
 import ./tracks { through }
 
@@ -39,6 +42,27 @@ pub fn describe_region(offset: RegionOffset) -> List<Text> {
 
 pub fn without_outline(piece: RegionPiece) -> Piece {
   Piece { origin: piece.origin, start: piece.start, end: piece.end, shape: piece.shape }
+}
+
+// A clockwise run's is negative.
+pub fn signed_length(run: ClosedRun) -> F64 {
+  area = run.pieces.sum(piece => {
+    [0.0, 0.25, 0.5, 0.75].sum(part => piece.point_at(part).cross(piece.point_at(part + 0.25)))
+  })
+
+  if area < -1e-6 { -run.length() } else { run.length() }
+}
+
+// Returns those of the runs around a region, with the longest first.
+pub fn signed_lengths(
+  outlines: [Path],
+  resize: Resize,
+  distance: F64,
+  tolerance: F64? = none,
+  corners: Corners = :round,
+) -> List<F64> {
+  runs = offset_region(outlines, resize, distance, tolerance, corners).runs
+  runs.map(run => signed_length(run).round_to(3)).sorted_by(length => -length.abs())
 }
 
 pub fn pieces_of(result: RegionOffset) -> List<Piece> {

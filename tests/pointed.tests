@@ -1,9 +1,11 @@
 // Pointed corners that were worked out by hand.
 
 import math { pi, tau }
-import parallels { Corners, Offset, Path, Side, offset, point }
-import ./drawing { describe, polyline }
-import ./paths { from_origin, line, turned }
+import parallels {
+  Corners, Offset, Origin, Path, Point, RegionOffset, Side, offset, offset_region, point,
+}
+import ./drawing { circle, describe, describe_region, plate, polyline, rectangle, signed_lengths }
+import ./paths { arc, from_origin, line, turned }
 import ./strokes { gap }
 
 fn pointed(path: Path, side: Side, distance: F64, tolerance: F64? = none) -> Offset {
@@ -169,4 +171,67 @@ test "smooth joins, dropped arcs and a distance of 0 are as before" {
   expect stays_round(bend, each(Side.all), each(0.25, 3.0))
   expect pointed(bend, :left, 3).collapsed == [1]
   expect stays_round(elbow(), each(Side.all), 0)
+}
+
+// Returns the outline and the origin of each piece that starts or ends at a place.
+fn meeting_at(result: RegionOffset, at: Point) -> List<(Int, Origin)> {
+  result.runs
+    .flat_map(run => run.pieces)
+    .filter(piece => gap(piece.start, at) <= 0.01 or gap(piece.end, at) <= 0.01)
+    .map(piece => (piece.outline, piece.origin))
+}
+
+test "a plate's corners come to points, whichever way it's drawn" {
+  expect describe_region(offset_region([plate()], :grow, 3, corners: :pointed)) == [
+    "(-3 0): 0c0 line to (-3 -3), 0c0 line to (0 -3), 0s0 line to (100 -3), "
+      + "0c1 line to (103 -3), 0c1 line to (103 0), 0s1 line to (103 60), "
+      + "0c2 line to (103 63), 0c2 line to (100 63), 0s2 line to (0 63), "
+      + "0c3 line to (-3 63), 0c3 line to (-3 60), 0s3 line to (-3 0)",
+  ]
+
+  turned = polyline([(0, 0), (0, 60), (100, 60), (100, 0)])
+  expect describe_region(offset_region([turned], :grow, 3, corners: :pointed)) == [
+    "(-3 0): 0c0 line to (-3 -3), 0c0 line to (0 -3), 0s3 line to (100 -3), "
+      + "0c3 line to (103 -3), 0c3 line to (103 0), 0s2 line to (103 60), "
+      + "0c2 line to (103 63), 0c2 line to (100 63), 0s1 line to (0 63), "
+      + "0c1 line to (-3 63), 0c1 line to (-3 60), 0s0 line to (-3 0)",
+  ]
+  expect signed_lengths([each(plate(), turned)], :grow, 3, corners: :pointed) == [344.0]
+}
+
+test "a hole's corners come to points as the region shrinks" {
+  part: List<Path> = [plate(), rectangle(40, 20, 60, 40)]
+  expect signed_lengths(part, :shrink, 3, corners: :pointed) == [296.0, -104.0]
+  expect meeting_at(offset_region(part, :shrink, 3, corners: :pointed), point(37, 17))
+    == [(1, :corner(0)), (1, :corner(0))]
+  expect signed_lengths(part, :grow, 3, corners: :pointed) == [344.0, -56.0]
+}
+
+test "a corner stays round where its point would be too near another outline" {
+  part: List<Path> = [rectangle(0, 0, 10, 10), circle(13, 13, 2)]
+  expect signed_lengths(part, :grow, 1, corners: :pointed) == [47.571, 18.85]
+}
+
+test "two parts' points both stay round if they would cross, and may touch" {
+  [crossing, touching] = [11.8, 12.0].map(from => {
+    squares: List<Path> = [rectangle(0, 0, 10, 10), rectangle(from, from, from + 10.0, from + 10.0)]
+    signed_lengths(
+      if each(false, true) { squares.reversed() } else { squares },
+      :grow,
+      1,
+      corners: :pointed,
+    )
+  }) else panic("there are two")
+
+  expect crossing == [47.571, 47.571] and touching == [48.0, 48.0]
+}
+
+test "the two halves of a stretched arc have no corner between them to take a point" {
+  ring = [Path { start: point(1, 0), segments: [:arc_around(point(0, 0), tau - 0.1)] }]
+  [round, pointed] = [Corners.round, Corners.pointed].map(corners => {
+    pieces = offset_region(ring, :grow, 1e5, 1, corners).runs[0].pieces
+    pieces.filter(piece => piece.origin == :segment(0))
+  }) else panic("there are two")
+
+  expect round.size == 3 and pointed == round
 }

@@ -1,10 +1,13 @@
 // Tips whose two ways stay within an eighth of the tolerance of each other, worked out by hand.
 
-import math { pi }
-import parallels { Path, Point, Run, Side, offset, point }
-import ./drawing { describe, origin_at, polyline }
-import ./paths { turned, with_decimals }
-import ./strokes { gap }
+import math { pi, tau }
+import parallels { ClosedRun, Path, Point, Run, SegmentId, Side, offset, offset_region, point }
+import ./drawing {
+  describe, origin_at, pieces_of, polyline, rectangle, signed_length, signed_lengths,
+}
+import ./outlines { drawn_backward }
+import ./paths { arc, from_origin, line, turned, with_decimals }
+import ./strokes { gap, step }
 
 fn runs(path: Path, side: Side, distance: F64 = 1.0) -> List<Run> {
   offset(path, side, distance, 0.01).runs
@@ -188,4 +191,143 @@ test "a spike is gone around whole, though its ways cross by more than the dista
     and outer.length().is_near(40, 0.01)
     and outer.pieces.map(piece => piece.origin)
       == [:segment(0), :segment(1), :corner(2), :segment(2), :segment(3)]
+}
+
+test "a spike at the start is gone around, though its ways cross" {
+  spiked = polyline([(0, 10), (-0.0001, 0), (10, 0), (10, -10), (-10, -10), (-10, 0), (0.0001, 0)])
+  expect signed_lengths([spiked], :grow, 1, 0.01) == [85.425]
+  expect origin_at(pieces_of(offset_region([spiked], :grow, 1, 0.01)), point(0, 11)) == :corner(0)
+  expect signed_lengths([spiked], :shrink, 1, 0.01) == [52.0]
+}
+
+test "a way may step backward within a thin tip, and its run still goes around once" {
+  (x, y) = (each(-0.0001, 0.0, 0.0001), each(-0.0002, 0.0, 0.0002))
+  spiked =
+    polyline([(0, 10), (x, 4), (y, 7), (x, 0), (10, 0), (10, -10), (-10, -10), (-10, 0), (0, 0)])
+  expect signed_lengths([spiked], :grow, 1, 0.01) is [grown] and grown.is_near(85.425, 0.01)
+  expect signed_lengths([spiked], :shrink, 1, 0.01) == [52.0]
+}
+
+test "an outline that's thin all over can grow, and shrinks to nothing" {
+  (outline, length) = each(
+    (polyline([(0, 0), (10, 0), (4, 1e-11)]), 20.0 + tau),
+    (polyline([(0, 0), (5, 0), (0, 0), (0, 5), (0, -5)]), 26.0 + 3.0 * pi),
+    (polyline([(0, 0), (5, 0), (0, 0), (0, -5), (0, 5)]), 26.0 + 3.0 * pi),
+  )
+
+  expect signed_lengths([outline], :grow, 1) == [length.round_to(3)]
+  expect signed_lengths([outline], :shrink, 1) == []
+}
+
+test "a dropped arc gives no piece, though it sticks out through a thin tip's other way" {
+  hook = from_origin([
+    line(0, 5),
+    arc(1, 5, -2),
+    arc(0, 5, 2.0 + each(-0.001, 0.001)),
+    line(0, 2),
+    line(0, 3),
+    line(0, 0),
+    line(9, 0),
+    line(0, -9),
+    line(-9, 0),
+  ])
+
+  grown = offset_region([hook], :grow, 1, 0.01)
+  expect grown.collapsed == [SegmentId { outline: 0, segment: 2 }]
+  expect grown.runs is [run] and run.pieces.all(piece => piece.origin != :segment(2))
+  expect origin_at(pieces_of(grown), point(0.5, 6.5)) == :segment(1)
+}
+
+test "a thin tip is gone around whole, though its ways cross by more than the distance" {
+  spiked = polyline([(0, 10), (-0.0005, 0), (10, 0), (10, -10), (-10, -10), (-10, 0), (0.0005, 0)])
+  expect signed_lengths([spiked], :grow, 0.0007, 0.01) is [grown] and grown.is_near(80, 0.01)
+}
+
+test "at under a sixteenth of the tolerance, such a tip's offset is cut where its ways cross" {
+  spiked = polyline([
+    (0, 10),
+    (-0.0005, 5),
+    (0.0005, 0),
+    (10, 0),
+    (0, -10),
+    (-10, 0),
+    (-0.0005, 0),
+    (0.0005, 5),
+  ])
+
+  expect offset_region([spiked], :grow, 0.0001, 0.01).runs.size > 1
+}
+
+// This was found by a long run of generated outlines. The larger circle is gone around and back.
+test "a thin tip that ends where it starts keeps its runs on the side that was asked for" {
+  rings = Path {
+    start: point(3.999999999999995, 2.000000000000002),
+    segments: [
+      :arc_around(point(6.000000000000002, -3.2852300567432666e-15), -tau),
+      :arc_around(point(5.999999999999995, 1.2812305563474084e-15), tau),
+      :arc_around(point(5.0000000000000036, 0.9999999999999948), tau),
+    ],
+  }
+
+  expect signed_lengths([rings], :shrink, 2, 0.00062) == []
+  expect signed_lengths([rings], :grow, 2, 0.00062) == [30.338]
+}
+
+test "a short stray piece on the wrong side isn't closed into a run" {
+  nicked = Path { start: point(-4, -2), segments: [:arc_around(point(-2, -1), -tau), line(-4, 0)] }
+  expect signed_lengths([nicked], :shrink, 2.7765, 5.11) == []
+}
+
+// Its teeth are so fine that every part of them is in some thin tip.
+fn toothed_half_ring() -> Path {
+  teeth = List.filled_by(4001, at => {
+    step(point(0, 0), pi * F64(at) / 4000.0, if at % 2 == 0 { 11.0 } else { 16.0 })
+  })
+
+  Path {
+    start: teeth[0],
+    segments: teeth[1..].map(end => line(end.x, end.y)) + [line(-10, 0), arc(10, 0, -2)],
+  }
+}
+
+fn lies_between(run: ClosedRun, inner_radius: F64, outer_radius: F64) -> Bool {
+  run.pieces.all(piece => inner_radius - 0.01 <= piece.end.length() <= outer_radius + 0.01)
+}
+
+test "a half ring with fine teeth grows outward and shrinks inward, whichever way it's drawn" {
+  set_time_limit(120s)
+  ring = each(toothed_half_ring(), drawn_backward(toothed_half_ring()))
+  expect offset_region([ring], :grow, 0.25, 0.1).runs is [grown]
+    and signed_length(grown).is_near(95.2, 0.1)
+    and lies_between(grown, 9.75, 16.25)
+  expect offset_region([ring], :shrink, 0.25, 0.1).runs is [shrunk]
+    and shrunk.length().is_near(66, 0.1)
+    and lies_between(shrunk, 10.25, 10.75)
+}
+
+test "it grows by more than its band is wide, and then shrinks to nothing" {
+  set_time_limit(120s)
+  expect signed_lengths([toothed_half_ring()], :grow, 3, 0.1) is [grown]
+    and grown.is_near(112.5, 0.1)
+  expect signed_lengths([toothed_half_ring()], :shrink, 3, 0.1) == []
+}
+
+test "it keeps its sides with pointed corners, and as a hole" {
+  set_time_limit(120s)
+  expect signed_lengths([toothed_half_ring()], :grow, 0.25, 0.1, :pointed) is [grown]
+    and grown > 95.2
+  expect signed_lengths([rectangle(-30, -30, 30, 30), toothed_half_ring()], :grow, 0.25, 0.1)
+      is [edge, hole]
+    and edge.is_near(241.6, 0.1)
+    and hole.is_near(-66, 0.1)
+}
+
+test "a curved hairline that folds back on itself can grow, and shrinks to nothing" {
+  hairline = Path {
+    start: point(10, 0),
+    segments: [arc(-10.003, 0, 2), arc(0, 10.001, -1), arc(-9.998, 0, 1), arc(10, 0, -2)],
+  }
+
+  expect signed_lengths([hairline], :grow, 1, 0.012) is [grown] and grown.is_near(69.12, 0.012)
+  expect signed_lengths([hairline], :shrink, 1, 0.012) == []
 }

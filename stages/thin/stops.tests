@@ -1,4 +1,6 @@
-import ../../tests/drawing { polyline }
+import parallels { SegmentId, point }
+import ../../tests/drawing { polyline, signed_lengths }
+import ../../tests/tracks { stop_at, through }
 import ./tips { tips_of }
 
 // A spike to the right, along which the path goes to and fro 60 times.
@@ -11,4 +13,19 @@ test "a stop's corners are passed over only when the budget runs out, and the fi
   (all, some_of) = (tips_of(worn_spike(), Budget()).found, tips_of(worn_spike(), Budget(0)).found)
   expect all.size > most_ways_at_corner >= some_of.size > 0
   expect some_of == all[..some_of.size]
+}
+
+// The first stop is long enough that crowded corners are passed over in the second.
+test "a touch is allowed in a crowded corner's tip, and refused outside it" {
+  set_time_limit(120s)
+  stops = stop_at(point(0, 0), 0.015, 0, 1000) + stop_at(point(10, 0), 0.012, 7200, 7300)
+  edge = [point(-50, 0)] + stops + [point(50, 0)]
+  expect signed_lengths([through(edge + [point(0, -50)])], :grow, 2, 0.1) is [grown]
+    and grown.is_near(254, 0.1)
+
+  crossed = through(edge + [point(30, 9), point(0, -50)])
+  expect signed_lengths([crossed], :grow, 2, 0.1) fails :contact(
+    SegmentId { segment: 1100, .. },
+    SegmentId { segment: 1102, .. },
+  )
 }
