@@ -54,7 +54,7 @@ test "neighbors may meet at a cusp, at both ends, or at a point that wobbles" {
   expect refusal([polyline([(-0.0003, 0), (9, 0), (0, 9), (0, -0.0003)])]) == none
 }
 
-test "neighbors that meet anywhere else are refused" {
+test "neighbors that meet anywhere but at their corner are refused" {
   expect is_in_contact([from_origin([line(9, 0), :arc_around(point(7, 0), -1.5 * pi)])])
   expect is_in_contact([from_origin([line(9, 0)])])
   expect is_in_contact([from_origin([arc(9, 0, 2), arc(0, 0, -2)])])

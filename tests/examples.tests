@@ -55,7 +55,7 @@ test "a sharp tip is bridged on its outside, though its coordinates were rounded
     == ["(0 1): s0 line to (3.675 1), s1 arc -55 around (10 10) to (-1 10)"]
 }
 
-test "so is one whose point is repeated" {
+test "a sharp tip whose point is repeated is still bridged on its outside" {
   tip = Segment.line_to(point(10, 0))
   thorn = Path { start: point(0, 0), segments: [tip, tip, :arc_to(point(0, 9.9999), -pi / 2.0)] }
   expect offset(thorn, :right, 1).runs.map(run => run.pieces.map(piece => piece.origin))
@@ -120,7 +120,7 @@ test "a nearly repeated point throws no arc to the wrong side" {
   expect describe(offset(elbow, :left, 2)) == ["(0 2): s0 line to (8 2), s2 line to (8 10)"]
 }
 
-test "nor does a point that wobbles from one side of a corner to the other" {
+test "a point that wobbles across a corner throws no arc to the wrong side" {
   // Both extra points are within an eighth of the tolerance of the corner, but not of each other.
   elbow = polyline([(0, 0), (10, 0), (10.001, 0), (9.9996, 0), (10, 10)])
   expect describe(offset(elbow, :left, 2, tolerance: 0.01))

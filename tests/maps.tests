@@ -24,7 +24,7 @@ fn chords(count: Int, radius: F64, from: F64, sweep: F64) -> Path {
   }
 }
 
-test "a finely drawn circle keeps the small run at its center" {
+test "a circle of 10,000 lines on a map keeps the small run at its center" {
   set_time_limit(120s)
   (circle, tolerance) = (chords(10_000, 100, 0, tau), each(none, 0.001, 0.1))
   allowance = tolerance else 0.0005
@@ -35,7 +35,7 @@ test "a finely drawn circle keeps the small run at its center" {
     and run.length().is_near(0.628, allowance)
 }
 
-test "so does a larger and finer one" {
+test "a circle of 40,000 lines on a map keeps the small run at its center" {
   set_time_limit(120s)
   expect offset_region([chords(40_000, 1000, 0, tau)], :shrink, 999).runs is [run]
     and run.length().is_near(6.283, 0.001)

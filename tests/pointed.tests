@@ -30,7 +30,7 @@ test "an outer corner comes to a point, if that's asked for" {
   expect round.runs[0].pieces.size == 3 and lengths(round) == [23.142]
 }
 
-test "an inner corner is cut either way" {
+test "an inner corner is cut, whether corners are round or pointed" {
   inner = offset(elbow(), :left, 2, corners: each(Corners.all))
   expect describe(inner) == ["(0 2): s0 line to (8 2), s1 line to (8 10)"]
   expect lengths(inner) == [16.0]
@@ -114,7 +114,7 @@ test "a corner keeps its arc if its point would be too near the path, whatever t
   expect gap(roomy.runs[0].pieces[1].end, point(11, -1)) < 1e-9
 }
 
-test "so it does if only the middle of a line would be too near the path's end" {
+test "a corner keeps its arc if only the middle of a line would be too near the path's end" {
   path = polyline([(0, 0), (10, 0), (0, 6), (0, 20), (30, 20), (30, -9), (12, -9), (12, -1.9)])
   result = pointed(path, :right, 1)
   expect describe(result)[0].contains("s0 line to (10 -1), c1 arc 149 around (10 0)")
@@ -166,7 +166,7 @@ test "a slight corner takes a point once its arc is beyond the tolerance of it" 
   expect stays_round(kink, :right, 1, 0.002)
 }
 
-test "smooth joins, dropped arcs and a distance of 0 are as before" {
+test "pointed corners leave smooth joins, dropped arcs and a distance of 0 alone" {
   bend = from_origin([line(9, 0), :arc_to(point(10, 1), pi / 2.0), line(10, 10)])
   expect stays_round(bend, each(Side.all), each(0.25, 3.0))
   expect pointed(bend, :left, 3).collapsed == [1]

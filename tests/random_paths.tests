@@ -30,14 +30,14 @@ fn fault(path: Path, distance: F64, least_break: F64 = 1e-5, tolerance: F64? = n
   none
 }
 
-test "scribbles" {
+test "every rule holds on scribbles" {
   var rng = random.new(1)
   for _ in 0..cases {
     expect fault(scribble(edit rng), between(edit rng, 0.05, 4)) == none
   }
 }
 
-test "roads, smooth or slightly kinked" {
+test "every rule holds on roads, smooth or slightly kinked" {
   var rng = random.new(2)
   for _ in 0..cases {
     path = road(edit rng, 0.1.powi(rng.between(1, 17)))
@@ -45,14 +45,14 @@ test "roads, smooth or slightly kinked" {
   }
 }
 
-test "grid walks" {
+test "every rule holds on grid walks" {
   var rng = random.new(3)
   for _ in 0..cases {
     expect fault(grid_walk(edit rng, 0), F64(rng.between(1, 4)) / 2.0) == none
   }
 }
 
-test "arcs around centers, and full circles" {
+test "every rule holds on arcs around centers, and full circles" {
   var rng = random.new(10)
   for _ in 0..cases {
     distance = between(edit rng, 0.05, 4)
@@ -60,7 +60,7 @@ test "arcs around centers, and full circles" {
   }
 }
 
-test "circles on a grid" {
+test "every rule holds on circles on a grid" {
   var rng = random.new(11)
   for _ in 0..cases {
     expect fault(grid_curls(edit rng), F64(rng.between(1, 4)) / 2.0) == none
@@ -68,7 +68,7 @@ test "circles on a grid" {
 }
 
 // These can have real breaks of any width, so only those well inside the tolerance count.
-test "grid walks that only just miss their ties" {
+test "every rule holds on grid walks that only just miss their ties" {
   var rng = random.new(4)
   for _ in 0..cases {
     path = grid_walk(edit rng, 0.1.powi(rng.between(3, 15)))
@@ -382,7 +382,7 @@ test "slivers in a row are kept as a curve, and not all absorbed" {
   expect fault(from_origin(segments), 9.5, tolerance: 0.1) == none
 }
 
-test "whatever the numbers, the answer is a refusal or is finite" (
+test "whatever the numbers, a path is refused or its offset is finite" (
   path: Path,
   side: Side,
   distance: F64,

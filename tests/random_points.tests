@@ -65,7 +65,7 @@ fn blobs_tiles_or_tips(edit rng: Rng) -> List<Path> {
   }
 }
 
-test "paths of every kind, which may be on a map" {
+test "points are right on paths of every kind, which may be on a map" {
   var rng = random.new(1)
   for _ in 0..4 * cases {
     path = any_path(edit rng)
@@ -74,14 +74,14 @@ test "paths of every kind, which may be on a map" {
   }
 }
 
-test "paths at any tolerance" {
+test "points are right on paths at any tolerance" {
   var rng = random.new(2)
   for _ in 0..2 * cases {
     expect path_fault(any_path(edit rng), any_distance(edit rng), any_tolerance(edit rng)) == none
   }
 }
 
-test "paths that only just miss their ties, are rough, or have sharp tips" {
+test "points are right on paths that only just miss their ties, are rough, or have sharp tips" {
   var rng = random.new(3)
   for _ in 0..2 * cases {
     path = match rng.below(3) {
@@ -94,14 +94,14 @@ test "paths that only just miss their ties, are rough, or have sharp tips" {
   }
 }
 
-test "long paths" {
+test "points are right on long paths" {
   var rng = random.new(4)
   for _ in 0..cases / 100 {
     expect path_fault(ramble(edit rng), between(edit rng, 0.05, 1.5)) == none
   }
 }
 
-test "paths whose tips face one another" {
+test "points are right on paths whose tips face one another" {
   var rng = random.new(5)
   for _ in 0..cases {
     tips = facing_tips(edit rng)
@@ -128,7 +128,7 @@ test "a thin tip has the points of the same tip, drawn with its two ways not qui
   }
 }
 
-test "regions of every kind, at any tolerance" {
+test "points are right on regions of every kind, at any tolerance" {
   var rng = random.new(7)
   for _ in 0..cases {
     tolerance = if rng.chance(0.7) { 3e-6 } else { any_tolerance(edit rng) }
@@ -138,14 +138,14 @@ test "regions of every kind, at any tolerance" {
   }
 }
 
-test "regions whose tips face one another" {
+test "points are right on regions whose tips face one another" {
   var rng = random.new(8)
   for _ in 0..cases {
     expect region_fault(accepted(facing_tips(edit rng), 1e-6), 1) == none
   }
 }
 
-test "regions with spikes and slits, even if they fold" {
+test "points are right on regions with spikes and slits, even if they fold" {
   var rng = random.new(9)
   for _ in 0..cases / 2 {
     tolerance = 0.1.pow(between(edit rng, 2, 6))
@@ -181,7 +181,7 @@ test "units that differ by a power of two give exactly the same points" {
   }
 }
 
-test "the refusals are those of round corners" {
+test "pointed corners get the same refusals as round ones" {
   var rng = random.new(12)
   for _ in 0..cases {
     paths = List.filled_by(rng.between(1, 2), _ => tile(edit rng))

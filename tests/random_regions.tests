@@ -68,14 +68,14 @@ test "outlines that touch are refused, and the segments that are named do touch"
   }
 }
 
-test "blobs, with holes and islands" {
+test "every rule holds around blobs, with holes and islands" {
   var rng = random.new(2)
   for _ in 0..cases {
     expect fault(accepted(List.filled_by(8, _ => blob(edit rng))), any_distance(edit rng)) == none
   }
 }
 
-test "shapes on a grid, which may be turned, or be on a map" {
+test "every rule holds around shapes on a grid, which may be turned, or be on a map" {
   var rng = random.new(3)
   for _ in 0..cases {
     angle = if rng.chance(0.5) { 0.0 } else { tau * rng.float() }
@@ -85,7 +85,7 @@ test "shapes on a grid, which may be turned, or be on a map" {
   }
 }
 
-test "shapes that only just miss their ties" {
+test "every rule holds around shapes that only just miss their ties" {
   var rng = random.new(4)
   for _ in 0..cases {
     jitter = 0.1.powi(rng.between(3, 15))
@@ -95,7 +95,7 @@ test "shapes that only just miss their ties" {
   }
 }
 
-test "every rule holds at any tolerance" {
+test "every rule holds for regions at any tolerance" {
   var rng = random.new(5)
   for _ in 0..cases {
     tolerance = any_tolerance(edit rng)
@@ -213,7 +213,7 @@ test "a circle that's drawn more finely than its rounding is still a circle" {
   }
 }
 
-test "whatever the numbers, the answer is a refusal or is finite" (
+test "whatever the numbers, a region is refused or its runs are finite" (
   paths: List<Path>,
   resize: Resize,
   distance: F64,

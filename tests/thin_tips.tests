@@ -35,7 +35,7 @@ test "a tip's sides are the same whether its ways cross, touch or just miss" {
   expect describe(offset(path, :left, 1, 0.01)) == ["(0 1): s0 line to (5 1), s2 line to (5 10)"]
 }
 
-test "they're the same at any angle, with rounded coordinates" {
+test "a tip's sides are the same at any angle, with rounded coordinates" {
   path = with_decimals(turned(polyline([(0, 0), (10, 0), (6, 0), (6, 10)]), each_degree()), 6)
   expect are_as_long(runs(path, :right), [25.142]) and are_as_long(runs(path, :left), [14])
 }
@@ -68,7 +68,7 @@ test "a finely drawn taper keeps its sides at 3 decimals" {
   expect are_as_long(runs(path, :left), [14.214], 0.1)
 }
 
-test "a wider loop is taken as it's drawn" {
+test "a loop that's wider than a thin tip is taken as it's drawn" {
   path = polyline([(0, 0), (10, 0), (6, -0.1), (6, 10)])
   expect are_as_long(runs(path, :right), [5.564, 9])
   expect are_as_long(runs(path, :left), [14, 10.594])
@@ -86,7 +86,7 @@ test "a slot that's barely too narrow stays uncut, unless the distance is a litt
   expect are_as_long(runs(slot, :left, 2.999), [67.426])
 }
 
-test "that distance cuts a rounded slot whole, at any angle" {
+test "a distance that's less by the rounding cuts a rounded slot whole, at any angle" {
   slot = polyline([(-10, 0), (0, 0), (0, -20), (6, -20), (6, 0), (20, 0)])
   rounded = with_decimals(turned(slot, each_degree()), each(3, 4, 6))
   expect are_as_long(runs(rounded, :left, 2.999), [67.426])
@@ -99,7 +99,7 @@ test "a tolerance of 12 in the last decimal place is enough for a rounded tip" {
   expect Side.all.all(side => offset(rounded, side, 0.5, 12.0 * 0.1.powi(places)).runs.size == 1)
 }
 
-test "the limit is an eighth of the tolerance" {
+test "a tip is thin up to an eighth of the tolerance, and no further" {
   path = polyline([(0, 0), (10, 0), (6, -0.00125), (6, 10)])
   side = each(Side.all)
   expect offset(path, side, 1, 0.0101).runs.size == 1
@@ -193,14 +193,14 @@ test "a spike is gone around whole, though its ways cross by more than the dista
       == [:segment(0), :segment(1), :corner(2), :segment(2), :segment(3)]
 }
 
-test "a spike at the start is gone around, though its ways cross" {
+test "a spike at an outline's start is gone around, though its ways cross" {
   spiked = polyline([(0, 10), (-0.0001, 0), (10, 0), (10, -10), (-10, -10), (-10, 0), (0.0001, 0)])
   expect signed_lengths([spiked], :grow, 1, 0.01) == [85.425]
   expect origin_at(pieces_of(offset_region([spiked], :grow, 1, 0.01)), point(0, 11)) == :corner(0)
   expect signed_lengths([spiked], :shrink, 1, 0.01) == [52.0]
 }
 
-test "a way may step backward within a thin tip, and its run still goes around once" {
+test "an outline may step backward within a thin tip, and its run still goes around once" {
   (x, y) = (each(-0.0001, 0.0, 0.0001), each(-0.0002, 0.0, 0.0002))
   spiked =
     polyline([(0, 10), (x, 4), (y, 7), (x, 0), (10, 0), (10, -10), (-10, -10), (-10, 0), (0, 0)])
@@ -238,12 +238,12 @@ test "a dropped arc gives no piece, though it sticks out through a thin tip's ot
   expect origin_at(pieces_of(grown), point(0.5, 6.5)) == :segment(1)
 }
 
-test "a thin tip is gone around whole, though its ways cross by more than the distance" {
+test "an outline's spike is gone around whole, though its ways cross by more than the distance" {
   spiked = polyline([(0, 10), (-0.0005, 0), (10, 0), (10, -10), (-10, -10), (-10, 0), (0.0005, 0)])
   expect signed_lengths([spiked], :grow, 0.0007, 0.01) is [grown] and grown.is_near(80, 0.01)
 }
 
-test "at under a sixteenth of the tolerance, such a tip's offset is cut where its ways cross" {
+test "at under a sixteenth of the tolerance, a spike's offset is cut where its ways cross" {
   spiked = polyline([
     (0, 10),
     (-0.0005, 5),
@@ -305,14 +305,14 @@ test "a half ring with fine teeth grows outward and shrinks inward, whichever wa
     and lies_between(shrunk, 10.25, 10.75)
 }
 
-test "it grows by more than its band is wide, and then shrinks to nothing" {
+test "a toothed half ring can grow by more than its band is wide, or shrink to nothing" {
   set_time_limit(120s)
   expect signed_lengths([toothed_half_ring()], :grow, 3, 0.1) is [grown]
     and grown.is_near(112.5, 0.1)
   expect signed_lengths([toothed_half_ring()], :shrink, 3, 0.1) == []
 }
 
-test "it keeps its sides with pointed corners, and as a hole" {
+test "a toothed half ring keeps its sides with pointed corners, and as a hole" {
   set_time_limit(120s)
   expect signed_lengths([toothed_half_ring()], :grow, 0.25, 0.1, :pointed) is [grown]
     and grown > 95.2

@@ -15,8 +15,8 @@ test "a stop's corners are passed over only when the budget runs out, and the fi
   expect some_of == all[..some_of.size]
 }
 
-// The first stop is long enough that crowded corners are passed over in the second.
-test "a touch is allowed in a crowded corner's tip, and refused outside it" {
+// The first stop is long enough that corners are passed over in the second.
+test "a touch is allowed in a tip that the budget passed over, and refused outside any tip" {
   set_time_limit(120s)
   stops = stop_at(point(0, 0), 0.015, 0, 1000) + stop_at(point(10, 0), 0.012, 7200, 7300)
   edge = [point(-50, 0)] + stops + [point(50, 0)]
