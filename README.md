@@ -199,7 +199,7 @@ For the drawings below, the time can grow with the square of the size. What's sl
 | A finely drawn half circle, offset to its center | 16,000 | 4.5 s |
 | One long segment whose offset is cut by a tooth at every other point | 100,000 | 5 s |
 | A track that stands still and jitters, whatever the tolerance | 15,000 | 3 s |
-| An outline that stands still in that way | 15,000 | 40 s |
+| An outline that stands still in that way | 15,000 | 24 to 40 s |
 
 The last of those can take far longer if it's refused for a contact.
 
